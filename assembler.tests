@@ -1,0 +1,55 @@
+test assemble {
+  ""                                    => []
+  "show  ; a comment: x = 1"            => [23, 0, 0, 0]
+  "buttons r15"                         => [22, 15, 0, 0]
+  "set r1, 0x1234"                      => [1, 0x01, 0x34, 0x12]
+  "add\tr1, r2"                         => [2, 0x21, 0, 0]
+  "load r1, r2 - 1"                     => [12, 0x21, 0xff, 0xff]
+  "store r3, r4 + map + 2 * 32"         => [13, 0x43, 0x40, 0x1c]
+  "jump r15"                            => [16, 0xf0, 0, 0]
+  "jlt r1, r2, end\nend:"               => [20, 0x21, 4, 0]
+  "n = 2 * 3 - 1\n.byte n, -n, 255"     => [5, 251, 255]
+  ".org 2\nhere: .word here, -2"        => [0, 0, 2, 0, 0xfe, 0xff]
+  ".org 2\n.byte 1\n.org 0\n.fill 2, 7" => [7, 7, 1]
+  ".pixels 12.....f"                    => [0x21, 0, 0, 0xf0]
+}
+
+fn mistake_in(source: Str) -> Mistake? {
+  _ = assemble(source) catch e { return e.mistake }
+  none
+}
+
+test mistake_in {
+  "fly r1"                     => :unknown_instruction("fly")
+  "jump nowhere"               => :unknown_name("nowhere")
+  ".org later\nlater:"         => :unknown_name("later")
+  "r1: show"                   => :bad_name("r1")
+  "9 = 1"                      => :bad_name("9")
+  "map: show"                  => :defined_twice("map")
+  "set r16, 1"                 => :bad_operands
+  "set r1"                     => :bad_operands
+  "set r1,"                    => :bad_operands
+  "set r1, 1 +"                => :bad_operands
+  "set r1, r2 + r3"            => :bad_operands
+  "jeq r1, 5, 0"               => :bad_operands
+  ".pixels 1234567"            => :bad_operands
+  ".fill 3"                    => :bad_operands
+  "set r1, 65536"              => :out_of_range
+  ".byte 256"                  => :out_of_range
+  ".fill -1, 0"                => :out_of_range
+  "n = 0x7fffffffffffffff * 2" => :out_of_range
+  ".org 0x3ffc\nshow"          => none
+  ".org 0x3ffd\nshow"          => :outside_memory
+  "show\n.org 3\n.byte 1"      => :overlap
+}
+
+test "a mistake names its line" {
+  message = {
+    _ = assemble("show\n\nfly")
+    ""
+  } catch e {
+    "{e}"
+  }
+
+  expect message == "line 3: there's no instruction called 'fly'"
+}
