@@ -1,0 +1,122 @@
+import ./programs { assembled, hog, steady }
+
+const small = Hardware {
+  cycles_per_tick: 120,
+  ticks_per_frame: 6,
+  switch_cycles: 2,
+  catch_up_cycles: 8,
+}
+
+fn board_of(programs: [List<u8>]) -> Board {
+  Board(small, programs.map(program => Game { program }))
+}
+
+fn Board.run_frames(edit self, count: Int) {
+  for _ in 0..count { @run_frame() }
+}
+
+// Its top left pixel is the number of frames that it has finished, each after that many passes of a
+// loop of three cycles.
+fn counter(passes: Int) -> List<u8> {
+  assembled("""
+    frame:  add r1, 1
+            store r1, tiles
+            set r2, {passes}
+    delay:  sub r2, 1
+            jne r2, r0, delay
+            show
+            jump frame
+    """)
+}
+
+test "a row that the board can't serve is refused" {
+  expect board_of([]) fails :no_seats
+  expect board_of(List.filled(6, hog())) succeeds
+  expect board_of(List.filled(7, hog())) fails :too_many_screens
+  expect board_of([List.filled(16384, 0), List.filled(16385, 0)]) fails :program_too_large(1)
+  expect Board(small, [Game { program: [], allowance: 111 }]) fails :too_few_cycles
+  expect Board(small, [
+    Game { program: [], allowance: 100 },
+    Game { program: [] },
+  ]) fails :too_few_cycles
+}
+
+test "games without an allowance share what the others leave" {
+  board =
+    Board(small, [Game { program: [] }, Game { program: [], allowance: 49 }, Game { program: [] }])
+  expect [board.allowance(0), board.allowance(1), board.allowance(2)] == [20, 49, 20]
+}
+
+test "screens are drawn in turn, spread over the frame" {
+  var board = board_of(List.filled(3, counter(1))), drawn = List<List<Int>>()
+  for _ in 0..7 {
+    board.tick()
+    drawn.push(List.filled_by(3, seat => board.report(seat).frames_drawn))
+  }
+
+  expect drawn == [[1, 0, 0], [1, 0, 0], [1, 1, 0], [1, 1, 0], [1, 1, 1], [1, 1, 1], [2, 1, 1]]
+}
+
+test "a late game misses the frame, and its screen keeps the last finished picture" {
+  var board = board_of([counter(300), counter(1)]), shown = List<(Int, Int)>()
+  for _ in 0..5 {
+    board.run_frame()
+    shown.push((board.picture(0).color_at(0, 0), board.picture(1).color_at(0, 0)))
+  }
+
+  expect shown == [(0, 0), (0, 1), (1, 2), (1, 3), (2, 4)]
+  expect board.report(0).frames_missed == 2 and board.report(1).frames_missed == 0
+}
+
+test "a game that's alone can use every cycle of a frame, and no more" {
+  var fits = board_of([counter(237)]), late = board_of([counter(239)])
+  fits.run_frames(5)
+  late.run_frames(5)
+  expect fits.report(0).frames_missed == 0 and late.report(0).frames_missed == 2
+}
+
+test "a vandal that writes to every address reaches only its own memory, and crashes alone" {
+  vandal = assembled("set r1, -1\nnext: storew r1, r2 + 16\nadd r2, 2\njump next")
+  var board = board_of([counter(1), vandal, counter(1)])
+  var quiet = board_of([counter(1), hog(), counter(1)])
+  board.run_frames(120)
+  quiet.run_frames(120)
+  expect board.report(1).crash == :bad_address and board.report(1).frames_missed == 119
+  expect board.memory(1)[16..].all(byte => byte == 255)
+  for seat in [0, 2] {
+    expect board.memory(seat) == quiet.memory(seat) and board.picture(seat) == quiet.picture(seat)
+    expect board.report(seat).frames_missed == 0
+  }
+}
+
+type Allowance = u8 where 1 <= it <= 40
+type Neighbor = hog | steady(u8) | noise(List<u8>)
+type Neighbors = List<Neighbor> where it.size <= 5
+
+fn program_of(neighbor: Neighbor) -> List<u8> {
+  match neighbor {
+    :hog => hog()
+    :steady(cycles) => steady(3 + Int(cycles))
+    :noise(bytes) => bytes
+  }
+}
+
+test "a game that fits its allowance misses no frame, whoever sits beside it" (
+  allowance: Allowance,
+  neighbors: Neighbors,
+  place: u8,
+) {
+  var games = neighbors.map(neighbor => Game { program: program_of(neighbor) })
+  seat = Int(place) % (games.size + 1)
+  games.insert(seat, Game { program: steady(6 * Int(allowance)), allowance: u32(allowance) })
+  var board = Board(small, games)
+  board.run_frames(8)
+  expect board.report(seat).frames_drawn == 8
+}
+
+test "spare cycles save games that need more than their allowances" {
+  var board = board_of([steady(300), steady(20), steady(300)])
+  board.run_frames(10)
+  expect board.allowance(0) * 6 < 300
+  for seat in 0..3 { expect board.report(seat).frames_missed == 0 }
+}
