@@ -1,5 +1,6 @@
 // Turns assembly text into a byte program. README.md describes the language.
 
+import ./pad { Button }
 import ./processor { Op, instruction_size, memory_size, register_count }
 import ./tile_unit
 
@@ -48,6 +49,7 @@ type Statement { line: Int, address: Int, word: Str, operands: List<Str> }
 // The first pass gives each statement and label its address, so that the second can jump forward.
 pub fn assemble(source: Str) -> List<u8> fails AssemblyError {
   var names = Names.of_pairs(built_in_names), statements = List<Statement>(), address = 0
+  for button in Button.all { names["button_{button.name}"] = button.bit }
   for index, line in source.lines() {
     code = line.cut(';').0.trim()
     place(code, index + 1, edit address, edit names, edit statements) catch mistake {

@@ -6,6 +6,7 @@ test assemble {
   "add\tr1, r2"                         => [2, 0x21, 0, 0]
   "load r1, r2 - 1"                     => [12, 0x21, 0xff, 0xff]
   "store r3, r4 + map + 2 * 32"         => [13, 0x43, 0x40, 0x1c]
+  "and r1, button_left + button_b"      => [4, 0x01, 36, 0]
   "jump r15"                            => [16, 0xf0, 0, 0]
   "jlt r1, r2, end\nend:"               => [20, 0x21, 4, 0]
   "n = 2 * 3 - 1\n.byte n, -n, 255"     => [5, 251, 255]

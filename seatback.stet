@@ -6,6 +6,7 @@
 
 pub module
 
+import ./pad { Pad }
 import ./processor { Bank, memory_size }
 import ./scheduler { Scheduler }
 import ./tile_unit
@@ -16,6 +17,7 @@ pub type CatchUpCycles = scheduler.CatchUpCycles
 
 pub type Hardware = scheduler.Hardware
 pub type Account = scheduler.Account
+pub type Button = pad.Button
 pub type Fault = processor.Fault
 pub type Picture = tile_unit.Picture
 
@@ -51,6 +53,7 @@ pub type Board {
   scheduler: Scheduler,
   banks: List<Bank>,
   screens: List<Screen>,
+  pads: List<Pad>,
 
   // The tick of the frame at whose end each seat has its turn.
   turns: List<Size>,
@@ -76,6 +79,7 @@ pub fn Board.new(hardware: Hardware, games: [Game]) -> Board fails Refusal {
     // A game starts at its first turn, so that it has a whole frame for its first picture too.
     banks: games.map(game => Bank { ..Bank(game.program), state: :ready }),
     screens: List.filled(games.size, Screen { picture: Picture.blank() }),
+    pads: List.filled(games.size, Pad {}),
 
     // Turns are spread evenly, so that the games' deadlines are too.
     turns: List.filled_by(games.size, seat => seat * hardware.ticks_per_frame / games.size),
@@ -95,7 +99,7 @@ pub fn Board.tick(edit self) {
 
   seat = @turns_done
   if @turns.get(seat) == @ticks_done {
-    take_turn(edit @banks[seat], edit @screens[seat])
+    take_turn(edit @banks[seat], edit @screens[seat], edit @pads[seat])
     @turns_done += 1
   }
 
@@ -108,7 +112,7 @@ pub fn Board.tick(edit self) {
 }
 
 // A game that isn't ready may be halfway through changing its tiles, so its last picture stays up.
-fn take_turn(edit bank: Bank, edit screen: Screen) {
+fn take_turn(edit bank: Bank, edit screen: Screen, edit buttons: Pad) {
   if bank.state is not :ready {
     screen.frames_missed += 1
     return
@@ -116,12 +120,26 @@ fn take_turn(edit bank: Bank, edit screen: Screen) {
 
   tile_unit.draw(bank.memory, edit screen.picture)
   screen.frames_drawn += 1
+  bank.buttons = buttons.latch()
   bank.state = :working
 }
 
 // Runs a frame's worth of ticks, in which every seat has one turn.
 pub fn Board.run_frame(edit self) {
   for _ in 0..@scheduler.hardware.ticks_per_frame { @tick() }
+}
+
+// Holds a button down until it's released. The game sees it from the start of its next frame.
+pub fn Board.press(edit self, seat: Size, button: Button) {
+  require seat < @seat_count()
+
+  @pads[seat].press(button)
+}
+
+pub fn Board.release(edit self, seat: Size, button: Button) {
+  require seat < @seat_count()
+
+  @pads[seat].release(button)
 }
 
 pub fn Board.seat_count(self) -> Size { @banks.size }

@@ -120,3 +120,40 @@ test "spare cycles save games that need more than their allowances" {
   expect board.allowance(0) * 6 < 300
   for seat in 0..3 { expect board.report(seat).frames_missed == 0 }
 }
+
+// In each frame, it takes that many passes of a loop, and then logs the buttons from address 0x100.
+fn recorder(passes: Int) -> List<u8> {
+  assembled("""
+    frame:  set r2, {passes}
+    delay:  sub r2, 1
+            jne r2, r0, delay
+            buttons r1
+            store r1, r3 + 0x100
+            add r3, 1
+            show
+            jump frame
+    """)
+}
+
+test "a game sees its own held buttons in every frame, and a tap in one" {
+  var board = board_of([recorder(1), recorder(1)])
+  board.press(0, :left)
+  board.run_frame()
+  board.press(0, :a)
+  board.release(0, :a)
+  board.run_frames(2)
+  board.release(0, :left)
+  board.press(1, :up)
+  board.run_frame()
+  expect board.memory(0)[0x100..0x104] == [4, 20, 4, 0]
+  expect board.memory(1)[0x100..0x104] == [0, 0, 0, 1]
+}
+
+test "a tap during a missed frame waits for the game's next one" {
+  var board = board_of([recorder(300)])
+  board.run_frame()
+  board.press(0, :b)
+  board.release(0, :b)
+  board.run_frames(5)
+  expect board.memory(0)[0x100..0x103] == [0, 32, 0]
+}
