@@ -14,8 +14,11 @@ pub data Pad { held: u8 = 0, unseen_presses: u8 = 0 }
 
 pub fn Pad.press(edit self, button: Button) {
   if @held & button.bit == 0 { @unseen_presses |= button.bit }
-  @held |= button.bit
+  @hold(button)
 }
+
+// The game sees this only if the button is still down when its next frame starts.
+pub fn Pad.hold(edit self, button: Button) { @held |= button.bit }
 
 pub fn Pad.release(edit self, button: Button) { @held &= ~button.bit }
 

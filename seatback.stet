@@ -63,6 +63,7 @@ pub type Board {
   turns_done: Size = 0,
 
   pub readonly frames: Size = 0,
+  pub readonly is_frozen: Bool = false,
 }
 
 // Seats are numbered from 0, in the order of their games.
@@ -95,6 +96,8 @@ fn allowances_of(hardware: Hardware, games: [Game]) -> List<u32> fails Refusal {
 }
 
 pub fn Board.tick(edit self) {
+  if @is_frozen { return }
+
   @scheduler.run_tick(edit @banks, @turns_done)
 
   seat = @turns_done
@@ -124,16 +127,22 @@ fn take_turn(edit bank: Bank, edit screen: Screen, edit buttons: Pad) {
   bank.state = :working
 }
 
-// Runs a frame's worth of ticks, in which every seat has one turn.
+// Runs a frame's worth of ticks, in which every seat has one turn unless the board is frozen.
 pub fn Board.run_frame(edit self) {
   for _ in 0..@scheduler.hardware.ticks_per_frame { @tick() }
 }
+
+// Freezes every game, and the tile unit's turns with them, until the announcement ends.
+pub fn Board.begin_announcement(edit self) { @is_frozen = true }
+
+pub fn Board.end_announcement(edit self) { @is_frozen = false }
 
 // Holds a button down until it's released. The game sees it from the start of its next frame.
 pub fn Board.press(edit self, seat: Size, button: Button) {
   require seat < @seat_count()
 
-  @pads[seat].press(button)
+  // A passenger who prods a frozen game shouldn't find that it has moved when it resumes.
+  if @is_frozen { @pads[seat].hold(button) } else { @pads[seat].press(button) }
 }
 
 pub fn Board.release(edit self, seat: Size, button: Button) {

@@ -157,3 +157,39 @@ test "a tap during a missed frame waits for the game's next one" {
   board.run_frames(5)
   expect board.memory(0)[0x100..0x103] == [0, 32, 0]
 }
+
+test "an announcement on any tick freezes every game, and each resumes in its place" {
+  var board = board_of([counter(300), recorder(20), steady(200)]), undisturbed = copy board
+  start = each(0..18)
+  for _ in 0..start {
+    board.tick()
+    undisturbed.tick()
+  }
+
+  board.begin_announcement()
+  for _ in 0..17 { board.tick() }
+  board.press(1, :a)
+  board.release(1, :a)
+  expect board.banks == undisturbed.banks and board.screens == undisturbed.screens
+
+  board.end_announcement()
+  board.run_frames(4)
+  undisturbed.run_frames(4)
+  for seat in 0..3 {
+    expect board.report(seat) == undisturbed.report(seat)
+    expect board.memory(seat) == undisturbed.memory(seat)
+    expect board.picture(seat) == undisturbed.picture(seat)
+  }
+}
+
+test "after an announcement, a game sees the buttons that are down by then" {
+  var board = board_of([recorder(1)])
+  board.press(0, :left)
+  board.run_frame()
+  board.begin_announcement()
+  board.release(0, :left)
+  board.press(0, :right)
+  board.end_announcement()
+  board.run_frame()
+  expect board.memory(0)[0x100..0x102] == [4, 8]
+}
