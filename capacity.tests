@@ -1,0 +1,56 @@
+import ./programs { assembled, hog, steady }
+
+const small = Hardware {
+  cycles_per_tick: 100,
+  ticks_per_frame: 6,
+  switch_cycles: 0,
+  catch_up_cycles: 7,
+}
+
+fn playing(program: [u8]) -> Passenger { Passenger { game: Game { program } } }
+
+fn capacity_for(cycles_per_frame: Int) -> Capacity {
+  measure(small, [playing(steady(cycles_per_frame))], 60) catch e { panic("{e}") }
+}
+
+// A frame has 600 cycles.
+test capacity_for {
+  10  => Capacity { seats: 6, limit: :too_many_screens }
+  130 => Capacity { seats: 4, limit: :missed_frames }
+  250 => Capacity { seats: 2, limit: :missed_frames }
+  601 => Capacity { seats: 0, limit: :missed_frames }
+}
+
+test "allowances can limit a row before any frame is missed" {
+  passenger = Passenger { game: Game { program: steady(10), allowance: 40 } }
+  expect measure(small, [passenger], 10) == Capacity { seats: 2, limit: :too_few_cycles }
+}
+
+test "a row takes the passengers in order" {
+  passengers = [playing(steady(10)), playing(steady(10)), playing(hog())]
+  expect measure(small, passengers, 10) == Capacity { seats: 2, limit: :missed_frames }
+}
+
+test "a broken game is a failure, and not a limit of the board" {
+  expect measure(small, [playing(steady(10)), playing([])], 10) fails Crashed {
+    passenger: 1,
+    fault: :bad_opcode,
+  }
+
+  expect measure(small, [playing(List.filled(16385, 0))], 10) fails Refusal.program_too_large(0)
+  expect measure(small, [], 10) fails Refusal.no_seats
+}
+
+test "presses reach their own seat in their frames, even if they overlap or are out of order" {
+  program = assembled("frame: buttons r1\nstore r1, r2 + 0x100\nadd r2, 1\nshow\njump frame")
+  presses: List<Press> = [
+    Press { button: :a, from: 2, until: 4 },
+    Press { button: :a, from: 1, until: 3 },
+    Press { button: :up, from: 3, until: 5 },
+    Press { button: :b, from: 2, until: 2 },
+  ]
+
+  board = play(small, [playing(program), Passenger { game: Game { program }, presses }], 6)
+  expect board.memory(0)[0x100..0x106] == [0, 0, 0, 0, 0, 0]
+  expect board.memory(1)[0x100..0x106] == [0, 16, 16, 17, 1, 0]
+}
