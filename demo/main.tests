@@ -1,0 +1,44 @@
+import random
+import ../seatback { Button }
+
+fn alone(source: Str) -> Board {
+  Board(Hardware { ticks_per_frame: 8 }, [Game { program: assemble(source) }])
+}
+
+fn living_cells(board: Board) -> List<Bool> {
+  List.filled_by(16 * 12, at => board.memory(0)[0x1c00 + at / 16 * 32 + at % 16] != 0)
+}
+
+fn next_generation(cells: [Bool]) -> List<Bool> {
+  List.filled_by(16 * 12, at => {
+    var around = 0
+    for y in at / 16 + 11..=at / 16 + 13 {
+      for x in at % 16 + 15..=at % 16 + 17 { around += Int(cells[y % 12 * 16 + x % 16]) }
+    }
+
+    around == 3 or (around == 4 and cells[at])
+  })
+}
+
+test "life follows Conway's rules, across the edges too" {
+  var board = alone(life_source)
+  board.press(0, :a)
+  for _ in 0..24 { board.run_frame() }
+  board.release(0, :a)
+  for _ in 0..12 {
+    before = living_cells(board)
+    for _ in 0..6 { board.run_frame() }
+    expect before.has(true) and living_cells(board) == next_generation(before)
+  }
+}
+
+test "no game crashes or falls behind while its buttons are mashed" {
+  var board = alone(each(skyway_source, bricks_source, life_source)), rng = random.new(2)
+  for _ in 0..300 {
+    button = Button.all[rng.below(6)]
+    if rng.below(2) == 0 { board.press(0, button) } else { board.release(0, button) }
+    board.run_frame()
+  }
+
+  expect board.report(0).frames_missed == 0
+}
