@@ -2,7 +2,8 @@
 // sprites over it.
 //
 // A pixel is four bits, so a line of a tile is one 32-bit word, with its leftmost pixel in the
-// lowest bits. A Picture is kept the same way, and so the unit always draws eight pixels at a time.
+// lowest bits. A Picture is kept in upright strips of such words, so a whole tile moves as one
+// vector.
 
 import ./processor { Memory }
 
@@ -29,23 +30,23 @@ pub const scroll_y_address = 0x1e81
 pub const tiles_address = 0x2000
 const tile_bytes = 32
 
-const words_per_line = screen_width / 8
+const strip_count = screen_width / 8
 
-type Line = [u32; words_per_line]
+type Strip = [u32; screen_height]
 
 // A position in the board's palette. In a sprite, color 0 is transparent.
 pub type Color = Int where 0 <= it < 16
 
-pub type Picture { lines: [Line; screen_height] }
+pub type Picture { strips: [Strip; strip_count] }
 
 Picture is Equal
 
-pub fn Picture.blank() -> Picture { Picture { lines: [[0; words_per_line]; screen_height] } }
+pub fn Picture.blank() -> Picture { Picture { strips: [[0; screen_height]; strip_count] } }
 
 pub fn Picture.color_at(self, x: Int, y: Int) -> Color {
   require 0 <= x < screen_width, 0 <= y < screen_height
 
-  Int((@lines[y][x / 8] >> (x % 8 * 4)) & 15)
+  Int((@strips[x / 8][y] >> (x % 8 * 4)) & 15)
 }
 
 internal fn draw(memory: Memory, edit picture: Picture) {
@@ -66,20 +67,27 @@ simd fn draw_map(memory: Memory, edit picture: Picture) {
   scroll_x = Int(memory[scroll_x_address])
   scroll_y = Int(memory[scroll_y_address])
   shift = scroll_x % 8 * 4
+  skipped_lines = scroll_y % 8
 
-  // A scrolled line crosses one more tile than it has words.
-  var tiles = [u8(0); words_per_line + 1], words = [u32(0); words_per_line + 1]
-  for y in 0..screen_height {
-    map_y = (scroll_y + y) % (map_rows * 8)
-    if y == 0 or map_y % 8 == 0 {
-      row = map_address + map_y / 8 * map_columns
-      for k in 0..words_per_line + 1 { tiles[k] = memory[row + (scroll_x / 8 + k) % map_columns] }
+  // A scrolled screen crosses one more column and row of tiles than it has room for.
+  var columns = [[u32(0); screen_height + 8]; strip_count + 1]
+  for row in 0..screen_height / 8 + 1 {
+    row_address = map_address + (scroll_y / 8 + row) % map_rows * map_columns
+    for column in 0..strip_count + 1 {
+      tile = memory[row_address + (scroll_x / 8 + column) % map_columns]
+      for line in 0..8 {
+        columns[column][row * 8 + line] = tile_line(memory, tile, line)
+      }
     }
+  }
 
-    for k in 0..words_per_line + 1 { words[k] = tile_line(memory, tiles[k], map_y % 8) }
-    for k in 0..words_per_line {
+  for strip in 0..strip_count {
+    for y in 0..screen_height {
+      left = columns[strip][skipped_lines + y]
+      right = columns[strip + 1][skipped_lines + y]
+
       // The left shift is in two parts because it's 32 when the map isn't scrolled.
-      picture.lines[y][k] = (words[k] >> shift) | ((words[k + 1] <<% 1) <<% (31 - shift))
+      picture.strips[strip][y] = (left >> shift) | ((right <<% 1) <<% (31 - shift))
     }
   }
 }
@@ -87,7 +95,7 @@ simd fn draw_map(memory: Memory, edit picture: Picture) {
 fn draw_sprite(memory: Memory, x: u8, y: u8, tile: u8, flips: u8, edit picture: Picture) {
   if x == 0 or x >= screen_width + 8 { return }
 
-  // The sprite straddles this word of a line and the one before.
+  // The sprite straddles this strip and the one before.
   right = Int(x) / 8
   shift = Int(x) % 8 * 4
   top = Int(y) - 8
@@ -96,11 +104,11 @@ fn draw_sprite(memory: Memory, x: u8, y: u8, tile: u8, flips: u8, edit picture: 
     word = tile_line(memory, tile, if flips & flip_y == 0 { line } else { 7 - line })
     pixels = u64(if flips & flip_x == 0 { word } else { mirrored(word) }) <<% shift
     if right > 0 {
-      overlay(edit picture.lines[screen_y][right - 1], u32.wrap(pixels))
+      overlay(edit picture.strips[right - 1][screen_y], u32.wrap(pixels))
     }
 
-    if right < words_per_line {
-      overlay(edit picture.lines[screen_y][right], u32(pixels >> 32))
+    if right < strip_count {
+      overlay(edit picture.strips[right][screen_y], u32(pixels >> 32))
     }
   }
 }
