@@ -58,6 +58,12 @@ pub fn Scheduler.new(hardware: Hardware, take allowances: List<u32>) -> Schedule
 // around.
 pub fn Scheduler.run_tick(edit self, edit banks: [Bank], first_due: Size) {
   require banks.size == @accounts.size, first_due <= banks.size
+  claim @hardware == old @hardware and @allowances == old @allowances
+  claim @cycles_spent() - (old self).cycles_spent() <= @hardware.cycles_per_tick
+  claim every seat in 0..banks.size { is_served(old self, self, seat, banks[seat]) }
+  claim is_spare_in_order(old @accounts, @accounts, banks, first_due)
+  claim never allocates
+  claim terminates
 
   spent = @run_allowances(edit banks)
   @run_spare(edit banks, first_due, @hardware.cycles_per_tick - spent)
@@ -66,9 +72,25 @@ pub fn Scheduler.run_tick(edit self, edit banks: [Bank], first_due: Size) {
 // Returns the cycles that the round took.
 fn Scheduler.run_allowances(edit self, edit banks: [Bank]) -> Size {
   require banks.size == @accounts.size
+  claim @hardware == old @hardware and @allowances == old @allowances
+  claim result == @cycles_spent() - (old self).cycles_spent()
+  claim result <= @hardware.cycles_per_tick
+  claim every seat in 0..banks.size {
+    is_served(old self, self, seat, banks[seat])
+      and @accounts[seat].spare == (old @accounts)[seat].spare
+  }
 
   var spent: Size = 0
   for seat in 0..banks.size {
+    invariant spent == @cycles_spent() - (old self).cycles_spent()
+    invariant spent <= @allowances[..seat].sum(allowance => @hardware.reserved_for(allowance))
+    invariant every done in 0..seat {
+      is_served(old self, self, done, banks[done])
+        and @accounts[done].spare == (old @accounts)[done].spare
+    }
+
+    invariant every later in seat..banks.size { @accounts[later] == (old @accounts)[later] }
+
     edit account = @accounts[seat]
     account.carried += @allowances[seat]
     if banks[seat].state is not :working { continue }
@@ -85,9 +107,32 @@ fn Scheduler.run_allowances(edit self, edit banks: [Bank]) -> Size {
 
 fn Scheduler.run_spare(edit self, edit banks: [Bank], first_due: Size, spare: Size) {
   require banks.size == @accounts.size, first_due <= banks.size
+  claim @hardware == old @hardware and @allowances == old @allowances
+  claim @cycles_spent() - (old self).cycles_spent() <= spare
+  claim is_spare_in_order(old @accounts, @accounts, banks, first_due)
+  claim every seat in 0..banks.size {
+    @accounts[seat].guaranteed == (old @accounts)[seat].guaranteed
+      and @accounts[seat].carried == (old @accounts)[seat].carried
+      and (banks[seat].state is not :working or (old banks)[seat].state is :working)
+  }
 
   var left = spare
   for place in 0..banks.size {
+    invariant @cycles_spent() - (old self).cycles_spent() == spare - left
+    invariant every each in 0..banks.size {
+      @accounts[each].guaranteed == (old @accounts)[each].guaranteed
+        and @accounts[each].carried == (old @accounts)[each].carried
+        and (banks[each].state is not :working or (old banks)[each].state is :working)
+    }
+
+    invariant every each in 0..banks.size {
+      if place_in_line(each, first_due, banks.size) < place {
+        banks[each].state is not :working
+      } else {
+        @accounts[each].spare == (old @accounts)[each].spare
+      }
+    }
+
     seat = if first_due + place < banks.size {
       first_due + place
     } else {
@@ -113,4 +158,44 @@ fn Switch.select(edit self, seat: Size, switch_cycles: u32) -> Size {
   @seat = seat
   @cycles += switch_cycles
   switch_cycles
+}
+
+// The claims above are written in terms of these definitions.
+
+// All the cycles that have been spent, on games and on switching between them.
+pub spec fn Scheduler.cycles_spent(self) -> Int {
+  @accounts.sum(account => account.guaranteed + account.spare) + @switch.cycles
+}
+
+// Over a tick, a seat's allowance is either spent or carried. If its game still wants cycles, it
+// has had all that it was due, short of an instruction that didn't fit.
+pub spec fn is_served(before: Scheduler, after: Scheduler, seat: Int, bank: Bank) -> Bool {
+  allowance = before.allowances[seat]
+  credit = before.accounts[seat].carried + allowance
+  due = min(credit, allowance + before.hardware.catch_up_cycles)
+  received = after.accounts[seat].guaranteed - before.accounts[seat].guaranteed
+  after.accounts[seat].carried == credit - received
+    and (bank.state is not :working or due - received < longest_instruction)
+}
+
+// Over a tick, a seat has had spare cycles only if all those ahead of it have stopped working.
+pub spec fn is_spare_in_order(
+  before: [Account],
+  after: [Account],
+  banks: [Bank],
+  first_due: Int,
+) -> Bool {
+  every ahead in 0..banks.size {
+    every behind in 0..banks.size {
+      if banks[ahead].state is :working
+          and place_in_line(ahead, first_due, banks.size)
+            < place_in_line(behind, first_due, banks.size) {
+        after[behind].spare == before[behind].spare
+      }
+    }
+  }
+}
+
+pub spec fn place_in_line(seat: Int, first_due: Int, seats: Int) -> Int {
+  if seat >= first_due { seat - first_due } else { seat - first_due + seats }
 }
