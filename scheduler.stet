@@ -62,6 +62,12 @@ pub fn Scheduler.run_tick(edit self, edit banks: [Bank], first_due: Size) {
   claim @cycles_spent() - (old self).cycles_spent() <= @hardware.cycles_per_tick
   claim every seat in 0..banks.size { is_served(old self, self, seat, banks[seat]) }
   claim is_spare_in_order(old @accounts, @accounts, banks, first_due)
+  claim every seat in 0..banks.size {
+    any halfway: Bank {
+      ran_alone((old banks)[seat], halfway) and ran_alone(halfway, banks[seat])
+    }
+  }
+
   claim never allocates
   claim terminates
 
@@ -75,6 +81,7 @@ fn Scheduler.run_allowances(edit self, edit banks: [Bank]) -> Size {
   claim @hardware == old @hardware and @allowances == old @allowances
   claim result == @cycles_spent() - (old self).cycles_spent()
   claim result <= @hardware.cycles_per_tick
+  claim every seat in 0..banks.size { ran_alone((old banks)[seat], banks[seat]) }
   claim every seat in 0..banks.size {
     is_served(old self, self, seat, banks[seat])
       and @accounts[seat].spare == (old @accounts)[seat].spare
@@ -90,13 +97,16 @@ fn Scheduler.run_allowances(edit self, edit banks: [Bank]) -> Size {
     }
 
     invariant every later in seat..banks.size { @accounts[later] == (old @accounts)[later] }
+    invariant every done in 0..seat { ran_alone((old banks)[done], banks[done]) }
+    invariant every later in seat..banks.size { identical(banks[later], (old banks)[later]) }
 
     edit account = @accounts[seat]
     account.carried += @allowances[seat]
     if banks[seat].state is not :working { continue }
 
     spent += @switch.select(seat, @hardware.switch_cycles)
-    used = banks[seat].run(min(account.carried, Int(@allowances[seat]) + @hardware.catch_up_cycles))
+    due = min(account.carried, Int(@allowances[seat]) + @hardware.catch_up_cycles)
+    used = run_game(edit banks[seat], due)
     account.carried -= used
     account.guaranteed += used
     spent += used
@@ -109,6 +119,7 @@ fn Scheduler.run_spare(edit self, edit banks: [Bank], first_due: Size, spare: Si
   require banks.size == @accounts.size, first_due <= banks.size
   claim @hardware == old @hardware and @allowances == old @allowances
   claim @cycles_spent() - (old self).cycles_spent() <= spare
+  claim every seat in 0..banks.size { ran_alone((old banks)[seat], banks[seat]) }
   claim is_spare_in_order(old @accounts, @accounts, banks, first_due)
   claim every seat in 0..banks.size {
     @accounts[seat].guaranteed == (old @accounts)[seat].guaranteed
@@ -127,9 +138,10 @@ fn Scheduler.run_spare(edit self, edit banks: [Bank], first_due: Size, spare: Si
 
     invariant every each in 0..banks.size {
       if place_in_line(each, first_due, banks.size) < place {
-        banks[each].state is not :working
+        banks[each].state is not :working and ran_alone((old banks)[each], banks[each])
       } else {
         @accounts[each].spare == (old @accounts)[each].spare
+          and identical(banks[each], (old banks)[each])
       }
     }
 
@@ -143,13 +155,22 @@ fn Scheduler.run_spare(edit self, edit banks: [Bank], first_due: Size, spare: Si
     if @switch.seat != seat and left <= @hardware.switch_cycles { return }
 
     left -= @switch.select(seat, @hardware.switch_cycles)
-    used = banks[seat].run(left)
+    used = run_game(edit banks[seat], left)
     @accounts[seat].spare += used
     left -= used
 
     // Too little is left for its next instruction, and no seat behind it may go first.
     if banks[seat].state is :working { return }
   }
+}
+
+// The processor is lent one bank, so it has no way to reach another.
+fn run_game(edit bank: Bank, budget: Size) -> Size {
+  claim ran_alone(old bank, bank)
+
+  used = bank.run(budget)
+  prove identical(bank, after_running(old bank, budget))
+  used
 }
 
 // This is the whole of a switch, which is why it can't copy any of a bank. Returns its cost.
@@ -198,4 +219,14 @@ pub spec fn is_spare_in_order(
 
 pub spec fn place_in_line(seat: Int, first_due: Int, seats: Int) -> Int {
   if seat >= first_due { seat - first_due } else { seat - first_due + seats }
+}
+
+// A bank is as it was, or as its own program would have left it on a processor of its own.
+pub spec fn ran_alone(before: Bank, after: Bank) -> Bool {
+  identical(after, before) or any budget: Size { identical(after, after_running(before, budget)) }
+}
+
+pub fn after_running(take bank: Bank, budget: Size) -> Bank {
+  _ = bank.run(budget)
+  bank
 }
