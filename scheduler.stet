@@ -49,6 +49,8 @@ pub type Scheduler {
 
 // Returns none if the processor can't keep all of these promises at once.
 pub fn Scheduler.new(hardware: Hardware, take allowances: List<u32>) -> Scheduler? {
+  require allowances.size <= u16.max_value()
+
   reserved = allowances.sum(allowance => hardware.reserved_for(allowance))
   if reserved > hardware.cycles_per_tick { return none }
   Scheduler { hardware, accounts: List.filled(allowances.size, Account {}), allowances }
@@ -60,13 +62,12 @@ pub fn Scheduler.run_tick(edit self, edit banks: [Bank], first_due: Size) {
   require banks.size == @accounts.size, first_due <= banks.size
   claim @hardware == old @hardware and @allowances == old @allowances
   claim @cycles_spent() - (old self).cycles_spent() <= @hardware.cycles_per_tick
-  claim every seat in 0..banks.size { is_served(old self, self, seat, banks[seat]) }
-  claim is_spare_in_order(old @accounts, @accounts, banks, first_due)
   claim every seat in 0..banks.size {
-    any halfway: Bank {
-      ran_alone((old banks)[seat], halfway) and ran_alone(halfway, banks[seat])
-    }
+    is_served(old self, self, seat, banks[seat].state is :working)
   }
+
+  claim is_spare_in_order(old @accounts, @accounts, banks, first_due)
+  claim every seat in 0..banks.size { ran_alone_twice((old banks)[seat], banks[seat]) }
 
   claim never allocates
   claim terminates
@@ -83,7 +84,7 @@ fn Scheduler.run_allowances(edit self, edit banks: [Bank]) -> Size {
   claim result <= @hardware.cycles_per_tick
   claim every seat in 0..banks.size { ran_alone((old banks)[seat], banks[seat]) }
   claim every seat in 0..banks.size {
-    is_served(old self, self, seat, banks[seat])
+    is_served(old self, self, seat, banks[seat].state is :working)
       and @accounts[seat].spare == (old @accounts)[seat].spare
   }
 
@@ -92,7 +93,7 @@ fn Scheduler.run_allowances(edit self, edit banks: [Bank]) -> Size {
     invariant spent == @cycles_spent() - (old self).cycles_spent()
     invariant spent <= @allowances[..seat].sum(allowance => @hardware.reserved_for(allowance))
     invariant every done in 0..seat {
-      is_served(old self, self, done, banks[done])
+      is_served(old self, self, done, banks[done].state is :working)
         and @accounts[done].spare == (old @accounts)[done].spare
     }
 
@@ -101,14 +102,14 @@ fn Scheduler.run_allowances(edit self, edit banks: [Bank]) -> Size {
     invariant every later in seat..banks.size { identical(banks[later], (old banks)[later]) }
 
     edit account = @accounts[seat]
-    account.carried += @allowances[seat]
+    add_cycles(edit account.carried, @allowances[seat])
     if banks[seat].state is not :working { continue }
 
     spent += @switch.select(seat, @hardware.switch_cycles)
     due = min(account.carried, Int(@allowances[seat]) + @hardware.catch_up_cycles)
     used = run_game(edit banks[seat], due)
     account.carried -= used
-    account.guaranteed += used
+    add_cycles(edit account.guaranteed, used)
     spent += used
   }
 
@@ -156,7 +157,7 @@ fn Scheduler.run_spare(edit self, edit banks: [Bank], first_due: Size, spare: Si
 
     left -= @switch.select(seat, @hardware.switch_cycles)
     used = run_game(edit banks[seat], left)
-    @accounts[seat].spare += used
+    add_cycles(edit @accounts[seat].spare, used)
     left -= used
 
     // Too little is left for its next instruction, and no seat behind it may go first.
@@ -177,8 +178,13 @@ fn run_game(edit bank: Bank, budget: Size) -> Size {
 fn Switch.select(edit self, seat: Size, switch_cycles: u32) -> Size {
   if @seat == seat { return 0 }
   @seat = seat
-  @cycles += switch_cycles
+  add_cycles(edit @cycles, switch_cycles)
   switch_cycles
+}
+
+// On the default hardware, a total would take over 500 years to overflow.
+fn add_cycles(edit total: Size, cycles: Size) {
+  total = Size.of(total + cycles) else panic("a total of cycles stays under 2^56")
 }
 
 // The claims above are written in terms of these definitions.
@@ -190,13 +196,13 @@ pub spec fn Scheduler.cycles_spent(self) -> Int {
 
 // Over a tick, a seat's allowance is either spent or carried. If its game still wants cycles, it
 // has had all that it was due, short of an instruction that didn't fit.
-pub spec fn is_served(before: Scheduler, after: Scheduler, seat: Int, bank: Bank) -> Bool {
+pub spec fn is_served(before: Scheduler, after: Scheduler, seat: Int, wants_more: Bool) -> Bool {
   allowance = before.allowances[seat]
   credit = before.accounts[seat].carried + allowance
   due = min(credit, allowance + before.hardware.catch_up_cycles)
   received = after.accounts[seat].guaranteed - before.accounts[seat].guaranteed
   after.accounts[seat].carried == credit - received
-    and (bank.state is not :working or due - received < longest_instruction)
+    and (not wants_more or due - received < longest_instruction)
 }
 
 // Over a tick, a seat has had spare cycles only if all those ahead of it have stopped working.
@@ -226,7 +232,12 @@ pub spec fn ran_alone(before: Bank, after: Bank) -> Bool {
   identical(after, before) or any budget: Size { identical(after, after_running(before, budget)) }
 }
 
-pub fn after_running(take bank: Bank, budget: Size) -> Bank {
+// The same, over both rounds of a tick.
+pub spec fn ran_alone_twice(before: Bank, after: Bank) -> Bool {
+  any halfway: Bank { ran_alone(before, halfway) and ran_alone(halfway, after) }
+}
+
+fn after_running(take bank: Bank, budget: Size) -> Bank {
   _ = bank.run(budget)
   bank
 }

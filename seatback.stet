@@ -6,6 +6,8 @@
 
 pub module
 
+must only panic explicitly
+
 import ./pad { Pad }
 import ./processor { Bank, memory_size }
 import ./scheduler { Scheduler }
@@ -65,6 +67,22 @@ pub type Board {
   pub readonly frames: Size = 0,
   pub readonly is_frozen: Bool = false,
 }
+  where screens.size == banks.size
+    and pads.size == banks.size
+    and turns.size == banks.size
+    and scheduler.accounts.size == banks.size
+    and turns_done <= banks.size
+  claim @ticks_done < @scheduler.hardware.ticks_per_frame
+  claim every seat in 0..@turns.size {
+    @turns[seat] < @scheduler.hardware.ticks_per_frame
+      and (seat < @turns_done) == (@turns[seat] < @ticks_done)
+      and every earlier in 0..seat { @turns[earlier] < @turns[seat] }
+  }
+
+  // Each seat has one turn in every frame, which is counted as either drawn or missed.
+  claim every seat, screen in @screens {
+    screen.frames_drawn + screen.frames_missed == @frames + (if seat < @turns_done { 1 } else { 0 })
+  }
 
 // Seats are numbered from 0, in the order of their games.
 pub fn Board.new(hardware: Hardware, games: [Game]) -> Board fails Refusal {
@@ -88,6 +106,8 @@ pub fn Board.new(hardware: Hardware, games: [Game]) -> Board fails Refusal {
 }
 
 fn allowances_of(hardware: Hardware, games: [Game]) -> List<u32> fails Refusal {
+  require games.size <= hardware.ticks_per_frame
+
   sharers = games.count(game => game.allowance is none)
   reserved = games.sum(game => hardware.reserved_for(game.allowance else 0))
   unreserved = hardware.cycles_per_tick - reserved
@@ -96,6 +116,44 @@ fn allowances_of(hardware: Hardware, games: [Game]) -> List<u32> fails Refusal {
 }
 
 pub fn Board.tick(edit self) {
+  spec before = old self
+
+  // An announcement stops everything, and nothing else does.
+  claim if before.is_frozen { identical(self, before) } else { @ticks() == before.ticks() + 1 }
+
+  // Apart from being woken and given its buttons, a game is changed only by its own program.
+  claim every seat, bank in @banks {
+    any alone: Bank {
+      scheduler.ran_alone_twice(before.banks[seat], alone)
+        and identical(bank, Bank { ..alone, state: bank.state, buttons: bank.buttons })
+    }
+  }
+
+  // Every seat gets its guaranteed cycles, and the board spends no more than it has.
+  claim @scheduler.allowances == before.scheduler.allowances
+  claim @scheduler.hardware == before.scheduler.hardware
+  claim if not before.is_frozen {
+    every seat in 0..@banks.size {
+      scheduler.is_served(before.scheduler, @scheduler, seat, @is_unfinished(before, seat))
+    }
+  }
+
+  claim @scheduler.cycles_spent() - before.scheduler.cycles_spent()
+    <= @scheduler.hardware.cycles_per_tick
+
+  // No seat gets a spare cycle while one whose frame is due sooner is left unfinished.
+  claim every urgent in 0..@banks.size {
+    every other in 0..@banks.size {
+      if @is_unfinished(before, urgent)
+          and before.ticks_to_turn(urgent) < before.ticks_to_turn(other) {
+        @scheduler.accounts[other].spare == before.scheduler.accounts[other].spare
+      }
+    }
+  }
+
+  claim never allocates
+  claim terminates
+
   if @is_frozen { return }
 
   @scheduler.run_tick(edit @banks, @turns_done)
@@ -116,6 +174,9 @@ pub fn Board.tick(edit self) {
 
 // A game that isn't ready may be halfway through changing its tiles, so its last picture stays up.
 fn take_turn(edit bank: Bank, edit screen: Screen, edit buttons: Pad) {
+  claim (screen.frames_missed > old screen.frames_missed) == (old bank.state is not :ready)
+  claim if old bank.state is not :ready { screen.picture == old screen.picture }
+
   if bank.state is not :ready {
     screen.frames_missed += 1
     return
@@ -133,13 +194,22 @@ pub fn Board.run_frame(edit self) {
 }
 
 // Freezes every game, and the tile unit's turns with them, until the announcement ends.
-pub fn Board.begin_announcement(edit self) { @is_frozen = true }
+pub fn Board.begin_announcement(edit self) {
+  claim identical(self, Board { ..old self, is_frozen: true })
 
-pub fn Board.end_announcement(edit self) { @is_frozen = false }
+  @is_frozen = true
+}
+
+pub fn Board.end_announcement(edit self) {
+  claim identical(self, Board { ..old self, is_frozen: false })
+
+  @is_frozen = false
+}
 
 // Holds a button down until it's released. The game sees it from the start of its next frame.
 pub fn Board.press(edit self, seat: Size, button: Button) {
   require seat < @seat_count()
+  claim identical(self, Board { ..old self, pads: (old @pads).with_item_at(seat, @pads[seat]) })
 
   // A passenger who prods a frozen game shouldn't find that it has moved when it resumes.
   if @is_frozen { @pads[seat].hold(button) } else { @pads[seat].press(button) }
@@ -147,6 +217,7 @@ pub fn Board.press(edit self, seat: Size, button: Button) {
 
 pub fn Board.release(edit self, seat: Size, button: Button) {
   require seat < @seat_count()
+  claim identical(self, Board { ..old self, pads: (old @pads).with_item_at(seat, @pads[seat]) })
 
   @pads[seat].release(button)
 }
@@ -185,3 +256,19 @@ pub fn Board.memory(self, seat: Size) -> [u8] {
 
 // The cycles that have gone on switching banks, which no seat pays for.
 pub fn Board.switching_cycles(self) -> Size { @scheduler.switch.cycles }
+
+// The claims above are written in terms of these definitions.
+
+// The ticks that have passed outside announcements.
+spec fn Board.ticks(self) -> Int { @frames * @scheduler.hardware.ticks_per_frame + @ticks_done }
+
+spec fn Board.ticks_to_turn(self, seat: Int) -> Int {
+  wait = @turns[seat] - @ticks_done
+  if wait >= 0 { wait } else { wait + @scheduler.hardware.ticks_per_frame }
+}
+
+// Whether a game is still working on the frame that it was working on before.
+spec fn Board.is_unfinished(self, before: Board, seat: Int) -> Bool {
+  @banks[seat].state is :working
+    and @screens[seat].frames_drawn == before.screens[seat].frames_drawn
+}
