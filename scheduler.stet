@@ -67,8 +67,8 @@ pub fn Scheduler.run_tick(edit self, edit banks: [Bank], first_due: Size) {
   }
 
   claim is_spare_in_order(old @accounts, @accounts, banks, first_due)
+  claim if any bank in banks { bank.state is :working } { is_tick_used_up(old self, self) }
   claim every seat in 0..banks.size { ran_alone_twice((old banks)[seat], banks[seat]) }
-
   claim never allocates
   claim terminates
 
@@ -120,6 +120,10 @@ fn Scheduler.run_spare(edit self, edit banks: [Bank], first_due: Size, spare: Si
   require banks.size == @accounts.size, first_due <= banks.size
   claim @hardware == old @hardware and @allowances == old @allowances
   claim @cycles_spent() - (old self).cycles_spent() <= spare
+  claim if any bank in banks { bank.state is :working } {
+    is_too_few(spare - (@cycles_spent() - (old self).cycles_spent()), @hardware)
+  }
+
   claim every seat in 0..banks.size { ran_alone((old banks)[seat], banks[seat]) }
   claim is_spare_in_order(old @accounts, @accounts, banks, first_due)
   claim every seat in 0..banks.size {
@@ -223,7 +227,16 @@ pub spec fn is_spare_in_order(
   }
 }
 
-pub spec fn place_in_line(seat: Int, first_due: Int, seats: Int) -> Int {
+pub spec fn is_tick_used_up(before: Scheduler, after: Scheduler) -> Bool {
+  spent = after.cycles_spent() - before.cycles_spent()
+  is_too_few(before.hardware.cycles_per_tick - spent, before.hardware)
+}
+
+spec fn is_too_few(cycles: Int, hardware: Hardware) -> Bool {
+  cycles < longest_instruction or cycles <= hardware.switch_cycles
+}
+
+spec fn place_in_line(seat: Int, first_due: Int, seats: Int) -> Int {
   if seat >= first_due { seat - first_due } else { seat - first_due + seats }
 }
 

@@ -151,6 +151,11 @@ pub fn Board.tick(edit self) {
     }
   }
 
+  // The processor doesn't idle while any frame is unfinished.
+  claim if not before.is_frozen and any seat in 0..@banks.size { @is_unfinished(before, seat) } {
+    scheduler.is_tick_used_up(before.scheduler, @scheduler)
+  }
+
   claim never allocates
   claim terminates
 

@@ -193,3 +193,27 @@ test "after an announcement, a game sees the buttons that are down by then" {
   board.run_frame()
   expect board.memory(0)[0x100..0x102] == [4, 8]
 }
+
+// The claims are about the accounts, so this ties the accounts to the instructions that ran.
+test "a seat is charged for just the cycles that it ran" (neighbors: Neighbors, ticks: u8) {
+  var board = board_of([assembled("again: add r1, 1\njump again")] + neighbors.map(program_of))
+  for _ in 0..ticks { board.tick() }
+  cycles = board.report(0).cycles
+  is_before_jump = board.banks[0].counter == 4
+  expect cycles.guaranteed + cycles.spare
+    == 3 * Int(board.banks[0].registers[1]) - 2 * Int(is_before_jump)
+  expect cycles.guaranteed + cycles.carried == Int(ticks) * board.allowance(0)
+}
+
+test "a board is charged for a switch only when the seat changes" {
+  var alone = board_of([hog()]), pair = board_of([hog(), hog()])
+  alone.run_frames(3)
+
+  // At first the two fill each tick with what they saved before they started, and leave no spare.
+  pair.run_frames(10)
+  before = pair.switching_cycles()
+  pair.run_frames(1)
+
+  // For each tick, the processor goes to seat 1 once and comes back once.
+  expect alone.switching_cycles() == 0 and pair.switching_cycles() - before == 6 * 2 * 2
+}
