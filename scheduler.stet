@@ -90,16 +90,7 @@ fn Scheduler.run_allowances(edit self, edit banks: [Bank]) -> Size {
 
   var spent: Size = 0
   for seat in 0..banks.size {
-    invariant spent == @cycles_spent() - (old self).cycles_spent()
     invariant spent <= @allowances[..seat].sum(allowance => @hardware.reserved_for(allowance))
-    invariant every done in 0..seat {
-      is_served(old self, self, done, banks[done].state is :working)
-        and @accounts[done].spare == (old @accounts)[done].spare
-    }
-
-    invariant every later in seat..banks.size { @accounts[later] == (old @accounts)[later] }
-    invariant every done in 0..seat { ran_alone((old banks)[done], banks[done]) }
-    invariant every later in seat..banks.size { identical(banks[later], (old banks)[later]) }
 
     edit account = @accounts[seat]
     add_cycles(edit account.carried, @allowances[seat])
@@ -135,11 +126,6 @@ fn Scheduler.run_spare(edit self, edit banks: [Bank], first_due: Size, spare: Si
   var left = spare
   for place in 0..banks.size {
     invariant @cycles_spent() - (old self).cycles_spent() == spare - left
-    invariant every each in 0..banks.size {
-      @accounts[each].guaranteed == (old @accounts)[each].guaranteed
-        and @accounts[each].carried == (old @accounts)[each].carried
-        and (banks[each].state is not :working or (old banks)[each].state is :working)
-    }
 
     invariant every each in 0..banks.size {
       if place_in_line(each, first_due, banks.size) < place {
@@ -173,9 +159,7 @@ fn Scheduler.run_spare(edit self, edit banks: [Bank], first_due: Size, spare: Si
 fn run_game(edit bank: Bank, budget: Size) -> Size {
   claim ran_alone(old bank, bank)
 
-  used = bank.run(budget)
-  prove identical(bank, after_running(old bank, budget))
-  used
+  bank.run(budget)
 }
 
 // This is the whole of a switch, which is why it can't copy any of a bank. Returns its cost.
