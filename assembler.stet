@@ -1,5 +1,7 @@
 // Turns assembly text into a byte program. README.md describes the language.
 
+pub module
+
 import ./pad { Button }
 import ./processor { Op, instruction_size, memory_size, register_count }
 import ./tile_unit

@@ -1,6 +1,6 @@
 // Times the emulator on loads that each lean on one of its parts.
+import seatback { Board, Game, Hardware }
 import ../assembler { assemble }
-import ../seatback { Board, Game, Hardware }
 
 const life_source: Str = embed "../demo/games/life.asm"
 const skyway_source: Str = embed "../demo/games/skyway.asm"

@@ -1,10 +1,10 @@
 // Flies a row of six seats through an announcement, saves their screens as row.png, and then finds
 // how many seats boards of four speeds can serve.
 import io
+import seatback { Board, Game, Hardware }
 import ../assembler { assemble }
 import ../capacity { Passenger, Press }
 import ../png
-import ../seatback { Board, Game, Hardware }
 
 const skyway_source: Str = embed "games/skyway.asm"
 const bricks_source: Str = embed "games/bricks.asm"

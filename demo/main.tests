@@ -1,5 +1,5 @@
 import random
-import ../seatback { Button }
+import seatback { Button }
 
 fn alone(source: Str) -> Board {
   Board(Hardware { ticks_per_frame: 8 }, [Game { program: assemble(source) }])
