@@ -17,3 +17,21 @@
 6. The figures are honest: the board never spends more cycles than it has, and each of my turns at
    the tile unit is counted as either drawn or missed.
 7. No program, however broken, can crash or hang the board.
+
+## Other rules that a user would notice
+- Seats are numbered from 0, and their turns are spread evenly over the frame in that order.
+- A game starts at its first turn, which draws its memory as loaded and counts as a drawn frame. So
+  it has a whole frame for its first picture, and saves its allowance until then.
+- A late game carries on with the frame that it missed, and shows it at a later turn.
+- A bad opcode, an address outside the seat's memory or a division by zero crashes that game for
+  good. Its last picture stays up, and it misses every later frame.
+- A shift by 16 or more gives 0.
+- Spare cycles aren't charged to a seat's credit. If the nearest seat's next instruction doesn't fit
+  in what's left, those few cycles go idle.
+- A seat with an allowance of 0 is guaranteed nothing, and runs on spare cycles alone.
+- A game's buttons change only when it starts a frame. A tap since its last frame shows for one.
+- A tap during an announcement is dropped. A button that's still down afterward counts.
+- Announcements don't nest: one `end_announcement` resumes the board. Frozen ticks earn no allowance
+  and count toward no frame.
+- `capacity.measure` stops at the first row that fails, even if a longer one might pass, and fails if
+  a game crashes.
