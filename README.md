@@ -20,7 +20,8 @@ One more seat would miss a frame (misses), or couldn't be guaranteed any cycles 
 wouldn't get a turn at the tile unit (screens).
 
 ## Use it
-Add it to your project with `stet add DIR cabin/seatback`, where DIR is this folder.
+Add it to your project with `stet add DIR cabin/seatback`, where DIR is this folder. The package
+needs no permissions. This example saves a file, so give it `may edit seat.png` in your package.stet.
 
 ```stet
 import io
@@ -127,7 +128,7 @@ A screen is 128 by 96 pixels in 16 colors, drawn from these addresses:
 ## What's proved
 For any programs and hardware, in every tick:
 - A seat's memory and registers change only as its own program would change them, running alone.
-  Buttons and announcements change neither.
+  A button only reaches them if the program reads it.
 - Each seat's allowance is either spent or carried forward. A seat whose frame is still unfinished
   was given all that step 1 owes it, short of one instruction.
 - No seat gets a spare cycle while one whose turn comes sooner is left unfinished. While any frame is
@@ -149,5 +150,5 @@ works on that bank where it lies. A seat number or a pixel that doesn't exist pa
 
 ## Speed
 bench/main.stet times it. On one x86-64 core, an emulated cycle takes about 2 ns and a screen about
-1 µs, so ten minutes of a saturated default board with 32 seats take under 4 seconds. Each tick visits
+1 µs, so ten minutes of a saturated default board with 32 seats take about 4 seconds. Each tick visits
 every seat, so a frame's time also grows with seats times ticks.

@@ -34,6 +34,10 @@ test mistake_in {
   "set r1, r2 + r3"            => :bad_operands
   "jeq r1, 5, 0"               => :bad_operands
   ".pixels 1234567"            => :bad_operands
+  ".pixels 1234567g"           => :bad_operands
+  ".org"                       => :bad_operands
+  ".byte"                      => :bad_operands
+  "a b: show"                  => :bad_name("a b")
   ".fill 3"                    => :bad_operands
   "set r1, 65536"              => :out_of_range
   ".byte 256"                  => :out_of_range
