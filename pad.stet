@@ -13,14 +13,49 @@ pub table Button | bit: u8 {
 pub data Pad { held: u8 = 0, unseen_presses: u8 = 0 }
 
 pub fn Pad.press(edit self, button: Button) {
+  // A button that's already down can't be tapped.
+  claim every each: Button {
+    @is_held(each) == (each == button or (old self).is_held(each))
+      and @is_tapped(each)
+        == ((old self).is_tapped(each) or (each == button and not (old self).is_held(each)))
+  }
+
   if @held & button.bit == 0 { @unseen_presses |= button.bit }
   @hold(button)
 }
 
 // The game sees this only if the button is still down when its next frame starts.
-pub fn Pad.hold(edit self, button: Button) { @held |= button.bit }
+pub fn Pad.hold(edit self, button: Button) {
+  claim every each: Button {
+    @is_held(each) == (each == button or (old self).is_held(each))
+  }
 
-pub fn Pad.release(edit self, button: Button) { @held &= ~button.bit }
+  claim @unseen_presses == old @unseen_presses
+
+  @held |= button.bit
+}
+
+pub fn Pad.release(edit self, button: Button) {
+  claim every each: Button {
+    @is_held(each) == (each != button and (old self).is_held(each))
+  }
+
+  claim @unseen_presses == old @unseen_presses
+
+  @held &= ~button.bit
+}
 
 // Returns the buttons for the frame that's starting.
-pub fn Pad.latch(edit self) -> u8 { @held | replace(edit @unseen_presses, 0) }
+pub fn Pad.latch(edit self) -> u8 {
+  claim every button: Button {
+    (result & button.bit != 0) == ((old self).is_held(button) or (old self).is_tapped(button))
+  }
+
+  // A tap shows for only one frame.
+  claim self == Pad { held: old @held }
+
+  @held | replace(edit @unseen_presses, 0)
+}
+
+spec fn Pad.is_held(self, button: Button) -> Bool { @held & button.bit != 0 }
+spec fn Pad.is_tapped(self, button: Button) -> Bool { @unseen_presses & button.bit != 0 }

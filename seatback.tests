@@ -149,6 +149,16 @@ test "a game sees its own held buttons in every frame, and a tap in one" {
   expect board.memory(1)[0x100..0x104] == [0, 0, 0, 1]
 }
 
+test "pressing a button that's already down isn't a new tap" {
+  var board = board_of([recorder(1)])
+  board.press(0, :a)
+  board.run_frame()
+  board.press(0, :a)
+  board.release(0, :a)
+  board.run_frame()
+  expect board.memory(0)[0x100..0x102] == [16, 0]
+}
+
 test "a tap during a missed frame waits for the game's next one" {
   var board = board_of([recorder(300)])
   board.run_frame()
