@@ -4,6 +4,7 @@
 // and carries the rest forward. The second gives what's left of the tick to the seats that are
 // still working, starting with the one whose frame is due first, and charges them nothing for it.
 
+import cost
 import ./processor { Bank, longest_instruction }
 
 // With any less, a seat could have saved up for a long instruction and still not have room for it.
@@ -60,7 +61,10 @@ pub fn Scheduler.new(hardware: Hardware, take allowances: List<u32>) -> Schedule
 // around.
 pub fn Scheduler.run_tick(edit self, edit banks: [Bank], first_due: Size) {
   require banks.size == @accounts.size, first_due <= banks.size
-  claim @hardware == old @hardware and @allowances == old @allowances
+
+  // It keeps nothing of a game's, not even a copy that's too small for `cost.steps` to count.
+  claim identical(self, Scheduler { ..old self, accounts: @accounts, switch: @switch })
+
   claim @cycles_spent() - (old self).cycles_spent() <= @hardware.cycles_per_tick
   claim every seat in 0..banks.size {
     is_served(old self, self, seat, banks[seat].state is :working)
@@ -69,6 +73,7 @@ pub fn Scheduler.run_tick(edit self, edit banks: [Bank], first_due: Size) {
   claim is_spare_in_order(old @accounts, @accounts, banks, first_due)
   claim if any bank in banks { bank.state is :working } { is_tick_used_up(old self, self) }
   claim every seat in 0..banks.size { ran_alone_twice((old banks)[seat], banks[seat]) }
+  claim cost.steps() <= @game_cycles() - (old self).game_cycles() + 4 * banks.size
   claim never allocates
   claim terminates
 
@@ -82,6 +87,7 @@ fn Scheduler.run_allowances(edit self, edit banks: [Bank]) -> Size {
   claim @hardware == old @hardware and @allowances == old @allowances
   claim result == @cycles_spent() - (old self).cycles_spent()
   claim result <= @hardware.cycles_per_tick
+  claim cost.steps() <= @game_cycles() - (old self).game_cycles() + 2 * banks.size
   claim every seat in 0..banks.size { ran_alone((old banks)[seat], banks[seat]) }
   claim every seat in 0..banks.size {
     is_served(old self, self, seat, banks[seat].state is :working)
@@ -111,6 +117,7 @@ fn Scheduler.run_spare(edit self, edit banks: [Bank], first_due: Size, spare: Si
   require banks.size == @accounts.size, first_due <= banks.size
   claim @hardware == old @hardware and @allowances == old @allowances
   claim @cycles_spent() - (old self).cycles_spent() <= spare
+  claim cost.steps() <= @game_cycles() - (old self).game_cycles() + 2 * banks.size
   claim if any bank in banks { bank.state is :working } {
     is_too_few(spare - (@cycles_spent() - (old self).cycles_spent()), @hardware)
   }
@@ -178,8 +185,10 @@ fn add_cycles(edit total: Size, cycles: Size) {
 // The claims above are written in terms of these definitions.
 
 // All the cycles that have been spent, on games and on switching between them.
-pub spec fn Scheduler.cycles_spent(self) -> Int {
-  @accounts.sum(account => account.guaranteed + account.spare) + @switch.cycles
+pub spec fn Scheduler.cycles_spent(self) -> Int { @game_cycles() + @switch.cycles }
+
+pub spec fn Scheduler.game_cycles(self) -> Int {
+  @accounts.sum(account => account.guaranteed + account.spare)
 }
 
 // Over a tick, a seat's allowance is either spent or carried. If its game still wants cycles, it

@@ -8,6 +8,7 @@ pub module
 
 must only panic explicitly
 
+import cost
 import ./pad { Pad }
 import ./processor { Bank, memory_size }
 import ./scheduler { Scheduler }
@@ -79,6 +80,11 @@ pub type Board {
       and every earlier in 0..seat { @turns[earlier] < @turns[seat] }
   }
 
+  // Turns are spread evenly: seat n's is in the tick that's n seats' worth into the frame.
+  claim every seat, turn in @turns {
+    turn * @turns.size <= seat * @scheduler.hardware.ticks_per_frame < (turn + 1) * @turns.size
+  }
+
   // Each seat has one turn in every frame, which is counted as either drawn or missed.
   claim every seat, screen in @screens {
     screen.frames_drawn + screen.frames_missed == @frames + (if seat < @turns_done { 1 } else { 0 })
@@ -86,6 +92,34 @@ pub type Board {
 
 // Seats are numbered from 0, in the order of their games.
 pub fn Board.new(hardware: Hardware, games: [Game]) -> Board fails Refusal {
+  // A row is refused only for a true reason, and every other row is accepted.
+  spec has_too_many_screens = games.size > hardware.ticks_per_frame
+  claim fails
+    == (games.is_empty()
+      or has_too_many_screens
+      or games.any(game => game.program.size > memory_size)
+      or not is_affordable(hardware, games, 1))
+  claim if fails :no_seats { games.is_empty() }
+  claim if fails :too_many_screens { has_too_many_screens }
+  claim if fails :program_too_large(seat) { games[seat].program.size > memory_size }
+  claim if fails :too_few_cycles { not is_affordable(hardware, games, 1) }
+
+  claim if succeeds {
+    result.seat_count() == games.size
+      and result.scheduler.hardware == hardware
+      and are_fair_allowances(hardware, games, result.scheduler.allowances)
+      and result.ticks() == 0
+      and not result.is_frozen
+  }
+
+  // Each seat starts with its own program, and with nothing pressed.
+  claim if succeeds {
+    every seat, game in games {
+      identical(result.banks[seat], Bank { ..Bank(game.program), state: :ready })
+        and result.pads[seat] == Pad {}
+    }
+  }
+
   if games.is_empty() { fail :no_seats }
   if games.size > hardware.ticks_per_frame { fail :too_many_screens }
   if games.find_where(game => game.program.size > memory_size) is some(seat) {
@@ -107,12 +141,23 @@ pub fn Board.new(hardware: Hardware, games: [Game]) -> Board fails Refusal {
 
 fn allowances_of(hardware: Hardware, games: [Game]) -> List<u32> fails Refusal {
   require games.size <= hardware.ticks_per_frame
+  claim if is_affordable(hardware, games, 1) { succeeds } else { fails :too_few_cycles }
+  claim if succeeds { are_fair_allowances(hardware, games, result) }
+  claim if succeeds {
+    result.sum(allowance => hardware.reserved_for(allowance)) <= hardware.cycles_per_tick
+  }
 
   sharers = games.count(game => game.allowance is none)
   reserved = games.sum(game => hardware.reserved_for(game.allowance else 0))
   unreserved = hardware.cycles_per_tick - reserved
+  prove reserved
+    == games.sum(game => Int(game.allowance else 0))
+      + games.size * (hardware.catch_up_cycles + hardware.switch_cycles)
   if unreserved < sharers { fail :too_few_cycles }
-  games.map(game => game.allowance else u32(unreserved / sharers))
+  share = u32(unreserved / max(sharers, 1))
+  prove share * sharers <= unreserved
+  proof shares_add_up(hardware, games, share)
+  games.map(game => game.allowance else share)
 }
 
 pub fn Board.tick(edit self) {
@@ -155,6 +200,12 @@ pub fn Board.tick(edit self) {
   claim if not before.is_frozen and any seat in 0..@banks.size { @is_unfinished(before, seat) } {
     scheduler.is_tick_used_up(before.scheduler, @scheduler)
   }
+
+  // Switching seats copies no memory. A step is a pass of a loop, or 16 bytes that are copied, so a
+  // seat's memory would take 1,024 of them, where this allows each seat 4.
+  spec drawing = if before.turns.has(before.ticks_done) { tile_unit.draw_steps } else { 0 }
+  claim cost.steps()
+    <= @scheduler.game_cycles() - before.scheduler.game_cycles() + drawing + 4 * @banks.size
 
   claim never allocates
   claim terminates
@@ -264,6 +315,26 @@ pub fn Board.switching_cycles(self) -> Size { @scheduler.switch.cycles }
 
 // The claims above are written in terms of these definitions.
 
+// Whether a tick has room for a row, if each game that names no allowance is given this one.
+spec fn is_affordable(hardware: Hardware, games: [Game], share: Int) -> Bool {
+  named = games.sum(game => Int(game.allowance else 0))
+  shared = share * games.count(game => game.allowance is none)
+  overhead = games.size * (hardware.catch_up_cycles + hardware.switch_cycles)
+  named + shared + overhead <= hardware.cycles_per_tick
+}
+
+// A game has the allowance that it named, or else the largest that all such games could have.
+spec fn are_fair_allowances(hardware: Hardware, games: [Game], allowances: [u32]) -> Bool {
+  allowances.size == games.size and every seat, allowance in allowances {
+    if games[seat].allowance is some(named) {
+      allowance == named
+    } else {
+      is_affordable(hardware, games, allowance)
+        and not is_affordable(hardware, games, allowance + 1)
+    }
+  }
+}
+
 // The ticks that have passed outside announcements.
 spec fn Board.ticks(self) -> Int { @frames * @scheduler.hardware.ticks_per_frame + @ticks_done }
 
@@ -276,4 +347,12 @@ spec fn Board.ticks_to_turn(self, seat: Int) -> Int {
 spec fn Board.is_unfinished(self, before: Board, seat: Int) -> Bool {
   @banks[seat].state is :working
     and @screens[seat].frames_drawn == before.screens[seat].frames_drawn
+}
+
+proof fn shares_add_up(hardware: Hardware, games: [Game], share: u32) {
+  claim games
+      .map(game => game.allowance else share)
+      .sum(allowance => hardware.reserved_for(allowance))
+    == games.sum(game => hardware.reserved_for(game.allowance else 0))
+      + share * games.count(game => game.allowance is none)
 }

@@ -41,6 +41,13 @@ test "a row that the board can't serve is refused" {
   ]) fails :too_few_cycles
 }
 
+test "a row that fits to the last cycle is accepted" {
+  sharer = Game { program: [] }
+  expect Board(small, [Game { program: [], allowance: 110 }]).allowance(0) == 110
+  expect Board(small, [Game { program: [], allowance: 88 }, sharer, sharer]).allowance(2) == 1
+  expect Board(small, [Game { program: [], allowance: 89 }, sharer, sharer]) fails :too_few_cycles
+}
+
 test "games without an allowance share what the others leave" {
   board =
     Board(small, [Game { program: [] }, Game { program: [], allowance: 49 }, Game { program: [] }])
@@ -55,6 +62,16 @@ test "screens are drawn in turn, spread over the frame" {
   }
 
   expect drawn == [[1, 0, 0], [1, 0, 0], [1, 1, 0], [1, 1, 0], [1, 1, 1], [1, 1, 1], [2, 1, 1]]
+}
+
+test "turns are still spread out when the seats don't divide the ticks" {
+  var board = board_of(List.filled(4, counter(1))), turns = List<Int>()
+  for tick in 0..6 {
+    board.tick()
+    if turns.size < 4 and board.report(turns.size).frames_drawn == 1 { turns.push(tick) }
+  }
+
+  expect turns == [0, 1, 3, 4]
 }
 
 test "a late game misses the frame, and its screen keeps the last finished picture" {

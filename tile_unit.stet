@@ -5,6 +5,7 @@
 // lowest bits. A Picture is kept in upright strips of such words, so a whole tile moves as one
 // vector.
 
+import cost
 import ./processor { Memory }
 
 pub const screen_width = 128
@@ -49,8 +50,12 @@ pub fn Picture.color_at(self, x: Int, y: Int) -> Color {
   Int((@strips[x / 8][y] >> (x % 8 * 4)) & 15)
 }
 
+// The most work that a screen takes, as `cost.steps` counts it.
+pub const draw_steps = 4400
+
 internal fn draw(memory: Memory, edit picture: Picture) {
   claim never panics
+  claim cost.steps() <= draw_steps
   claim never allocates
   claim terminates
 
