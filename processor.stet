@@ -11,6 +11,7 @@
 // constant, a register or an address with an offset. All arithmetic wraps at 16 bits.
 
 import cost
+import ./plain_processor { after_running, cycles_run }
 
 pub const memory_size = 0x4000
 pub const instruction_size = 4
@@ -81,6 +82,8 @@ pub fn Bank.new(program: [u8]) -> Bank {
 // Runs whole instructions until the game stops working or the next one doesn't fit in the budget,
 // and returns the cycles that they took. After a crash, the counter is at the instruction at fault.
 pub fn Bank.run(edit self, budget: Size) -> Size {
+  claim identical(self, after_running(old self, budget))
+  claim result == cycles_run(old self, budget)
   claim result <= budget
   claim if @state is :working { budget - result < longest_instruction }
   claim if old @state is not :working { result == 0 and identical(self, old self) }
@@ -94,11 +97,21 @@ pub fn Bank.run(edit self, budget: Size) -> Size {
   var left: Size = budget, counter = @counter
   loop {
     decreases left
+    invariant @state is :working
+    invariant identical(
+      after_running(Bank { ..self, counter }, left),
+      after_running(old self, budget),
+    )
+    invariant budget - left + cycles_run(Bank { ..self, counter }, left)
+      == cycles_run(old self, budget)
+
+    spec before = Bank { ..self, counter }
 
     // There's nothing to fetch outside memory, and finding that out takes a cycle.
     is_inside = counter <= memory_size - instruction_size
     word = if is_inside { @memory.load_le32(counter) } else { 0 }
     op = ops[u8.wrap(word)]
+    prove op.cycles == plain_processor.next_cycles(before)
     if op.cycles > left { break }
     left -= op.cycles
 
@@ -155,6 +168,7 @@ pub fn Bank.run(edit self, budget: Size) -> Size {
 
     @registers[0] = 0
     counter = next
+    prove identical(Bank { ..self, counter }, plain_processor.stepped(before))
   }
 
   @counter = counter
