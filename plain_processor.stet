@@ -20,6 +20,11 @@ pub spec fn cycles_run(bank: Bank, budget: Int) -> Int {
   next_cycles(bank) + cycles_run(stepped(bank), budget - next_cycles(bank))
 }
 
+// A bank is as its own program would have left it after exactly this many cycles.
+pub spec fn ran_for(before: Bank, after: Bank, cycles: Int) -> Bool {
+  cycles_run(before, cycles) == cycles and identical(after, after_running(before, cycles))
+}
+
 // The bank after one instruction.
 pub fn stepped(take bank: Bank) -> Bank {
   claim never panics
@@ -97,4 +102,28 @@ fn execute(edit bank: Bank) -> State {
   })
 
   :working
+}
+
+pub proof fn unused_budget_changes_nothing(bank: Bank, budget: Int) {
+  decreases budget
+  claim ran_for(bank, after_running(bank, budget), cycles_run(bank, budget))
+
+  if cycles_run(bank, budget) > 0 {
+    unused_budget_changes_nothing(stepped(bank), budget - next_cycles(bank))
+  }
+}
+
+// A game can't tell where it was interrupted.
+pub proof fn runs_add_up(bank: Bank, first: Int, second: Int) {
+  require cycles_run(bank, first) == first, second >= 0
+  decreases first
+  claim cycles_run(bank, first + second) == first + cycles_run(after_running(bank, first), second)
+  claim identical(
+    after_running(bank, first + second),
+    after_running(after_running(bank, first), second),
+  )
+
+  if first > 0 {
+    runs_add_up(stepped(bank), first - next_cycles(bank), second)
+  }
 }

@@ -5,6 +5,7 @@
 // still working, starting with the one whose frame is due first, and charges them nothing for it.
 
 import cost
+import ./plain_processor { cycles_run, ran_for }
 import ./processor { Bank, longest_instruction }
 
 // With any less, a seat could have saved up for a long instruction and still not have room for it.
@@ -72,13 +73,28 @@ pub fn Scheduler.run_tick(edit self, edit banks: [Bank], first_due: Size) {
 
   claim is_spare_in_order(old @accounts, @accounts, banks, first_due)
   claim if any bank in banks { bank.state is :working } { is_tick_used_up(old self, self) }
-  claim every seat in 0..banks.size { ran_alone_twice((old banks)[seat], banks[seat]) }
+  claim every seat in 0..banks.size {
+    ran_for((old banks)[seat], banks[seat], charged(old self, self, seat))
+      and has_had_its_due(old self, self, seat, (old banks)[seat])
+  }
+
   claim cost.steps() <= @game_cycles() - (old self).game_cycles() + 4 * banks.size
   claim never allocates
   claim terminates
 
   spent = @run_allowances(edit banks)
+  spec halfway = self
+  spec banks_halfway = banks
   @run_spare(edit banks, first_due, @hardware.cycles_per_tick - spent)
+  prove every seat in 0..banks.size {
+    ran_for((old banks)[seat], banks[seat], charged(old self, self, seat))
+  } by {
+    plain_processor.runs_add_up(
+      (old banks)[seat],
+      charged(old self, halfway, seat),
+      charged(halfway, self, seat),
+    )
+  }
 }
 
 // Returns the cycles that the round took.
@@ -88,7 +104,11 @@ fn Scheduler.run_allowances(edit self, edit banks: [Bank]) -> Size {
   claim result == @cycles_spent() - (old self).cycles_spent()
   claim result <= @hardware.cycles_per_tick
   claim cost.steps() <= @game_cycles() - (old self).game_cycles() + 2 * banks.size
-  claim every seat in 0..banks.size { ran_alone((old banks)[seat], banks[seat]) }
+  claim every seat in 0..banks.size {
+    ran_for((old banks)[seat], banks[seat], charged(old self, self, seat))
+      and has_had_its_due(old self, self, seat, (old banks)[seat])
+  }
+
   claim every seat in 0..banks.size {
     is_served(old self, self, seat, banks[seat].state is :working)
       and @accounts[seat].spare == (old @accounts)[seat].spare
@@ -122,7 +142,10 @@ fn Scheduler.run_spare(edit self, edit banks: [Bank], first_due: Size, spare: Si
     is_too_few(spare - (@cycles_spent() - (old self).cycles_spent()), @hardware)
   }
 
-  claim every seat in 0..banks.size { ran_alone((old banks)[seat], banks[seat]) }
+  claim every seat in 0..banks.size {
+    ran_for((old banks)[seat], banks[seat], charged(old self, self, seat))
+  }
+
   claim is_spare_in_order(old @accounts, @accounts, banks, first_due)
   claim every seat in 0..banks.size {
     @accounts[seat].guaranteed == (old @accounts)[seat].guaranteed
@@ -136,7 +159,8 @@ fn Scheduler.run_spare(edit self, edit banks: [Bank], first_due: Size, spare: Si
 
     invariant every each in 0..banks.size {
       if place_in_line(each, first_due, banks.size) < place {
-        banks[each].state is not :working and ran_alone((old banks)[each], banks[each])
+        banks[each].state is not :working
+          and ran_for((old banks)[each], banks[each], charged(old self, self, each))
       } else {
         @accounts[each].spare == (old @accounts)[each].spare
           and identical(banks[each], (old banks)[each])
@@ -164,8 +188,9 @@ fn Scheduler.run_spare(edit self, edit banks: [Bank], first_due: Size, spare: Si
 
 // The processor is lent one bank, so it has no way to reach another.
 fn run_game(edit bank: Bank, budget: Size) -> Size {
-  claim ran_alone(old bank, bank)
+  claim ran_for(old bank, bank, result)
 
+  proof plain_processor.unused_budget_changes_nothing(bank, budget)
   bank.run(budget)
 }
 
@@ -191,15 +216,31 @@ pub spec fn Scheduler.game_cycles(self) -> Int {
   @accounts.sum(account => account.guaranteed + account.spare)
 }
 
+// The cycles that a seat has been charged between two moments, guaranteed or spare.
+pub spec fn charged(before: Scheduler, after: Scheduler, seat: Int) -> Int {
+  (after.accounts[seat].guaranteed + after.accounts[seat].spare)
+    - (before.accounts[seat].guaranteed + before.accounts[seat].spare)
+}
+
+// The guaranteed cycles that a seat may spend in the next tick.
+pub spec fn Scheduler.due(self, seat: Int) -> Int {
+  @allowances[seat] + min(@accounts[seat].carried, @hardware.catch_up_cycles)
+}
+
+// Over a tick, a seat's guaranteed cycles are just what its game could use of those that were due.
+// No other seat comes into it.
+pub spec fn has_had_its_due(before: Scheduler, after: Scheduler, seat: Int, bank: Bank) -> Bool {
+  after.accounts[seat].guaranteed - before.accounts[seat].guaranteed
+    == cycles_run(bank, before.due(seat))
+}
+
 // Over a tick, a seat's allowance is either spent or carried. If its game still wants cycles, it
 // has had all that it was due, short of an instruction that didn't fit.
 pub spec fn is_served(before: Scheduler, after: Scheduler, seat: Int, wants_more: Bool) -> Bool {
-  allowance = before.allowances[seat]
-  credit = before.accounts[seat].carried + allowance
-  due = min(credit, allowance + before.hardware.catch_up_cycles)
+  credit = before.accounts[seat].carried + before.allowances[seat]
   received = after.accounts[seat].guaranteed - before.accounts[seat].guaranteed
   after.accounts[seat].carried == credit - received
-    and (not wants_more or due - received < longest_instruction)
+    and (not wants_more or before.due(seat) - received < longest_instruction)
 }
 
 // Over a tick, a seat has had spare cycles only if all those ahead of it have stopped working.
@@ -231,19 +272,4 @@ spec fn is_too_few(cycles: Int, hardware: Hardware) -> Bool {
 
 spec fn place_in_line(seat: Int, first_due: Int, seats: Int) -> Int {
   if seat >= first_due { seat - first_due } else { seat - first_due + seats }
-}
-
-// A bank is as it was, or as its own program would have left it on a processor of its own.
-pub spec fn ran_alone(before: Bank, after: Bank) -> Bool {
-  identical(after, before) or any budget: Size { identical(after, after_running(before, budget)) }
-}
-
-// The same, over both rounds of a tick.
-pub spec fn ran_alone_twice(before: Bank, after: Bank) -> Bool {
-  any halfway: Bank { ran_alone(before, halfway) and ran_alone(halfway, after) }
-}
-
-fn after_running(take bank: Bank, budget: Size) -> Bank {
-  _ = bank.run(budget)
-  bank
 }

@@ -10,6 +10,7 @@ must only panic explicitly
 
 import cost
 import ./pad { Pad }
+import ./plain_processor { after_running, cycles_run }
 import ./processor { Bank, memory_size }
 import ./scheduler { Scheduler }
 import ./tile_unit
@@ -166,13 +167,9 @@ pub fn Board.tick(edit self) {
   // An announcement stops everything, and nothing else does.
   claim if before.is_frozen { identical(self, before) } else { @ticks() == before.ticks() + 1 }
 
-  // Apart from being woken and given its buttons, a game is changed only by its own program.
-  claim every seat, bank in @banks {
-    any alone: Bank {
-      scheduler.ran_alone_twice(before.banks[seat], alone)
-        and identical(bank, Bank { ..alone, state: bank.state, buttons: bank.buttons })
-    }
-  }
+  // A game runs its own program for just the cycles that it's charged. Then it may take its turn,
+  // and nothing else happens to its bank, its screen or its pad.
+  claim every seat in 0..@banks.size { @has_played(before, seat) }
 
   // Every seat gets its guaranteed cycles, and the board spends no more than it has.
   claim @scheduler.allowances == before.scheduler.allowances
@@ -180,6 +177,7 @@ pub fn Board.tick(edit self) {
   claim if not before.is_frozen {
     every seat in 0..@banks.size {
       scheduler.is_served(before.scheduler, @scheduler, seat, @is_unfinished(before, seat))
+        and scheduler.has_had_its_due(before.scheduler, @scheduler, seat, before.banks[seat])
     }
   }
 
@@ -341,6 +339,39 @@ spec fn Board.ticks(self) -> Int { @frames * @scheduler.hardware.ticks_per_frame
 spec fn Board.ticks_to_turn(self, seat: Int) -> Int {
   wait = @turns[seat] - @ticks_done
   if wait >= 0 { wait } else { wait + @scheduler.hardware.ticks_per_frame }
+}
+
+// All that a tick does to a seat. Of the other seats, it depends only on the cycles that they
+// leave.
+spec fn Board.has_played(self, before: Board, seat: Int) -> Bool {
+  cycles = scheduler.charged(before.scheduler, @scheduler, seat)
+  ran = after_running(before.banks[seat], cycles)
+  has_turn = not before.is_frozen and before.ticks_to_turn(seat) == 0
+  is_drawn = has_turn and ran.state is :ready
+  buttons = before.pads[seat]
+  screen = before.screens[seat]
+
+  cycles_run(before.banks[seat], cycles) == cycles
+    and @screens[seat].frames_drawn == screen.frames_drawn + Int(is_drawn)
+    and @screens[seat].frames_missed == screen.frames_missed + Int(has_turn and not is_drawn)
+    and if is_drawn {
+      identical(@banks[seat], Bank {
+        ..ran,
+        state: :working,
+        buttons: buttons.held | buttons.unseen_presses,
+      })
+        and @pads[seat] == Pad { held: buttons.held }
+        and @screens[seat].picture == redrawn(screen.picture, ran.memory)
+    } else {
+      identical(@banks[seat], ran)
+        and @pads[seat] == buttons
+        and @screens[seat].picture == screen.picture
+    }
+}
+
+fn redrawn(take picture: Picture, memory: processor.Memory) -> Picture {
+  tile_unit.draw(memory, edit picture)
+  picture
 }
 
 // Whether a game is still working on the frame that it was working on before.
