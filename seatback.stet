@@ -361,17 +361,12 @@ spec fn Board.has_played(self, before: Board, seat: Int) -> Bool {
         buttons: buttons.held | buttons.unseen_presses,
       })
         and @pads[seat] == Pad { held: buttons.held }
-        and @screens[seat].picture == redrawn(screen.picture, ran.memory)
+        and @screens[seat].picture.shows(ran.memory)
     } else {
       identical(@banks[seat], ran)
         and @pads[seat] == buttons
         and @screens[seat].picture == screen.picture
     }
-}
-
-fn redrawn(take picture: Picture, memory: processor.Memory) -> Picture {
-  tile_unit.draw(memory, edit picture)
-  picture
 }
 
 // Whether a game is still working on the frame that it was working on before.

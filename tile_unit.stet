@@ -6,6 +6,7 @@
 // vector.
 
 import cost
+import ./plain_tile_unit { color_from_sprite, map_color, sprite_color, tile_color }
 import ./processor { Memory }
 
 pub const screen_width = 128
@@ -47,13 +48,20 @@ pub fn Picture.blank() -> Picture { Picture { strips: [[0; screen_height]; strip
 pub fn Picture.color_at(self, x: Int, y: Int) -> Color {
   require 0 <= x < screen_width, 0 <= y < screen_height
 
-  Int((@strips[x / 8][y] >> (x % 8 * 4)) & 15)
+  pixel(@strips[x / 8][y], x % 8)
+}
+
+fn pixel(pixels: u32, x: Int) -> Color {
+  require 0 <= x < 8
+
+  Int((pixels >> (x * 4)) & 15)
 }
 
 // The most work that a screen takes, as `cost.steps` counts it.
 pub const draw_steps = 4400
 
 internal fn draw(memory: Memory, edit picture: Picture) {
+  claim picture.shows(memory)
   claim never panics
   claim cost.steps() <= draw_steps
   claim never allocates
@@ -63,75 +71,237 @@ internal fn draw(memory: Memory, edit picture: Picture) {
 
   // The first sprite is drawn last, so it's in front.
   for sprite in reverse 0..sprite_count {
-    at = sprites_address + 4 * sprite
-    draw_sprite(memory, memory[at], memory[at + 1], memory[at + 2], memory[at + 3], edit picture)
+    invariant every x in 0..screen_width {
+      every y in 0..screen_height {
+        picture.color_at(x, y) == color_from_sprite(memory, sprite, x, y)
+      }
+    }
+
+    draw_sprite(memory, sprite, edit picture)
   }
 }
 
 simd fn draw_map(memory: Memory, edit picture: Picture) {
+  claim every x in 0..screen_width {
+    every y in 0..screen_height { picture.color_at(x, y) == map_color(memory, x, y) }
+  }
+
   scroll_x = Int(memory[scroll_x_address])
   scroll_y = Int(memory[scroll_y_address])
-  shift = scroll_x % 8 * 4
   skipped_lines = scroll_y % 8
 
   // A scrolled screen crosses one more column and row of tiles than it has room for.
   var columns = [[u32(0); screen_height + 8]; strip_count + 1]
   for row in 0..screen_height / 8 + 1 {
+    invariant every c in 0..strip_count + 1 {
+      every y in 0..row * 8 { columns[c][y] == map_line(memory, c, y) }
+    }
+
     row_address = map_address + (scroll_y / 8 + row) % map_rows * map_columns
     for column in 0..strip_count + 1 {
+      invariant every c in 0..strip_count + 1 {
+        every y in 0..row * 8 + 8 {
+          if y < row * 8 or c < column { columns[c][y] == map_line(memory, c, y) }
+        }
+      }
+
       tile = memory[row_address + (scroll_x / 8 + column) % map_columns]
       for line in 0..8 {
+        invariant every c in 0..strip_count + 1 {
+          every y in 0..row * 8 + 8 {
+            if y < row * 8 or c < column or (c == column and y < row * 8 + line) {
+              columns[c][y] == map_line(memory, c, y)
+            }
+          }
+        }
+
         columns[column][row * 8 + line] = tile_line(memory, tile, line)
       }
     }
   }
 
   for strip in 0..strip_count {
+    invariant every s in 0..strip {
+      every down in 0..screen_height { picture.strips[s][down] == map_strip(memory, s, down) }
+    }
+
     for y in 0..screen_height {
+      invariant every s in 0..strip + 1 {
+        every down in 0..screen_height {
+          if s < strip or down < y { picture.strips[s][down] == map_strip(memory, s, down) }
+        }
+      }
+
       left = columns[strip][skipped_lines + y]
       right = columns[strip + 1][skipped_lines + y]
-
-      // The left shift is in two parts because it's 32 when the map isn't scrolled.
-      picture.strips[strip][y] = (left >> shift) | ((right <<% 1) <<% (31 - shift))
+      picture.strips[strip][y] = scrolled(left, right, scroll_x % 8)
     }
+  }
+
+  prove every x in 0..screen_width {
+    every y in 0..screen_height {
+      pixel(map_strip(memory, x / 8, y), x % 8) == map_color(memory, x, y)
+    }
+  } by {
+    strips_show_the_map(memory, x, y)
   }
 }
 
-fn draw_sprite(memory: Memory, x: u8, y: u8, tile: u8, flips: u8, edit picture: Picture) {
+// Eight of two words' sixteen pixels, after skipping the first few.
+inline fn scrolled(left: u32, right: u32, skipped: Int) -> u32 {
+  require 0 <= skipped < 8
+  claim every x in 0..8 {
+    pixel(result, x)
+      == if x + skipped < 8 { pixel(left, x + skipped) } else { pixel(right, x + skipped - 8) }
+  } by {
+    cases skipped
+  }
+
+  // The left shift is in two parts because it's 32 when the map isn't scrolled.
+  shift = skipped * 4
+  (left >> shift) | ((right <<% 1) <<% (31 - shift))
+}
+
+fn draw_sprite(memory: Memory, sprite: Int, edit picture: Picture) {
+  require 0 <= sprite < sprite_count
+  claim every x in 0..screen_width {
+    every y in 0..screen_height {
+      picture.color_at(x, y)
+        == over(sprite_color(memory, sprite, x, y), (old picture).color_at(x, y))
+    }
+  }
+
+  at = sprites_address + 4 * sprite
+  (x, y, tile, flips) = (memory[at], memory[at + 1], memory[at + 2], memory[at + 3])
   if x == 0 or x >= screen_width + 8 { return }
 
   // The sprite straddles this strip and the one before.
   right = Int(x) / 8
-  shift = Int(x) % 8 * 4
   top = Int(y) - 8
   for screen_y in max(top, 0)..min(top + 8, screen_height) {
-    line = screen_y - top
-    word = tile_line(memory, tile, if flips & flip_y == 0 { line } else { 7 - line })
-    pixels = u64(if flips & flip_x == 0 { word } else { mirrored(word) }) <<% shift
-    if right > 0 {
-      overlay(edit picture.strips[right - 1][screen_y], u32.wrap(pixels))
+    invariant every across in 0..screen_width {
+      every down in 0..screen_height {
+        color = if down < screen_y { sprite_color(memory, sprite, across, down) } else { 0 }
+        picture.color_at(across, down) == over(color, (old picture).color_at(across, down))
+      }
     }
 
-    if right < strip_count {
-      overlay(edit picture.strips[right][screen_y], u32(pixels >> 32))
+    line = screen_y - top
+    word = tile_line(memory, tile, if flips & flip_y == 0 { line } else { 7 - line })
+    pixels = if flips & flip_x == 0 { word } else { mirrored(word) }
+    (left_part, right_part) = straddling(pixels, Int(x) % 8)
+    prove every i in 0..8 {
+      pixel(pixels, i) == tile_color(
+        memory,
+        tile,
+        if flips % 2 == 1 { 7 - i } else { i },
+        if flips / 2 % 2 == 1 { 7 - line } else { line },
+      )
     }
+
+    prove every across in 0..screen_width {
+      sprite_color(memory, sprite, across, screen_y)
+        == if across / 8 == right - 1 {
+          pixel(left_part, across % 8)
+        } else if across / 8 == right {
+          pixel(right_part, across % 8)
+        } else {
+          0
+        }
+    }
+
+    if right > 0 { overlay(edit picture.strips[right - 1][screen_y], left_part) }
+
+    if right < strip_count { overlay(edit picture.strips[right][screen_y], right_part) }
   }
+}
+
+// Moves eight pixels to the right, so that they lie across two words.
+inline fn straddling(pixels: u32, offset: Int) -> (u32, u32) {
+  require 0 <= offset < 8
+  claim every x in 0..8 {
+    if x < offset {
+      pixel(result.0, x) == 0 and pixel(result.1, x) == pixel(pixels, x + 8 - offset)
+    } else {
+      pixel(result.0, x) == pixel(pixels, x - offset) and pixel(result.1, x) == 0
+    }
+  } by {
+    cases offset
+  }
+
+  both = u64(pixels) <<% (offset * 4)
+  (u32.wrap(both), u32(both >> 32))
 }
 
 inline fn tile_line(memory: Memory, tile: u8, line: Int) -> u32 {
   require 0 <= line < 8
+  claim every x in 0..8 { pixel(result, x) == tile_color(memory, tile, x, line) }
 
   memory.load_le32(tiles_address + Int(tile) * tile_bytes + line * 4)
 }
 
 fn mirrored(pixels: u32) -> u32 {
+  claim every x in 0..8 { pixel(result, x) == pixel(pixels, 7 - x) }
+
   swapped = pixels.swap_bytes()
   ((swapped & 0x0f0f_0f0f) <<% 4) | ((swapped >> 4) & 0x0f0f_0f0f)
 }
 
 // Draws the pixels that aren't transparent.
 fn overlay(edit behind: u32, pixels: u32) {
+  claim every x in 0..8 {
+    pixel(behind, x) == over(pixel(pixels, x), pixel(old behind, x))
+  }
+
   pairs = pixels | (pixels >> 2)
   opaque = ((pairs | (pairs >> 1)) & 0x1111_1111) *% 15
   behind = (behind & ~opaque) | pixels
+}
+
+// The claims above are written in terms of these definitions.
+
+// Every pixel is as the plain tile unit would draw it from this memory.
+pub spec fn Picture.shows(self, memory: Memory) -> Bool {
+  every x in 0..screen_width {
+    every y in 0..screen_height { @color_at(x, y) == color_from_sprite(memory, 0, x, y) }
+  }
+}
+
+spec fn over(front: Int, behind: Int) -> Int {
+  if front != 0 { front } else { behind }
+}
+
+// A line of a tile, counting from the tile that's at the top left of the screen.
+spec fn map_line(memory: Memory, column: Int, y: Int) -> u32 {
+  require column >= 0, y >= 0
+
+  map_row = (memory[scroll_y_address] / 8 + y / 8) % map_rows
+  map_column = (memory[scroll_x_address] / 8 + column) % map_columns
+  tile_line(memory, memory[map_address + map_row * map_columns + map_column], y % 8)
+}
+
+// A line of one of the screen's strips, before any sprite is drawn.
+spec fn map_strip(memory: Memory, strip: Int, y: Int) -> u32 {
+  require strip >= 0, y >= 0
+
+  line = memory[scroll_y_address] % 8 + y
+  scrolled(
+    map_line(memory, strip, line),
+    map_line(memory, strip + 1, line),
+    memory[scroll_x_address] % 8,
+  )
+}
+
+proof fn strips_show_the_map(memory: Memory, x: Int, y: Int) {
+  require 0 <= x < screen_width, 0 <= y < screen_height
+  claim pixel(map_strip(memory, x / 8, y), x % 8) == map_color(memory, x, y)
+
+  across = memory[scroll_x_address] % 8 + x
+  down = memory[scroll_y_address] % 8 + y
+  prove pixel(map_strip(memory, x / 8, y), x % 8)
+    == pixel(map_line(memory, across / 8, down), across % 8)
+  prove (x + memory[scroll_x_address]) % 256 / 8 == (memory[scroll_x_address] / 8 + across / 8) % 32
+  prove (y + memory[scroll_y_address]) % 128 / 8 == (memory[scroll_y_address] / 8 + down / 8) % 16
+  prove (x + memory[scroll_x_address]) % 256 % 8 == across % 8
+  prove (y + memory[scroll_y_address]) % 128 % 8 == down % 8
 }

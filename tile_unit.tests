@@ -1,4 +1,5 @@
 import random
+import ./plain_tile_unit
 import ./processor { memory_size }
 
 fn drawn(memory: Memory) -> Picture {
@@ -33,29 +34,6 @@ test "the first sprite is in front, and the second shows through its color 0" {
   expect picture.color_at(10, 20) == 9 and picture.color_at(9, 20) == 0
 }
 
-// A plain tile unit, which works out one pixel at a time.
-
-fn plain_tile_color(memory: Memory, tile: u8, x: Int, y: Int) -> Int {
-  pair = Int(memory[0x2000 + 32 * Int(tile) + 4 * y + x / 2])
-  if x % 2 == 0 { pair % 16 } else { pair / 16 }
-}
-
-fn plain_color(memory: Memory, x: Int, y: Int) -> Int {
-  for at in 0x1e00..0x1e80 by 4 {
-    across = x + 8 - Int(memory[at])
-    down = y + 8 - Int(memory[at + 1])
-    if not (0 <= across < 8 and 0 <= down < 8) { continue }
-    tile_x = if memory[at + 3] % 2 == 1 { 7 - across } else { across }
-    tile_y = if memory[at + 3] / 2 % 2 == 1 { 7 - down } else { down }
-    color = plain_tile_color(memory, memory[at + 2], tile_x, tile_y)
-    if color != 0 { return color }
-  }
-
-  map_x = (x + Int(memory[0x1e80])) % 256
-  map_y = (y + Int(memory[0x1e81])) % 128
-  plain_tile_color(memory, memory[0x1c00 + map_y / 8 * 32 + map_x / 8], map_x % 8, map_y % 8)
-}
-
 test "any memory is drawn as the plain tile unit draws it" {
   var rng = random.new(1), memory = [u8(0); memory_size], picture = Picture.blank()
 
@@ -71,7 +49,9 @@ test "any memory is drawn as the plain tile unit draws it" {
 
     draw(memory, edit picture)
     for y in 0..96 {
-      for x in 0..128 { expect picture.color_at(x, y) == plain_color(memory, x, y) }
+      for x in 0..128 {
+        expect picture.color_at(x, y) == plain_tile_unit.color_at(memory, x, y)
+      }
     }
   }
 }
