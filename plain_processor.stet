@@ -25,6 +25,11 @@ pub spec fn ran_for(before: Bank, after: Bank, cycles: Int) -> Bool {
   cycles_run(before, cycles) == cycles and identical(after, after_running(before, cycles))
 }
 
+// Whether a game would be ready with its frame after this many cycles.
+pub spec fn can_finish(bank: Bank, budget: Int) -> Bool {
+  after_running(bank, budget).state is :ready
+}
+
 // The bank after one instruction.
 pub fn stepped(take bank: Bank) -> Bank {
   claim never panics
@@ -126,4 +131,23 @@ pub proof fn runs_add_up(bank: Bank, first: Int, second: Int) {
   if first > 0 {
     runs_add_up(stepped(bank), first - next_cycles(bank), second)
   }
+}
+
+pub proof fn enough_cycles_finish(bank: Bank, budget: Int, cycles: Int) {
+  require can_finish(bank, budget), cycles >= cycles_run(bank, budget)
+  decreases budget
+  claim can_finish(bank, cycles)
+
+  if bank.state is :working {
+    enough_cycles_finish(stepped(bank), budget - next_cycles(bank), cycles - next_cycles(bank))
+  }
+}
+
+pub proof fn the_rest_finishes(bank: Bank, budget: Int, first: Int, rest: Int) {
+  require can_finish(bank, budget), cycles_run(bank, first) == first
+  require rest >= 0, first + rest >= budget
+  claim can_finish(after_running(bank, first), rest)
+
+  enough_cycles_finish(bank, budget, first + rest)
+  runs_add_up(bank, first, rest)
 }

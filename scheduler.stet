@@ -227,11 +227,12 @@ pub spec fn Scheduler.due(self, seat: Int) -> Int {
   @allowances[seat] + min(@accounts[seat].carried, @hardware.catch_up_cycles)
 }
 
-// Over a tick, a seat's guaranteed cycles are just what its game could use of those that were due.
-// No other seat comes into it.
+// Over a tick, a seat's guaranteed cycles are just what its game could use of those that were due,
+// whatever the other seats do. Any spare cycles come on top.
 pub spec fn has_had_its_due(before: Scheduler, after: Scheduler, seat: Int, bank: Bank) -> Bool {
   after.accounts[seat].guaranteed - before.accounts[seat].guaranteed
-    == cycles_run(bank, before.due(seat))
+      == cycles_run(bank, before.due(seat))
+    and after.accounts[seat].spare >= before.accounts[seat].spare
 }
 
 // Over a tick, a seat's allowance is either spent or carried. If its game still wants cycles, it

@@ -10,7 +10,7 @@ must only panic explicitly
 
 import cost
 import ./pad { Pad }
-import ./plain_processor { after_running, cycles_run }
+import ./plain_processor { after_running, can_finish, cycles_run }
 import ./processor { Bank, memory_size }
 import ./scheduler { Scheduler }
 import ./tile_unit
@@ -184,6 +184,9 @@ pub fn Board.tick(edit self) {
   claim @scheduler.cycles_spent() - before.scheduler.cycles_spent()
     <= @scheduler.hardware.cycles_per_tick
 
+  // A game whose guaranteed cycles are enough to finish its frame doesn't miss it.
+  claim every seat in 0..@banks.size { @is_kept_on_time(before, seat) }
+
   // No seat gets a spare cycle while one whose frame is due sooner is left unfinished.
   claim every urgent in 0..@banks.size {
     every other in 0..@banks.size {
@@ -224,6 +227,10 @@ pub fn Board.tick(edit self) {
     @turns_done = 0
     @frames += 1
   }
+
+  prove every each in 0..@banks.size { @is_kept_on_time(before, each) } by {
+    being_served_keeps_a_seat_on_time(before, self, each)
+  }
 }
 
 // A game that isn't ready may be halfway through changing its tiles, so its last picture stays up.
@@ -244,7 +251,52 @@ fn take_turn(edit bank: Bank, edit screen: Screen, edit buttons: Pad) {
 
 // Runs a frame's worth of ticks, in which every seat has one turn unless the board is frozen.
 pub fn Board.run_frame(edit self) {
-  for _ in 0..@scheduler.hardware.ticks_per_frame { @tick() }
+  spec before = old self
+  claim if before.is_frozen {
+    identical(self, before)
+  } else {
+    not @is_frozen and @frames == before.frames + 1 and @ticks_done == before.ticks_done
+  }
+
+  // Whatever its neighbors do, a game's frame is drawn if it fits in its allowances until its turn.
+  claim every seat in 0..@banks.size {
+    allowances = before.allowance(seat) * (before.ticks_to_turn(seat) + 1)
+    if not before.is_frozen and can_finish(before.banks[seat], allowances) {
+      @report(seat).frames_drawn == before.report(seat).frames_drawn + 1
+    }
+  }
+
+  prove every seat in 0..@banks.size {
+    if can_finish(@banks[seat], @allowance(seat) * (@ticks_to_turn(seat) + 1)) { @is_on_time(seat) }
+  } by {
+    plain_processor.enough_cycles_finish(
+      @banks[seat],
+      @allowance(seat) * (@ticks_to_turn(seat) + 1),
+      @cycles_to_turn(seat),
+    )
+  }
+
+  for done in 0..@scheduler.hardware.ticks_per_frame {
+    invariant @banks.size == before.banks.size and @scheduler.hardware == before.scheduler.hardware
+    invariant @turns == before.turns
+    invariant if before.is_frozen {
+      identical(self, before)
+    } else {
+      not @is_frozen and @ticks() == before.ticks() + done
+    }
+
+    invariant every seat in 0..@banks.size {
+      drawn = @screens[seat].frames_drawn - before.screens[seat].frames_drawn
+      drawn >= 0
+        and @screens[seat].frames_missed >= before.screens[seat].frames_missed
+        and (not before.is_on_time(seat)
+          or drawn > 0
+          or (@is_on_time(seat)
+            and @screens[seat].frames_missed == before.screens[seat].frames_missed))
+    }
+
+    @tick()
+  }
 }
 
 // Freezes every game, and the tile unit's turns with them, until the announcement ends.
@@ -369,6 +421,22 @@ spec fn Board.has_played(self, before: Board, seat: Int) -> Bool {
     }
 }
 
+// The guaranteed cycles that a seat can count on before its next turn.
+spec fn Board.cycles_to_turn(self, seat: Int) -> Int {
+  @scheduler.due(seat) + @scheduler.allowances[seat] * @ticks_to_turn(seat)
+}
+
+spec fn Board.is_on_time(self, seat: Int) -> Bool {
+  can_finish(@banks[seat], @cycles_to_turn(seat))
+}
+
+// A game that was on time hasn't missed its frame, and is still on time unless that has been drawn.
+spec fn Board.is_kept_on_time(self, before: Board, seat: Int) -> Bool {
+  if not before.is_on_time(seat) { return true }
+  @screens[seat].frames_missed == before.screens[seat].frames_missed
+    and (@screens[seat].frames_drawn > before.screens[seat].frames_drawn or @is_on_time(seat))
+}
+
 // Whether a game is still working on the frame that it was working on before.
 spec fn Board.is_unfinished(self, before: Board, seat: Int) -> Bool {
   @banks[seat].state is :working
@@ -381,4 +449,36 @@ proof fn shares_add_up(hardware: Hardware, games: [Game], share: u32) {
       .sum(allowance => hardware.reserved_for(allowance))
     == games.sum(game => hardware.reserved_for(game.allowance else 0))
       + share * games.count(game => game.allowance is none)
+}
+
+proof fn being_served_keeps_a_seat_on_time(before: Board, after: Board, seat: Int) {
+  require 0 <= seat < before.banks.size, after.banks.size == before.banks.size, not before.is_frozen
+  require after.scheduler.allowances == before.scheduler.allowances
+  require after.scheduler.hardware == before.scheduler.hardware
+  require before.ticks_to_turn(seat) == 0
+    or after.ticks_to_turn(seat) == before.ticks_to_turn(seat) - 1
+  require after.has_played(before, seat)
+  require scheduler.is_served(
+    before.scheduler,
+    after.scheduler,
+    seat,
+    after.is_unfinished(before, seat),
+  )
+  require scheduler.has_had_its_due(before.scheduler, after.scheduler, seat, before.banks[seat])
+  claim after.is_kept_on_time(before, seat)
+
+  if before.is_on_time(seat) {
+    cycles = scheduler.charged(before.scheduler, after.scheduler, seat)
+    budget = before.cycles_to_turn(seat)
+    if before.ticks_to_turn(seat) == 0 {
+      plain_processor.enough_cycles_finish(before.banks[seat], budget, cycles)
+    } else {
+      plain_processor.the_rest_finishes(
+        before.banks[seat],
+        budget,
+        cycles,
+        max(budget - cycles, after.cycles_to_turn(seat)),
+      )
+    }
+  }
 }
