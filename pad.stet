@@ -57,5 +57,15 @@ pub fn Pad.latch(edit self) -> u8 {
   @held | replace(edit @unseen_presses, 0)
 }
 
-spec fn Pad.is_held(self, button: Button) -> Bool { @held & button.bit != 0 }
-spec fn Pad.is_tapped(self, button: Button) -> Bool { @unseen_presses & button.bit != 0 }
+// The claims are written in terms of these definitions.
+
+pub spec fn Pad.is_held(self, button: Button) -> Bool { @held & button.bit != 0 }
+pub spec fn Pad.is_tapped(self, button: Button) -> Bool { @unseen_presses & button.bit != 0 }
+
+pub spec fn Pad.differs_only_in(self, button: Button, before: Pad) -> Bool {
+  every other: Button {
+    if other != button {
+      @is_held(other) == before.is_held(other) and @is_tapped(other) == before.is_tapped(other)
+    }
+  }
+}

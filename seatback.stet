@@ -91,6 +91,13 @@ pub type Board {
     screen.frames_drawn + screen.frames_missed == @frames + (if seat < @turns_done { 1 } else { 0 })
   }
 
+  // During an announcement, no call changes anything but the pads, or whether it's still on.
+  claim every pub method {
+    if old @is_frozen {
+      identical(self, Board { ..old self, pads: @pads, is_frozen: @is_frozen })
+    }
+  }
+
 // Seats are numbered from 0, in the order of their games.
 pub fn Board.new(hardware: Hardware, games: [Game]) -> Board fails Refusal {
   // A row is refused only for a true reason, and every other row is accepted.
@@ -113,11 +120,13 @@ pub fn Board.new(hardware: Hardware, games: [Game]) -> Board fails Refusal {
       and not result.is_frozen
   }
 
-  // Each seat starts with its own program, and with nothing pressed.
+  // Each seat starts with its own program, and with nothing pressed, drawn or spent.
   claim if succeeds {
     every seat, game in games {
       identical(result.banks[seat], Bank { ..Bank(game.program), state: :ready })
         and result.pads[seat] == Pad {}
+        and result.screens[seat].picture == Picture.blank()
+        and result.scheduler.accounts[seat] == Account {}
     }
   }
 
@@ -316,6 +325,10 @@ pub fn Board.end_announcement(edit self) {
 pub fn Board.press(edit self, seat: Size, button: Button) {
   require seat < @seat_count()
   claim identical(self, Board { ..old self, pads: (old @pads).with_item_at(seat, @pads[seat]) })
+  claim @pads[seat].is_held(button) and @pads[seat].differs_only_in(button, (old @pads)[seat])
+  claim @pads[seat].is_tapped(button)
+    == ((old @pads)[seat].is_tapped(button)
+      or not (@is_frozen or (old @pads)[seat].is_held(button)))
 
   // A passenger who prods a frozen game shouldn't find that it has moved when it resumes.
   if @is_frozen { @pads[seat].hold(button) } else { @pads[seat].press(button) }
@@ -324,6 +337,8 @@ pub fn Board.press(edit self, seat: Size, button: Button) {
 pub fn Board.release(edit self, seat: Size, button: Button) {
   require seat < @seat_count()
   claim identical(self, Board { ..old self, pads: (old @pads).with_item_at(seat, @pads[seat]) })
+  claim not @pads[seat].is_held(button) and @pads[seat].differs_only_in(button, (old @pads)[seat])
+  claim @pads[seat].is_tapped(button) == (old @pads)[seat].is_tapped(button)
 
   @pads[seat].release(button)
 }
@@ -332,12 +347,19 @@ pub fn Board.seat_count(self) -> Size { @banks.size }
 
 pub fn Board.picture(self, seat: Size) -> read Picture {
   require seat < @seat_count()
+  claim result == @screens[seat].picture
 
   @screens[seat].picture
 }
 
 pub fn Board.report(self, seat: Size) -> Report {
   require seat < @seat_count()
+  claim result.frames_drawn == @screens[seat].frames_drawn
+  claim result.frames_drawn + result.frames_missed == @frames + Int(seat < @turns_done)
+  claim result.cycles == @scheduler.accounts[seat]
+  claim every fault: Fault {
+    (result.crash == fault) == (@banks[seat].state == :crashed(fault))
+  }
 
   Report {
     frames_drawn: @screens[seat].frames_drawn,
