@@ -2,6 +2,8 @@
 
 pub module
 
+must only panic explicitly
+
 import ./seatback { Board, Button, Fault, Game, Hardware, Refusal }
 
 // A button that's held down from one frame until just before another.
@@ -24,6 +26,10 @@ Crashed is Shown {
 
 // Seats the passengers on a new board, and returns it as it is after that many frames.
 pub fn play(hardware: Hardware, passengers: [Passenger], frames: Size) -> Board fails Refusal {
+  claim if succeeds {
+    result.seat_count() == passengers.size and result.frames == frames
+  }
+
   var board = Board(hardware, passengers.map(passenger => passenger.game))
   for frame in 0..frames {
     for seat, passenger in passengers {
@@ -50,16 +56,46 @@ fn Passenger.holds(self, button: Button, frame: Size) -> Bool {
 // refused or misses a frame. A longer row might happen to do better, but nobody could rely on it.
 pub fn measure(hardware: Hardware, passengers: [Passenger], frames: Size) -> Capacity
     fails Refusal | Crashed {
+  // No row up to the answer misses a single frame, or has a game that crashed.
+  claim if succeeds {
+    every seats in 1..=result.seats {
+      play_row(hardware, passengers, seats, frames) returns board
+        and not has_missed(board)
+        and not has_crashed(board)
+    }
+  }
+
+  // One more seat is too many, for the reason that's given.
+  claim if succeeds {
+    match result.limit {
+      :too_many_screens => result.seats == hardware.ticks_per_frame
+      :too_few_cycles =>
+        play_row(hardware, passengers, result.seats + 1, frames) fails :too_few_cycles
+      :missed_frames => play_row(hardware, passengers, result.seats + 1, frames) returns board
+        and has_missed(board)
+        and not has_crashed(board)
+    }
+  }
+
+  // It gives no answer only if there's no game, or one is too large or has crashed.
+  claim if fails Refusal(refusal) { refusal is :program_too_large(_) or passengers.is_empty() }
+  claim if fails Crashed { passenger, fault } {
+    any seats in 1..=hardware.ticks_per_frame {
+      play_row(hardware, passengers, seats, frames) returns board and any seat in 0..seats {
+        seat % passengers.size == passenger and board.report(seat).crash == fault
+      }
+    }
+  }
+
   if passengers.is_empty() { fail Refusal.no_seats }
 
   for seats in 0..Int(hardware.ticks_per_frame) {
-    row = List.filled_by(seats + 1, seat => passengers[seat % passengers.size])
-    board = play(hardware, row, frames) catch refusal {
+    board = play_row(hardware, passengers, seats + 1, frames) catch refusal {
       if refusal is :too_few_cycles { return Capacity { seats, limit: :too_few_cycles } }
       fail refusal
     }
 
-    reports = List.filled_by(row.size, seat => board.report(seat))
+    reports = List.filled_by(board.seat_count(), seat => board.report(seat))
     for seat, report in reports {
       if report.crash is some(fault) { fail Crashed { passenger: seat % passengers.size, fault } }
     }
@@ -70,4 +106,21 @@ pub fn measure(hardware: Hardware, passengers: [Passenger], frames: Size) -> Cap
   }
 
   Capacity { seats: hardware.ticks_per_frame, limit: :too_many_screens }
+}
+
+fn play_row(hardware: Hardware, passengers: [Passenger], seats: Size, frames: Size) -> Board
+    fails Refusal {
+  require not passengers.is_empty()
+
+  play(hardware, List.filled_by(seats, seat => passengers[seat % passengers.size]), frames)
+}
+
+// The claims above are written in terms of these definitions.
+
+spec fn has_missed(board: Board) -> Bool {
+  any seat in 0..board.seat_count() { board.report(seat).frames_missed != 0 }
+}
+
+spec fn has_crashed(board: Board) -> Bool {
+  any seat in 0..board.seat_count() { board.report(seat).crash is not none }
 }

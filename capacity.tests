@@ -21,6 +21,24 @@ test capacity_for {
   601 => Capacity { seats: 0, limit: :missed_frames }
 }
 
+test "a single missed frame is one too many" {
+  slow_start = playing(assembled("div r1, 1\n".repeat(80) + "frame: show\njump frame"))
+  expect play(small, [slow_start], 10).report(0).frames_missed == 1
+  expect measure(small, [slow_start], 10) == Capacity { seats: 0, limit: :missed_frames }
+}
+
+test "each row is played for just the frames that were asked for" {
+  stalls = playing(assembled("show\nshow\nagain: jump again"))
+  expect measure(small, [stalls], 3) == Capacity { seats: 6, limit: :too_many_screens }
+  expect measure(small, [stalls], 4) == Capacity { seats: 0, limit: :missed_frames }
+}
+
+test "a row goes back to its first passenger when it runs out" {
+  passengers =
+    [u32(30), 1].map(allowance => Passenger { game: Game { program: steady(3), allowance } })
+  expect measure(small, passengers, 10) == Capacity { seats: 4, limit: :too_few_cycles }
+}
+
 test "allowances can limit a row before any frame is missed" {
   passenger = Passenger { game: Game { program: steady(10), allowance: 40 } }
   expect measure(small, [passenger], 10) == Capacity { seats: 2, limit: :too_few_cycles }

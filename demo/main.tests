@@ -42,3 +42,11 @@ test "no game crashes or falls behind while its buttons are mashed" {
 
   expect board.report(0).frames_missed == 0
 }
+
+test "a 2 MHz board serves seven seats of life, as eight would miss just one frame" {
+  hardware = Hardware { cycles_per_tick: 1024 }
+  life = Passenger { game: Game { program: assemble(life_source) } }
+  eight = capacity.play(hardware, List.filled(8, life), 12)
+  expect List.filled_by(8, seat => eight.report(seat).frames_missed).max() == 1
+  expect capacity.measure(hardware, [life], 12).seats == 7
+}
