@@ -217,6 +217,7 @@ pub fn Board.tick(edit self) {
   claim cost.steps()
     <= @scheduler.game_cycles() - before.scheduler.game_cycles() + drawing + 4 * @banks.size
 
+  claim never panics except [count_frame, scheduler.add_cycles]
   claim never allocates
   claim terminates
 
@@ -234,7 +235,7 @@ pub fn Board.tick(edit self) {
   if @ticks_done == @scheduler.hardware.ticks_per_frame {
     @ticks_done = 0
     @turns_done = 0
-    @frames += 1
+    count_frame(edit @frames)
   }
 
   prove every each in 0..@banks.size { @is_kept_on_time(before, each) } by {
@@ -248,14 +249,18 @@ fn take_turn(edit bank: Bank, edit screen: Screen, edit buttons: Pad) {
   claim if old bank.state is not :ready { screen.picture == old screen.picture }
 
   if bank.state is not :ready {
-    screen.frames_missed += 1
+    count_frame(edit screen.frames_missed)
     return
   }
 
   tile_unit.draw(bank.memory, edit screen.picture)
-  screen.frames_drawn += 1
+  count_frame(edit screen.frames_drawn)
   bank.buttons = buttons.latch()
   bank.state = :working
+}
+
+fn count_frame(edit total: Size) {
+  total = Size.of(total + 1) else panic("a total of frames stays under 2^56")
 }
 
 // Runs a frame's worth of ticks, in which every seat has one turn unless the board is frozen.
