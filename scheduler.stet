@@ -71,6 +71,7 @@ pub fn Scheduler.run_tick(edit self, edit banks: [Bank], first_due: Size) {
     is_served(old self, self, seat, banks[seat].state is :working)
   }
 
+  claim 0 <= @switch.cycles - old @switch.cycles <= 2 * banks.size * @hardware.switch_cycles
   claim is_spare_in_order(old @accounts, @accounts, banks, first_due)
   claim if any bank in banks { bank.state is :working } { is_tick_used_up(old self, self) }
   claim every seat in 0..banks.size {
@@ -103,6 +104,7 @@ fn Scheduler.run_allowances(edit self, edit banks: [Bank]) -> Size {
   claim @hardware == old @hardware and @allowances == old @allowances
   claim result == @cycles_spent() - (old self).cycles_spent()
   claim result <= @hardware.cycles_per_tick
+  claim 0 <= @switch.cycles - old @switch.cycles <= banks.size * @hardware.switch_cycles
   claim cost.steps() <= @game_cycles() - (old self).game_cycles() + 2 * banks.size
   claim every seat in 0..banks.size {
     ran_for((old banks)[seat], banks[seat], charged(old self, self, seat))
@@ -137,6 +139,7 @@ fn Scheduler.run_spare(edit self, edit banks: [Bank], first_due: Size, spare: Si
   require banks.size == @accounts.size, first_due <= banks.size
   claim @hardware == old @hardware and @allowances == old @allowances
   claim @cycles_spent() - (old self).cycles_spent() <= spare
+  claim 0 <= @switch.cycles - old @switch.cycles <= banks.size * @hardware.switch_cycles
   claim cost.steps() <= @game_cycles() - (old self).game_cycles() + 2 * banks.size
   claim if any bank in banks { bank.state is :working } {
     is_too_few(spare - (@cycles_spent() - (old self).cycles_spent()), @hardware)

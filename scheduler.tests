@@ -51,3 +51,76 @@ test spare_cycles {
   2 => [130, 0, 33]
   3 => [164, 0, 0]
 }
+
+// A plain scheduler, written from README.md, for the exact figures that the claims only limit: the
+// spare cycles and the switches.
+type PlainScheduler { accounts: List<Account>, selected: Int = 0, switches: Int = 0 }
+
+fn PlainScheduler.run_tick(
+  edit self,
+  hardware: Hardware,
+  allowances: [u32],
+  edit banks: [Bank],
+  first_due: Int,
+) {
+  var left = Int(hardware.cycles_per_tick)
+  for visit in 0..2 * banks.size {
+    is_spare = visit >= banks.size
+    seat = if is_spare { (first_due + visit) % banks.size } else { visit }
+    edit account = @accounts[seat]
+    if not is_spare { account.carried += allowances[seat] }
+    if banks[seat].state != :working { continue }
+    if seat != @selected {
+      if left <= hardware.switch_cycles { return }
+      left -= hardware.switch_cycles
+      @selected = seat
+      @switches += 1
+    }
+
+    if is_spare {
+      used = banks[seat].run(left)
+      left -= used
+      account.spare += used
+      if banks[seat].state == :working { return }
+    } else {
+      used = banks[seat].run(min(account.carried, allowances[seat] + hardware.catch_up_cycles))
+      left -= used
+      account.guaranteed += used
+      account.carried -= used
+    }
+  }
+}
+
+type FewCycles = u32 where it <= 20
+data Load { allowance: FewCycles, frame_cycles: u8 }
+type Loads = List<Load> where 1 <= it.size <= 5
+
+test "every cycle goes where the plain scheduler sends it" (
+  loads: Loads,
+  switch_cycles: FewCycles,
+  extra_catch_up: FewCycles,
+  unreserved: FewCycles,
+) {
+  allowances = loads.map(load => u32(load.allowance))
+  catch_up_cycles = 7 + extra_catch_up
+  reserved = allowances.sum(allowance => Int(allowance + catch_up_cycles + switch_cycles))
+  hardware = Hardware {
+    cycles_per_tick: u32(reserved + unreserved),
+    switch_cycles,
+    catch_up_cycles,
+  }
+
+  var scheduler = Scheduler.new(hardware, allowances) else panic("the test's allowances fit")
+  var plain = PlainScheduler { accounts: List.filled(loads.size, Account {}) }
+  var banks = banks_of(loads.map(load => steady(3 + Int(load.frame_cycles))))
+  for tick in 0..30 {
+    first_due = tick % (loads.size + 1)
+    var plain_banks = copy banks
+    plain.run_tick(hardware, allowances, edit plain_banks, first_due)
+    scheduler.run_tick(edit banks, first_due)
+    expect scheduler.accounts == plain.accounts and banks == plain_banks
+    expect scheduler.switch.cycles == plain.switches * switch_cycles
+
+    if edit banks.get(first_due) is some(bank) and bank.state == :ready { bank.state = :working }
+  }
+}

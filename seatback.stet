@@ -211,6 +211,11 @@ pub fn Board.tick(edit self) {
     scheduler.is_tick_used_up(before.scheduler, @scheduler)
   }
 
+  // Nor can it write cycles off as switching: a seat is selected at most once in each round.
+  claim 0
+    <= @switching_cycles() - before.switching_cycles()
+    <= 2 * @banks.size * @scheduler.hardware.switch_cycles
+
   // Switching seats copies no memory. A step is a pass of a loop, or 16 bytes that are copied, so a
   // seat's memory would take 1,024 of them, where this allows each seat 4.
   spec drawing = if before.turns.has(before.ticks_done) { tile_unit.draw_steps } else { 0 }
