@@ -15,6 +15,22 @@ test assemble {
   ".pixels 12.....f"                    => [0x21, 0, 0, 0xf0]
 }
 
+test "each instruction has its own opcode" {
+  lines = "set add sub and or xor shl shr mul div mod load store loadw storew".words()
+      .map(word => "{word} r1, 2")
+    + ["jump 0", "call r1, 0"]
+    + "jeq jne jlt jge".words().map(word => "{word} r1, r2, 0")
+    + ["buttons r1", "show"]
+  for index, line in lines { expect assemble(line)[0] == index + 1 }
+}
+
+test "the built-in names are those of the hardware" {
+  expect assemble(".word map, sprites, scroll_x, scroll_y, tiles, flip_x, flip_y")
+    == assemble(".word 0x1c00, 0x1e00, 0x1e80, 0x1e81, 0x2000, 1, 2")
+  expect assemble(".byte button_up, button_down, button_left, button_right, button_a, button_b")
+    == [1, 2, 4, 8, 16, 32]
+}
+
 fn mistake_in(source: Str) -> Mistake? {
   _ = assemble(source) catch e { return e.mistake }
   none
@@ -41,6 +57,11 @@ test mistake_in {
   ".fill 3"                    => :bad_operands
   "set r1, 65536"              => :out_of_range
   ".byte 256"                  => :out_of_range
+  ".byte -128"                 => none
+  ".byte -129"                 => :out_of_range
+  ".word -32768, 65535"        => none
+  ".word -32769"               => :out_of_range
+  "n = 0x7fffffffffffffff + 1" => :out_of_range
   ".fill -1, 0"                => :out_of_range
   "n = 0x7fffffffffffffff * 2" => :out_of_range
   ".org 0x3ffc\nshow"          => none

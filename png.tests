@@ -19,3 +19,12 @@ test "pictures are laid out in rows, inside a border" {
   expect pixels[104 * 269..][..8] == [0, 5, 5, 5, 5, 9, 10, 0]
   expect file.last_items(8) == ['I', 'E', 'N', 'D', 0xae, 0x42, 0x60, 0x82]
 }
+
+// The expected file was put together from the PNG standard, with Python's zlib.
+test "a whole file is what another writer makes of the same picture" {
+  var board =
+    Board(Hardware {}, [Game { program: assembled(".org tiles\n.pixels 01234567, 89abcdef") }])
+  board.tick()
+  file = encode([board.picture(0)], columns: each(1, 3))
+  expect file.size == 14376 and adler32(file) == 0x9dfeac1b
+}

@@ -221,7 +221,18 @@ test "after an announcement, a game sees the buttons that are down by then" {
   expect board.memory(0)[0x100..0x102] == [4, 8]
 }
 
-// The claims are about the accounts, so this ties the accounts to the instructions that ran.
+test "announcements don't nest, and a tap from before one is still seen after it" {
+  var board = board_of([recorder(1)])
+  board.press(0, :b)
+  board.release(0, :b)
+  board.begin_announcement()
+  board.begin_announcement()
+  board.run_frames(3)
+  board.end_announcement()
+  board.run_frames(2)
+  expect board.frames == 2 and board.memory(0)[0x100..0x102] == [32, 0]
+}
+
 test "a seat is charged for just the cycles that it ran" (neighbors: Neighbors, ticks: u8) {
   var board = board_of([assembled("again: add r1, 1\njump again")] + neighbors.map(program_of))
   for _ in 0..ticks { board.tick() }
