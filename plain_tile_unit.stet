@@ -8,8 +8,6 @@ pub fn color_at(memory: Memory, x: Int, y: Int) -> Int {
   claim result == color_from_sprite(memory, 0, x, y)
 
   for sprite in 0..32 {
-    invariant color_from_sprite(memory, sprite, x, y) == color_from_sprite(memory, 0, x, y)
-
     color = sprite_color(memory, sprite, x, y)
     if color != 0 { return color }
   }

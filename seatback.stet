@@ -296,8 +296,6 @@ pub fn Board.run_frame(edit self) {
   }
 
   for done in 0..@scheduler.hardware.ticks_per_frame {
-    invariant @banks.size == before.banks.size and @scheduler.hardware == before.scheduler.hardware
-    invariant @turns == before.turns
     invariant if before.is_frozen {
       identical(self, before)
     } else {

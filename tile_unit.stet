@@ -93,18 +93,8 @@ simd fn draw_map(memory: Memory, edit picture: Picture) {
   // A scrolled screen crosses one more column and row of tiles than it has room for.
   var columns = [[u32(0); screen_height + 8]; strip_count + 1]
   for row in 0..screen_height / 8 + 1 {
-    invariant every c in 0..strip_count + 1 {
-      every y in 0..row * 8 { columns[c][y] == map_line(memory, c, y) }
-    }
-
     row_address = map_address + (scroll_y / 8 + row) % map_rows * map_columns
     for column in 0..strip_count + 1 {
-      invariant every c in 0..strip_count + 1 {
-        every y in 0..row * 8 + 8 {
-          if y < row * 8 or c < column { columns[c][y] == map_line(memory, c, y) }
-        }
-      }
-
       tile = memory[row_address + (scroll_x / 8 + column) % map_columns]
       for line in 0..8 {
         invariant every c in 0..strip_count + 1 {
@@ -153,8 +143,6 @@ inline fn scrolled(left: u32, right: u32, skipped: Int) -> u32 {
   claim every x in 0..8 {
     pixel(result, x)
       == if x + skipped < 8 { pixel(left, x + skipped) } else { pixel(right, x + skipped - 8) }
-  } by {
-    cases skipped
   }
 
   // The left shift is in two parts because it's 32 when the map isn't scrolled.
@@ -199,17 +187,6 @@ fn draw_sprite(memory: Memory, sprite: Int, edit picture: Picture) {
       )
     }
 
-    prove every across in 0..screen_width {
-      sprite_color(memory, sprite, across, screen_y)
-        == if across / 8 == right - 1 {
-          pixel(left_part, across % 8)
-        } else if across / 8 == right {
-          pixel(right_part, across % 8)
-        } else {
-          0
-        }
-    }
-
     if right > 0 { overlay(edit picture.strips[right - 1][screen_y], left_part) }
 
     if right < strip_count { overlay(edit picture.strips[right][screen_y], right_part) }
@@ -225,8 +202,6 @@ inline fn straddling(pixels: u32, offset: Int) -> (u32, u32) {
     } else {
       pixel(result.0, x) == pixel(pixels, x - offset) and pixel(result.1, x) == 0
     }
-  } by {
-    cases offset
   }
 
   both = u64(pixels) <<% (offset * 4)
@@ -300,8 +275,4 @@ proof fn strips_show_the_map(memory: Memory, x: Int, y: Int) {
   down = memory[scroll_y_address] % 8 + y
   prove pixel(map_strip(memory, x / 8, y), x % 8)
     == pixel(map_line(memory, across / 8, down), across % 8)
-  prove (x + memory[scroll_x_address]) % 256 / 8 == (memory[scroll_x_address] / 8 + across / 8) % 32
-  prove (y + memory[scroll_y_address]) % 128 / 8 == (memory[scroll_y_address] / 8 + down / 8) % 16
-  prove (x + memory[scroll_x_address]) % 256 % 8 == across % 8
-  prove (y + memory[scroll_y_address]) % 128 % 8 == down % 8
 }
