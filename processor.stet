@@ -73,6 +73,8 @@ pub data Bank {
 // The program is the start of the bank's memory, and the rest is zero.
 pub fn Bank.new(program: [u8]) -> Bank {
   require program.size <= memory_size
+  claim every address in 0..memory_size { result.memory[address] == (program.get(address) else 0) }
+  claim result.registers.all(value => value == 0) and result.counter == 0 and result.buttons == 0
 
   var memory = [u8(0); memory_size]
   memory[..program.size].copy_from(program)
