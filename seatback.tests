@@ -29,6 +29,9 @@ fn counter(passes: Int) -> List<u8> {
     """)
 }
 
+expect Hardware {}
+  == Hardware { cycles_per_tick: 2048, ticks_per_frame: 32, switch_cycles: 2, catch_up_cycles: 16 }
+
 test "a row that the board can't serve is refused" {
   expect board_of([]) fails :no_seats
   expect board_of(List.filled(6, hog())) succeeds
@@ -83,6 +86,12 @@ test "a late game misses the frame, and its screen keeps the last finished pictu
 
   expect shown == [(0, 0), (0, 1), (1, 2), (1, 3), (2, 4)]
   expect board.report(0).frames_missed == 2 and board.report(1).frames_missed == 0
+}
+
+test "a game that's hundreds of frames late still gets to finish" {
+  var board = board_of([counter(60_000)])
+  board.run_frames(252)
+  expect board.report(0).frames_missed == 250 and board.picture(0).color_at(0, 0) == 1
 }
 
 test "a game that's alone can use every cycle of a frame, and no more" {
