@@ -28,10 +28,14 @@
 - A shift by 16 or more gives 0.
 - Spare cycles aren't charged to a seat's credit. If the nearest seat's next instruction doesn't fit
   in what's left, those few cycles go idle.
-- A seat with an allowance of 0 is guaranteed nothing, and runs on spare cycles alone.
+- A seat with an allowance of 0 is guaranteed nothing, and runs on spare cycles alone. A game that names
+  no allowance gets at least 1, or its row is refused.
 - A game's buttons change only when it starts a frame. A tap since its last frame shows for one.
-- A tap during an announcement is dropped. A button that's still down afterward counts.
+  Pressing a button that's already down isn't a tap.
+- A tap during an announcement is dropped. A button that's pressed during one counts if it's still
+  down when the game's next frame starts.
 - Announcements don't nest: one `end_announcement` resumes the board. Frozen ticks earn no allowance
   and count toward no frame.
 - `capacity.measure` stops at the first row that fails, even if a longer one might pass, and fails if
   a game crashes.
+- The first frame can't be missed, so `capacity.measure` needs at least two to see a slow game.

@@ -126,27 +126,62 @@ A screen is 128 by 96 pixels in 16 colors, drawn from these addresses:
 | `tiles` | 0x2000 | 256 tiles of 8 by 8 pixels, in 32 bytes each. A byte's low half is its left pixel. |
 
 ## What's proved
-For any programs and hardware, in every tick:
-- A seat's memory and registers change only as its own program would change them, running alone.
-  A button only reaches them if the program reads it.
-- Each seat's allowance is either spent or carried forward. A seat whose frame is still unfinished
-  was given all that step 1 owes it, short of one instruction.
+These hold for any programs, presses and hardware.
+
+**Each seat is on its own.**
+- A game starts with its own program. In a tick, its memory and registers change just as they would
+  on a processor of its own, in exactly the cycles that it's charged. Only its own instructions can
+  crash it.
+- If it's ready at its turn, every pixel of its picture is drawn from its own memory, and its buttons
+  come from its own pad. No tick changes its picture, buttons or pad otherwise.
+- A press or a release changes only that button of that seat. A press is a tap unless the button was
+  already down or an announcement is on, and a tap is kept until one frame has seen it.
+
+**It gets its cycles.**
+- Each seat's allowance is either spent or carried forward, and its game runs every instruction that
+  fits in what step 1 owes it.
+- A game that can finish its frame on its allowances until its turn doesn't miss that frame.
 - No seat gets a spare cycle while one whose turn comes sooner is left unfinished. While any frame is
   unfinished, the cycles that go idle are fewer than 8 or no more than a switch takes.
-- The cycles charged to games and switches never exceed the tick's.
-- During an announcement a tick changes nothing, and beginning or ending one changes nothing else.
-- Each seat has one turn in a frame, counted as either drawn or missed.
-- The tick ends and allocates nothing. It can panic only if a lifetime total passes 2^56.
+- The cycles charged to games and switches never exceed the tick's, and the charge for switching is
+  at most two switches for each seat.
+
+**An announcement freezes everything.** During one, a tick changes nothing, and other calls change
+only the pads. Beginning or ending one changes nothing else.
+
+**A switch doesn't copy a seat's memory.** A tick allocates nothing, and takes at most one step for
+each cycle that a game ran, 4 for each seat, and 4,400 if a seat has its turn. Copying one seat's
+memory would take 1,024. The scheduler changes nothing of its own but its accounts and its switch.
+
+**No game can hang or crash the board.** A tick ends, and can panic only if a lifetime total of cycles
+or frames passes 2^56.
+
+**The figures are honest.**
+- A row is refused only if it's empty, has more seats than a frame has ticks, has a program that's too
+  large, or doesn't fit in a tick with one cycle for each game that names no allowance. The reason
+  that's given is true. Such games get the largest equal share that fits.
+- Turns are spread evenly. Each seat has one in a frame, counted as drawn if its game was ready, and
+  as missed if not.
+- No row up to `capacity.measure`'s answer misses a frame or crashes in the frames that were played,
+  and a row with one more seat fails for the reason that's given.
+
+### Where the proofs stop
+- What an instruction does and costs, and what memory looks like on a screen, are defined by
+  plain_processor.stet and plain_tile_unit.stet. The real ones are proved to agree with those. That
+  they match the tables above rests on examples and on reading them.
+- Steps are Stet's model of work (`cost.steps`), and not a measure of the machine code. It doesn't
+  count assigning a value of up to 4 KiB, so a copy of just the registers could go unnoticed.
+- The claims on `capacity.measure` are about the boards that `capacity.play` returns. Those are proved
+  to have the right number of seats and frames. Which game and presses each seat gets is only tested.
 
 ## What's only tested
-- What each instruction does and costs, and what the tile unit draws, against plain versions.
-- That the cycles charged to a seat are those that it ran, and that a game which fits its allowance
-  never misses a frame.
-- Which rows are refused, the buttons that a game sees, the assembler, `capacity` and `png`.
+- The exact number of switches and spare cycles, against a plain scheduler.
+- That `memory`, `allowance` and `switching_cycles` return the right part of the board.
+- The default hardware, which bit each button is, the assembler, `png` and the demo's games.
 
-That a switch copies no memory isn't a claim: a switch only sets a seat's number, and the processor
-works on that bank where it lies. A seat number or a pixel that doesn't exist panics, and so does
-`png.encode` with no pictures or no columns.
+## What's checked at run time
+A seat number or a pixel that doesn't exist panics, and so does `png.encode` with no pictures or no
+columns.
 
 ## Speed
 bench/main.stet times it. On one x86-64 core, an emulated cycle takes about 2 ns and a screen about
