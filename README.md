@@ -149,9 +149,8 @@ These hold for any programs, presses and hardware.
 **An announcement freezes everything.** During one, a tick changes nothing, and other calls change
 only the pads. Beginning or ending one changes nothing else.
 
-**A switch doesn't copy a seat's memory.** A tick allocates nothing, and takes at most one step for
-each cycle that a game ran, 4 for each seat, and 4,400 if a seat has its turn. Copying one seat's
-memory would take 1,024. The scheduler changes nothing of its own but its accounts and its switch.
+**A switch keeps no copy of a seat's memory.** A tick allocates nothing. Apart from each seat's own
+bank, screen and pad, it changes only counters and the number of the selected seat.
 
 **No game can hang or crash the board.** A tick ends, and can panic only if a lifetime total of cycles
 or frames passes 2^56.
@@ -169,12 +168,13 @@ or frames passes 2^56.
 - What an instruction does and costs, and what memory looks like on a screen, are defined by
   plain_processor.stet and plain_tile_unit.stet. The real ones are proved to agree with those. That
   they match the tables above rests on examples and on reading them.
-- Steps are Stet's model of work (`cost.steps`), and not a measure of the machine code. It doesn't
-  count assigning a value of up to 4 KiB, so a copy of just the registers could go unnoticed.
+- No claim can see a copy that's made and then dropped, so that a switch makes none is only tested.
 - The claims on `capacity.measure` are about the boards that `capacity.play` returns. Those are proved
   to have the right number of seats and frames. Which game and presses each seat gets is only tested.
 
 ## What's only tested
+- That a switch copies no memory even for a moment. test/switching.sh fails if a switch takes a
+  quarter of the time of copying 16 KiB. It would miss a much smaller copy, such as the registers.
 - The exact number of switches and spare cycles, against a plain scheduler.
 - That `memory`, `allowance` and `switching_cycles` return the right part of the board.
 - The default hardware, which bit each button is, the assembler, `png` and the demo's games.

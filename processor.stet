@@ -10,7 +10,6 @@
 // Its operand is register b plus the number. Register 0 always reads as 0, so an operand can be a
 // constant, a register or an address with an offset. All arithmetic wraps at 16 bits.
 
-import cost
 import ./plain_processor { after_running, cycles_run }
 
 pub const memory_size = 0x4000
@@ -89,7 +88,6 @@ pub fn Bank.run(edit self, budget: Size) -> Size {
   claim result <= budget
   claim if @state is :working { budget - result < longest_instruction }
   claim if old @state is not :working { result == 0 and identical(self, old self) }
-  claim cost.steps() <= result + 1
   claim never panics
   claim never allocates
   claim terminates

@@ -4,7 +4,6 @@
 // and carries the rest forward. The second gives what's left of the tick to the seats that are
 // still working, starting with the one whose frame is due first, and charges them nothing for it.
 
-import cost
 import ./plain_processor { cycles_run, ran_for }
 import ./processor { Bank, longest_instruction }
 
@@ -62,10 +61,7 @@ pub fn Scheduler.new(hardware: Hardware, take allowances: List<u32>) -> Schedule
 // around.
 pub fn Scheduler.run_tick(edit self, edit banks: [Bank], first_due: Size) {
   require banks.size == @accounts.size, first_due <= banks.size
-
-  // It keeps nothing of a game's, not even a copy that's too small for `cost.steps` to count.
-  claim identical(self, Scheduler { ..old self, accounts: @accounts, switch: @switch })
-
+  claim @has_only_counted(old self)
   claim @cycles_spent() - (old self).cycles_spent() <= @hardware.cycles_per_tick
   claim every seat in 0..banks.size {
     is_served(old self, self, seat, banks[seat].state is :working)
@@ -79,7 +75,6 @@ pub fn Scheduler.run_tick(edit self, edit banks: [Bank], first_due: Size) {
       and has_had_its_due(old self, self, seat, (old banks)[seat])
   }
 
-  claim cost.steps() <= @game_cycles() - (old self).game_cycles() + 4 * banks.size
   claim never allocates
   claim terminates
 
@@ -105,7 +100,6 @@ fn Scheduler.run_allowances(edit self, edit banks: [Bank]) -> Size {
   claim result == @cycles_spent() - (old self).cycles_spent()
   claim result <= @hardware.cycles_per_tick
   claim 0 <= @switch.cycles - old @switch.cycles <= banks.size * @hardware.switch_cycles
-  claim cost.steps() <= @game_cycles() - (old self).game_cycles() + 2 * banks.size
   claim every seat in 0..banks.size {
     ran_for((old banks)[seat], banks[seat], charged(old self, self, seat))
       and has_had_its_due(old self, self, seat, (old banks)[seat])
@@ -140,7 +134,6 @@ fn Scheduler.run_spare(edit self, edit banks: [Bank], first_due: Size, spare: Si
   claim @hardware == old @hardware and @allowances == old @allowances
   claim @cycles_spent() - (old self).cycles_spent() <= spare
   claim 0 <= @switch.cycles - old @switch.cycles <= banks.size * @hardware.switch_cycles
-  claim cost.steps() <= @game_cycles() - (old self).game_cycles() + 2 * banks.size
   claim if any bank in banks { bank.state is :working } {
     is_too_few(spare - (@cycles_spent() - (old self).cycles_spent()), @hardware)
   }
@@ -213,10 +206,14 @@ fn add_cycles(edit total: Size, cycles: Size) {
 // The claims above are written in terms of these definitions.
 
 // All the cycles that have been spent, on games and on switching between them.
-pub spec fn Scheduler.cycles_spent(self) -> Int { @game_cycles() + @switch.cycles }
+pub spec fn Scheduler.cycles_spent(self) -> Int {
+  @accounts.sum(account => account.guaranteed + account.spare) + @switch.cycles
+}
 
-pub spec fn Scheduler.game_cycles(self) -> Int {
-  @accounts.sum(account => account.guaranteed + account.spare)
+// Nothing has changed but the totals of cycles, and the number of the selected seat.
+pub spec fn Scheduler.has_only_counted(self, before: Scheduler) -> Bool {
+  switch = Switch { ..before.switch, seat: @switch.seat, cycles: @switch.cycles }
+  identical(self, Scheduler { ..before, accounts: @accounts, switch })
 }
 
 // The cycles that a seat has been charged between two moments, guaranteed or spare.

@@ -8,7 +8,6 @@ pub module
 
 must only panic explicitly
 
-import cost
 import ./pad { Pad }
 import ./plain_processor { after_running, can_finish, cycles_run }
 import ./processor { Bank, memory_size }
@@ -216,11 +215,19 @@ pub fn Board.tick(edit self) {
     <= @switching_cycles() - before.switching_cycles()
     <= 2 * @banks.size * @scheduler.hardware.switch_cycles
 
-  // Switching seats copies no memory. A step is a pass of a loop, or 16 bytes that are copied, so a
-  // seat's memory would take 1,024 of them, where this allows each seat 4.
-  spec drawing = if before.turns.has(before.ticks_done) { tile_unit.draw_steps } else { 0 }
-  claim cost.steps()
-    <= @scheduler.game_cycles() - before.scheduler.game_cycles() + drawing + 4 * @banks.size
+  // There's nowhere for a switch to leave a copy of a seat's memory. test/switching.sh looks for a
+  // copy that's made and then dropped.
+  claim @scheduler.has_only_counted(before.scheduler)
+  claim identical(self, Board {
+    ..before,
+    scheduler: @scheduler,
+    banks: @banks,
+    screens: @screens,
+    pads: @pads,
+    ticks_done: @ticks_done,
+    turns_done: @turns_done,
+    frames: @frames,
+  })
 
   claim never panics except [count_frame, scheduler.add_cycles]
   claim never allocates

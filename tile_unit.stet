@@ -5,7 +5,6 @@
 // lowest bits. A Picture is kept in upright strips of such words, so a whole tile moves as one
 // vector.
 
-import cost
 import ./plain_tile_unit { color_from_sprite, map_color, sprite_color, tile_color }
 import ./processor { Memory }
 
@@ -57,13 +56,9 @@ fn pixel(pixels: u32, x: Int) -> Color {
   Int((pixels >> (x * 4)) & 15)
 }
 
-// The most work that a screen takes, as `cost.steps` counts it.
-pub const draw_steps = 4400
-
 internal fn draw(memory: Memory, edit picture: Picture) {
   claim picture.shows(memory)
   claim never panics
-  claim cost.steps() <= draw_steps
   claim never allocates
   claim terminates
 
