@@ -33,6 +33,19 @@ test "each row is played for just the frames that were asked for" {
   expect measure(small, [stalls], 4) == Capacity { seats: 0, limit: :missed_frames }
 }
 
+test "the last frame that's asked for has to be on time too" {
+  expect measure(small, [playing(hog())], 1) == Capacity { seats: 0, limit: :missed_frames }
+
+  hangs_on_a_press = Passenger {
+    game: Game {
+      program: assembled("frame: buttons r1\nhang: jne r1, r0, hang\nshow\njump frame"),
+    },
+    presses: [Press { button: :a, from: 9, until: 10 }],
+  }
+
+  expect measure(small, [hangs_on_a_press], 10) == Capacity { seats: 0, limit: :missed_frames }
+}
+
 test "a row goes back to its first passenger when it runs out" {
   passengers =
     [u32(30), 1].map(allowance => Passenger { game: Game { program: steady(3), allowance } })

@@ -50,3 +50,8 @@ test "a 2 MHz board serves seven seats of life, as eight would miss just one fra
   expect List.filled_by(8, seat => eight.report(seat).frames_missed).max() == 1
   expect capacity.measure(hardware, [life], 12).seats == 7
 }
+
+test "six frames of life, which reach its busiest, are enough to find how many seats it can have" {
+  life = Passenger { game: Game { program: assemble(life_source) } }
+  expect capacity.measure(Hardware { cycles_per_tick: 1024 }, [life], 6).seats == 7
+}
