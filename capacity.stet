@@ -65,6 +65,13 @@ pub fn measure(hardware: Hardware, passengers: [Passenger], frames: Size) -> Cap
     }
   }
 
+  // Nor is any frame left unjudged: each of their games has had all of its frames drawn.
+  claim if succeeds {
+    every seats in 1..=result.seats {
+      play_row(hardware, passengers, seats, frames) returns board and has_shown(board, frames)
+    }
+  }
+
   // One more seat is too many, for the reason that's given.
   claim if succeeds {
     match result.limit {
@@ -119,6 +126,11 @@ fn play_row(hardware: Hardware, passengers: [Passenger], seats: Size, frames: Si
 
 spec fn has_missed(board: Board) -> Bool {
   any seat in 0..board.seat_count() { board.report(seat).frames_missed != 0 }
+}
+
+// A seat's first picture is its memory as loaded, which isn't one of its game's frames.
+spec fn has_shown(board: Board, frames: Int) -> Bool {
+  every seat in 0..board.seat_count() { board.report(seat).frames_drawn - 1 >= frames }
 }
 
 spec fn has_crashed(board: Board) -> Bool {

@@ -46,6 +46,16 @@ test "the last frame that's asked for has to be on time too" {
   expect measure(small, [hangs_on_a_press], 10) == Capacity { seats: 0, limit: :missed_frames }
 }
 
+type FewFrames = Int where 1 <= it <= 12
+
+test "a game is served only if it finishes every frame that's asked for" (
+  frames: FewFrames,
+  stalls_in: FewFrames,
+) {
+  game = playing(assembled("show\n".repeat(stalls_in - 1) + "again: jump again"))
+  expect measure(small, [game], frames).seats == if stalls_in <= frames { 0 } else { 6 }
+}
+
 test "a row goes back to its first passenger when it runs out" {
   passengers =
     [u32(30), 1].map(allowance => Passenger { game: Game { program: steady(3), allowance } })
