@@ -38,4 +38,5 @@
   and count toward no frame.
 - `capacity.measure` stops at the first row that fails, even if a longer one might pass, and fails if
   a game crashes.
-- The first frame can't be missed, so `capacity.measure` needs at least two to see a slow game.
+- `capacity.measure` plays one frame more than it's asked for, so that each game's last frame falls
+  due. A game that crashes in that extra frame fails it too.

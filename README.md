@@ -161,8 +161,8 @@ or frames passes 2^56.
   that's given is true. Such games get the largest equal share that fits.
 - Turns are spread evenly. Each seat has one in a frame, counted as drawn if its game was ready, and
   as missed if not.
-- No row up to `capacity.measure`'s answer misses a frame or crashes in the frames that were played,
-  and a row with one more seat fails for the reason that's given.
+- In every row up to `capacity.measure`'s answer, each game shows all the frames that were asked for,
+  with no miss or crash. A row with one more seat fails for the reason that's given.
 
 ### Where the proofs stop
 - What an instruction does and costs, and what memory looks like on a screen, are defined by
@@ -180,8 +180,8 @@ or frames passes 2^56.
 - The default hardware, which bit each button is, the assembler, `png` and the demo's games.
 
 ## What's checked at run time
-A seat number or a pixel that doesn't exist panics, and so does `png.encode` with no pictures or no
-columns.
+A seat number or a pixel that doesn't exist panics. So do `capacity.measure` with no frames, and
+`png.encode` with no pictures or no columns.
 
 ## Speed
 bench/main.stet times it. On one x86-64 core, an emulated cycle takes about 2 ns and a screen about

@@ -56,6 +56,9 @@ fn Passenger.holds(self, button: Button, frame: Size) -> Bool {
 // refused or misses a frame. A longer row might happen to do better, but nobody could rely on it.
 pub fn measure(hardware: Hardware, passengers: [Passenger], frames: Size) -> Capacity
     fails Refusal | Crashed {
+  // With no frame to judge, any game would pass.
+  require frames > 0
+
   // No row up to the answer misses a single frame, or has a game that crashed.
   claim if succeeds {
     every seats in 1..=result.seats {
@@ -115,11 +118,14 @@ pub fn measure(hardware: Hardware, passengers: [Passenger], frames: Size) -> Cap
   Capacity { seats: hardware.ticks_per_frame, limit: :too_many_screens }
 }
 
+// Plays until each game's last frame has been due. That takes one frame more, since a frame that
+// starts at one turn is due at the next.
 fn play_row(hardware: Hardware, passengers: [Passenger], seats: Size, frames: Size) -> Board
     fails Refusal {
   require not passengers.is_empty()
 
-  play(hardware, List.filled_by(seats, seat => passengers[seat % passengers.size]), frames)
+  row = List.filled_by(seats, seat => passengers[seat % passengers.size])
+  play(hardware, row, Size.of(frames + 1) else panic("a total of frames stays under 2^56"))
 }
 
 // The claims above are written in terms of these definitions.

@@ -27,10 +27,10 @@ test "a single missed frame is one too many" {
   expect measure(small, [slow_start], 10) == Capacity { seats: 0, limit: :missed_frames }
 }
 
-test "each row is played for just the frames that were asked for" {
+test "each row is judged on just the frames that were asked for" {
   stalls = playing(assembled("show\nshow\nagain: jump again"))
-  expect measure(small, [stalls], 3) == Capacity { seats: 6, limit: :too_many_screens }
-  expect measure(small, [stalls], 4) == Capacity { seats: 0, limit: :missed_frames }
+  expect measure(small, [stalls], 2) == Capacity { seats: 6, limit: :too_many_screens }
+  expect measure(small, [stalls], 3) == Capacity { seats: 0, limit: :missed_frames }
 }
 
 test "the last frame that's asked for has to be on time too" {
