@@ -95,3 +95,16 @@ test "presses reach their own seat in their frames, even if they overlap or are 
   expect board.memory(0)[0x100..0x106] == [0, 0, 0, 0, 0, 0]
   expect board.memory(1)[0x100..0x106] == [0, 16, 16, 17, 1, 0]
 }
+
+// It runs out of time if each frame has to look through the whole script.
+test "a long script of presses is played to its end" {
+  adds_up_buttons = assembled("frame: buttons r1\nadd r2, r1\nstorew r2, 0x100\nshow\njump frame")
+  var presses = List<Press>()
+  for from in 0..40_000 by 2 {
+    for button in Button.all { presses.push(Press { button, from, until: from + 1 }) }
+  }
+
+  passenger = Passenger { game: Game { program: adds_up_buttons }, presses }
+  board = play(Hardware { ticks_per_frame: 2 }, [passenger], 40_000)
+  expect board.memory(0).le16(0x100) == u16.wrap(20_000 * 63)
+}
