@@ -96,6 +96,46 @@ test "presses reach their own seat in their frames, even if they overlap or are 
   expect board.memory(1)[0x100..0x106] == [0, 16, 16, 17, 1, 0]
 }
 
+type Pressed { button: Button, from: FewFrames, until: FewFrames }
+type Seat { presses: List<Pressed>, work: u8 }
+type Seats = List<Seat> where 1 <= it.size <= 3
+
+test "a row plays as if each passenger had pressed the buttons by hand" (seats: Seats) {
+  // Each game logs its buttons, and some are slow enough to miss frames.
+  passengers = seats.map(seat => {
+    work = "div r3, 1\n".repeat(seat.work % 60)
+    source = "frame: buttons r1\nstore r1, r2 + 0x400\nadd r2, 1\n{work}show\njump frame"
+    Passenger {
+      game: Game { program: assembled(source) },
+      presses: seat.presses.map(p => Press {
+        button: p.button,
+        from: p.from - 1,
+        until: p.until - 1,
+      }),
+    }
+  })
+
+  var by_hand = Board(small, passengers.map(passenger => passenger.game))
+  for frame in 0..13 {
+    for seat, passenger in passengers {
+      for button in Button.all {
+        if passenger.presses.any(p => p.button == button and p.from <= frame < p.until) {
+          by_hand.press(seat, button)
+        } else {
+          by_hand.release(seat, button)
+        }
+      }
+    }
+
+    by_hand.run_frame()
+  }
+
+  board = play(small, passengers, 13)
+  for seat in 0..seats.size {
+    expect board.memory(seat) == by_hand.memory(seat) and board.report(seat) == by_hand.report(seat)
+  }
+}
+
 // It runs out of time if each frame has to look through the whole script.
 test "a long script of presses is played to its end" {
   adds_up_buttons = assembled("frame: buttons r1\nadd r2, r1\nstorew r2, 0x100\nshow\njump frame")
