@@ -175,6 +175,7 @@ or frames passes 2^56.
 ## What's only tested
 - That a switch copies no memory even for a moment. test/switching.sh fails if a switch takes a
   quarter of the time of copying 16 KiB. It would miss a much smaller copy, such as the registers.
+- That playing, assembling and encoding take time in proportion to their input (test/growth.sh).
 - The exact number of switches and spare cycles, against a plain scheduler.
 - That `memory`, `allowance` and `switching_cycles` return the right part of the board.
 - The default hardware, which bit each button is, the assembler, `png` and the demo's games.

@@ -4,10 +4,10 @@ pub module
 
 must only panic explicitly
 
+import ./script { Script }
 import ./seatback { Board, Button, Fault, Game, Hardware, Refusal }
 
-// A button that's held down from one frame until just before another.
-pub data Press { button: Button, from: Size, until: Size }
+pub type Press = script.Press
 
 pub data Passenger { game: Game, presses: List<Press> = [] }
 
@@ -31,10 +31,11 @@ pub fn play(hardware: Hardware, passengers: [Passenger], frames: Size) -> Board 
   }
 
   var board = Board(hardware, passengers.map(passenger => passenger.game))
+  var scripts = passengers.map(passenger => Script(passenger.presses))
   for frame in 0..frames {
-    for seat, passenger in passengers {
+    for seat in 0..passengers.size {
       for button in Button.all {
-        if passenger.holds(button, frame) {
+        if scripts[seat].holds(button, frame) {
           board.press(seat, button)
         } else {
           board.release(seat, button)
@@ -46,10 +47,6 @@ pub fn play(hardware: Hardware, passengers: [Passenger], frames: Size) -> Board 
   }
 
   board
-}
-
-fn Passenger.holds(self, button: Button, frame: Size) -> Bool {
-  @presses.any(press => press.button == button and press.from <= frame < press.until)
 }
 
 // Plays longer and longer rows, repeating the passengers in order, and stops at the first that's
