@@ -161,6 +161,8 @@ or frames passes 2^56.
   that's given is true. Such games get the largest equal share that fits.
 - Turns are spread evenly. Each seat has one in a frame, counted as drawn if its game was ready, and
   as missed if not.
+- `capacity.play` uses the hardware that it's given, gives each seat its own passenger's game, and
+  presses or releases a button only as that passenger's script says.
 - In every row up to `capacity.measure`'s answer, each game shows all the frames that were asked for,
   with no miss or crash. A row with one more seat fails for the reason that's given.
 
@@ -169,8 +171,8 @@ or frames passes 2^56.
   plain_processor.stet and plain_tile_unit.stet. The real ones are proved to agree with those. That
   they match the tables above rests on examples and on reading them.
 - No claim can see a copy that's made and then dropped, so that a switch makes none is only tested.
-- The claims on `capacity.measure` are about the boards that `capacity.play` returns. Those are proved
-  to have the right number of seats and frames. Which game and presses each seat gets is only tested.
+- That `capacity.play` leaves out no press or release is only tested. So is how `capacity.measure`
+  fills a row, by repeating the passengers in order.
 
 ## What's only tested
 - That a switch copies no memory even for a moment. test/switching.sh fails if a switch takes a

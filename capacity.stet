@@ -30,6 +30,16 @@ pub fn play(hardware: Hardware, passengers: [Passenger], frames: Size) -> Board 
     result.seat_count() == passengers.size and result.frames == frames
   }
 
+  // The board has this hardware, and each seat has its own passenger's game and presses.
+  claim before Board.new(chosen, games) {
+    chosen == hardware and games == passengers.map(passenger => passenger.game)
+  }
+
+  claim before Board.press(board, seat, button) { passengers[seat].holds(button, board.frames) }
+  claim before Board.release(board, seat, button) {
+    not passengers[seat].holds(button, board.frames)
+  }
+
   var board = Board(hardware, passengers.map(passenger => passenger.game))
   var scripts = passengers.map(passenger => Script(passenger.presses))
   for frame in 0..frames {
@@ -126,6 +136,10 @@ fn play_row(hardware: Hardware, passengers: [Passenger], seats: Size, frames: Si
 }
 
 // The claims above are written in terms of these definitions.
+
+spec fn Passenger.holds(self, button: Button, frame: Int) -> Bool {
+  @presses.any(press => press.button == button and press.from <= frame < press.until)
+}
 
 spec fn has_missed(board: Board) -> Bool {
   any seat in 0..board.seat_count() { board.report(seat).frames_missed != 0 }
