@@ -5,8 +5,15 @@
   guarantees each seat its cycles. A seat that spent all its savings at once would take its
   neighbors' cycles. So savings never expire, but a seat spends at most `catch_up_cycles` of them in
   a tick, and the board keeps that much room for every seat. Room that isn't used is spare.
+  That room can decide how many seats fit: a 0.5 MHz board takes 13 seats of skyway with the default
+  of 16, and 25 with the least, 7.
 - **Who is nearest to missing a frame?** The board can't know how much work a game has left. So it's
   the seat with an unfinished frame whose turn at the tile unit comes soonest.
+- **Should a game that has hung keep getting spare cycles?** It's always unfinished, so today it
+  does, and neighbors that rely on spare cycles suffer. On the default board, 13 seats of life miss
+  nothing beside an idle or crashed game, and 17 of 120 frames each beside a hung one. They still
+  get their guarantees. The alternative is to send a game that has missed several frames in a row to
+  the back of the line, which would starve one that's only slow.
 
 ## Rules that must always hold
 1. Nobody else's game can change my game's memory.
@@ -37,6 +44,7 @@
 - Announcements don't nest: one `end_announcement` resumes the board. Frozen ticks earn no allowance
   and count toward no frame.
 - `capacity.measure` stops at the first row that fails, even if a longer one might pass, and fails if
-  a game crashes.
+  a game crashes. It never plays the passengers beyond that row.
 - `capacity.measure` plays one frame more than it's asked for, so that each game's last frame falls
   due. A game that crashes in that extra frame fails it too.
+- A label on the same line as `.org` names the address before the move.

@@ -17,7 +17,8 @@ compares four boards:
     3.9  32 screens  32 screens  14  misses  32 screens
 
 One more seat would miss a frame (misses), or couldn't be guaranteed any cycles (cycles), or
-wouldn't get a turn at the tile unit (screens).
+wouldn't get a turn at the tile unit (screens). The figures are for two seconds of one script of
+presses, and a longer flight or other presses can lower them.
 
 ## Use it
 Add it to your project with `stet add DIR cabin/seatback`, where DIR is this folder. The package
@@ -153,7 +154,8 @@ only the pads. Beginning or ending one changes nothing else.
 bank, screen and pad, it changes only counters and the number of the selected seat.
 
 **No game can hang or crash the board.** A tick ends, and can panic only if a lifetime total of cycles
-or frames passes 2^56.
+or frames passes 2^56. That takes over 500 years of play on the default hardware, but under three
+hours with the largest `cycles_per_tick`.
 
 **The figures are honest.**
 - A row is refused only if it's empty, has more seats than a frame has ticks, has a program that's too
@@ -183,10 +185,11 @@ or frames passes 2^56.
 - The default hardware, which bit each button is, the assembler, `png` and the demo's games.
 
 ## What's checked at run time
-A seat number or a pixel that doesn't exist panics. So do `capacity.measure` with no frames, and
-`png.encode` with no pictures or no columns.
+A seat number or a pixel that doesn't exist panics. So do `catch_up_cycles` under 7,
+`capacity.measure` with no frames, and `png.encode` with no pictures or no columns.
 
 ## Speed
 bench/main.stet times it. On one x86-64 core, an emulated cycle takes about 2 ns and a screen about
 1 µs, so ten minutes of a saturated default board with 32 seats take about 4 seconds. Each tick visits
-every seat, so a frame's time also grows with seats times ticks.
+every seat, so a frame's time also grows with seats times ticks. `capacity.measure` plays every row up
+to its answer, so over 60 frames, an answer of 32 seats takes under 0.1 seconds and one of 512 about 30.
