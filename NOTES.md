@@ -1,19 +1,7 @@
 # Notes
 
 ## Open questions about the spec
-- **How fast may carried allowances be spent?** The spec carries unused allowances forward, and also
-  guarantees each seat its cycles. A seat that spent all its savings at once would take its
-  neighbors' cycles. So savings never expire, but a seat spends at most `catch_up_cycles` of them in
-  a tick, and the board keeps that much room for every seat. Room that isn't used is spare.
-  That room can decide how many seats fit: a 0.5 MHz board takes 13 seats of skyway with the default
-  of 16, and 25 with the least, 7.
-- **Who is nearest to missing a frame?** The board can't know how much work a game has left. So it's
-  the seat with an unfinished frame whose turn at the tile unit comes soonest.
-- **Should a game that has hung keep getting spare cycles?** It's always unfinished, so today it
-  does, and neighbors that rely on spare cycles suffer. On the default board, 13 seats of life miss
-  nothing beside an idle or crashed game, and 17 of 120 frames each beside a hung one. They still
-  get their guarantees. The alternative is to send a game that has missed several frames in a row to
-  the back of the line, which would starve one that's only slow.
+None.
 
 ## Rules that must always hold
 1. Nobody else's game can change my game's memory.
@@ -24,6 +12,7 @@
 6. The figures are honest: the board never spends more cycles than it has, and each of my turns at
    the tile unit is counted as either drawn or missed.
 7. No program, however broken, can crash or hang the board.
+8. My program's bytes, or its error and line number, don't depend on which line ends my editor writes.
 
 ## Other rules that a user would notice
 - Seats are numbered from 0, and their turns are spread evenly over the frame in that order.
@@ -33,6 +22,11 @@
 - A bad opcode, an address outside the seat's memory or a division by zero crashes that game for
   good. Its last picture stays up, and it misses every later frame.
 - A shift by 16 or more gives 0.
+- Savings never expire. A seat spends at most `catch_up_cycles` of them in a tick, and the board keeps
+  that much room for every seat. Room that isn't used is spare.
+- The seat nearest to missing a frame is the unfinished one whose turn comes soonest.
+- A hung game keeps its place in the line for spare cycles, since the board can't tell it from a slow
+  one.
 - Spare cycles aren't charged to a seat's credit. If the nearest seat's next instruction doesn't fit
   in what's left, those few cycles go idle.
 - A seat with an allowance of 0 is guaranteed nothing, and runs on spare cycles alone. A game that names
