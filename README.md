@@ -11,8 +11,8 @@ compares four boards:
 
     Seats served with no missed frame, and what stops one more:
     MHz      skyway      bricks        life       mixed
-    0.5  13  cycles  13  cycles   0  misses   2  misses
-    1.0  26  cycles  26  cycles   3  misses   9  misses
+    0.5  25  cycles  25  cycles   0  misses   2  misses
+    1.0  32 screens  32 screens   3  misses   9  misses
     2.0  32 screens  32 screens   7  misses  20  misses
     3.9  32 screens  32 screens  14  misses  32 screens
 
@@ -82,7 +82,7 @@ fn main() {
 | `cycles_per_tick` | 2048 | The processor's speed. At 60 frames a second, the default is 3.9 MHz. |
 | `ticks_per_frame` | 32 | The tile unit draws one screen in a tick, so this is also the most seats. |
 | `switch_cycles` | 2 | The cost of selecting another seat's bank. The board pays it. |
-| `catch_up_cycles` | 16 | The most carried cycles that a seat may spend in a tick. At least 7. |
+| `catch_up_cycles` | 7 | The most carried cycles that a seat may spend in a tick. At least 7. Each cycle above 7 is kept free for every seat in every tick, and so can cost seats. |
 
 Each seat has a bank of 16 registers and 16 KiB of memory. In each tick:
 1. Every seat is credited with its allowance. If its game is working, it spends its credit, up to its

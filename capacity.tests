@@ -1,4 +1,4 @@
-import ./programs { assembled, hog, steady }
+import ./programs { assembled, hog, idle, steady }
 
 const small = Hardware {
   cycles_per_tick: 100,
@@ -65,6 +65,13 @@ test "a row goes back to its first passenger when it runs out" {
 test "allowances can limit a row before any frame is missed" {
   passenger = Passenger { game: Game { program: steady(10), allowance: 40 } }
   expect measure(small, [passenger], 10) == Capacity { seats: 2, limit: :too_few_cycles }
+}
+
+test "more room for catching up than the default can cost seats" {
+  cheap = Hardware { cycles_per_tick: 256 }
+  roomy = Hardware { ..cheap, catch_up_cycles: 16 }
+  expect measure(cheap, [playing(idle())], 10) == Capacity { seats: 25, limit: :too_few_cycles }
+  expect measure(roomy, [playing(idle())], 10) == Capacity { seats: 13, limit: :too_few_cycles }
 }
 
 test "a row takes the passengers in order" {

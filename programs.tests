@@ -5,6 +5,9 @@ pub fn assembled(source: Str) -> List<u8> {
   assemble(source) catch e { panic("{e}") }
 }
 
+// Does nothing but show its frames.
+pub fn idle() -> List<u8> { assembled("show\njump 0") }
+
 // Never finishes a frame.
 pub fn hog() -> List<u8> { assembled("again: jump again") }
 

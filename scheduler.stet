@@ -20,8 +20,9 @@ pub data Hardware {
   // What it costs to select another seat's bank.
   switch_cycles: u32 = 2,
 
-  // The most carried cycles that a seat may spend in a tick, on top of its allowance.
-  catch_up_cycles: CatchUpCycles = 16,
+  // The most carried cycles that a seat may spend in a tick, on top of its allowance. This much
+  // is kept free for every seat, which can cost seats, so the default is the least that's allowed.
+  catch_up_cycles: CatchUpCycles = 7,
 }
 
 // The cycles that the board keeps free in every tick for a seat with this allowance.

@@ -1,4 +1,4 @@
-import ./programs { assembled, hog, steady }
+import ./programs { assembled, hog, idle, steady }
 
 const small = Hardware {
   cycles_per_tick: 120,
@@ -30,7 +30,9 @@ fn counter(passes: Int) -> List<u8> {
 }
 
 expect Hardware {}
-  == Hardware { cycles_per_tick: 2048, ticks_per_frame: 32, switch_cycles: 2, catch_up_cycles: 16 }
+  == Hardware { cycles_per_tick: 2048, ticks_per_frame: 32, switch_cycles: 2, catch_up_cycles: 7 }
+
+expect CatchUpCycles.of(6) is none
 
 test "a row that the board can't serve is refused" {
   expect board_of([]) fails :no_seats
@@ -55,6 +57,18 @@ test "games without an allowance share what the others leave" {
   board =
     Board(small, [Game { program: [] }, Game { program: [], allowance: 49 }, Game { program: [] }])
   expect [board.allowance(0), board.allowance(1), board.allowance(2)] == [20, 49, 20]
+}
+
+test "by default, a 0.5 MHz board has room for 25 games" {
+  hardware = Hardware { cycles_per_tick: 256 }
+  board = Board(hardware, List.filled(25, Game { program: idle() }))
+  for seat in 0..25 { expect board.allowance(seat) == 1 }
+  expect Board(hardware, List.filled(26, Game { program: idle() })) fails :too_few_cycles
+}
+
+test "the default board keeps back only nine cycles for each seat" {
+  board = Board(Hardware {}, [Game { program: idle() }, Game { program: idle(), allowance: 100 }])
+  expect board.allowance(0) == 1930
 }
 
 test "screens are drawn in turn, spread over the frame" {

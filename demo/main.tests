@@ -55,3 +55,16 @@ test "six frames of life, which reach its busiest, are enough to find how many s
   life = Passenger { game: Game { program: assemble(life_source) } }
   expect capacity.measure(Hardware { cycles_per_tick: 1024 }, [life], 6).seats == 7
 }
+
+test "the boards compare as README.md says" {
+  set_time_limit(120s)
+  games =
+    [skyway_source, bricks_source, life_source].map(source => Game { program: assemble(source) })
+  compare_boards(games, ["skyway", "bricks", "life"])
+  expect Console.print.calls.last_items(4).map(call => call.args.t) == [
+    "0.5  25  cycles  25  cycles   0  misses   2  misses",
+    "1.0  32 screens  32 screens   3  misses   9  misses",
+    "2.0  32 screens  32 screens   7  misses  20  misses",
+    "3.9  32 screens  32 screens  14  misses  32 screens",
+  ]
+}
