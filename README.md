@@ -96,6 +96,11 @@ So a game whose frames each take at most `allowance * ticks_per_frame` cycles ne
 is accepted if its allowances, plus `catch_up_cycles` and `switch_cycles` for each seat, fit in a
 tick. Games that name no allowance share equally what's left.
 
+**A game that relies on spare cycles can miss frames beside a hung one.** The board can't tell a hung
+game from a slow one, so it keeps its place in the line for spare cycles. On the default board, 13
+seats of life miss nothing beside an idle game, and 17 of 120 frames each beside a hung one. Only an
+allowance that covers a game's busiest frame prevents that.
+
 ## Writing a game
 A program is the first bytes of its seat's memory, pictures included, and runs from address 0.
 Registers r0 to r15 have 16 bits and wrap around, and r0 is always 0. An operand `x` is a constant, a

@@ -56,6 +56,19 @@ test "six frames of life, which reach its busiest, are enough to find how many s
   expect capacity.measure(Hardware { cycles_per_tick: 1024 }, [life], 6).seats == 7
 }
 
+fn misses_beside_life(source: Str) -> List<Int> {
+  var games = List.filled(14, Game { program: assemble(life_source) })
+  games[0] = Game { program: assemble(source) }
+  var board = Board(Hardware {}, games)
+  for _ in 0..120 { board.run_frame() }
+  List.filled_by(14, seat => board.report(seat).frames_missed)
+}
+
+test "a hung game takes the spare cycles that its neighbors relied on" {
+  expect misses_beside_life("jump 0") == [119] + List.filled(13, 17)
+  expect misses_beside_life("show\njump 0") == List.filled(14, 0)
+}
+
 test "the boards compare as README.md says" {
   set_time_limit(120s)
   games =
