@@ -79,3 +79,13 @@ test "a mistake names its line" {
 
   expect message == "line 3: there's no instruction called 'fly'"
 }
+
+test "LF, CRLF and a lone CR each end a line" {
+  source = each("; idle\rshow\rjump 0\r", "; idle\r\nshow\rjump 0\n", "; idle\nshow\njump 0\n")
+  expect assemble(source) == [23, 0, 0, 0, 16, 0, 0, 0]
+}
+
+test "a mistake's line number counts each line end once" {
+  source = each("show\r\n\r\nshow\rbogus\n", "show\n\r\rbogus")
+  expect assemble(source) fails AssemblyError { line: 4, mistake: :unknown_instruction("bogus") }
+}
