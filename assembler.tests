@@ -89,3 +89,43 @@ test "a mistake's line number counts each line end once" {
   source = each("show\r\n\r\nshow\rbogus\n", "show\n\r\rbogus")
   expect assemble(source) fails AssemblyError { line: 4, mistake: :unknown_instruction("bogus") }
 }
+
+table LineEnd | characters: Str {
+  lf          | "\n"
+  crlf        | "\r\n"
+  cr          | "\r"
+}
+
+table SampleLine | code: Str {
+  empty          | ""
+  spaces         | "  "
+  comment        | "; a comment"
+  instruction    | "jump end"
+  commented      | ".byte 1, 2  ; a comment"
+  label          | "here:"
+  definition     | "n = 2"
+  move           | ".org 0x100"
+  unknown        | "bogus"
+}
+
+type Outcome = program(List<u8>) | refused(AssemblyError)
+
+fn outcome_of(source: Str) -> Outcome {
+  :program(assemble(source) catch e { return :refused(e) })
+}
+
+test "a source gives the same bytes, or the same error, whichever line ends it has" (
+  lines: List<(SampleLine, LineEnd)>,
+  has_byte_order_mark: Bool,
+) {
+  var source: Text = if has_byte_order_mark { "\u{feff}" } else { "" }, with_lf = ""
+  for (line, end) in lines {
+    written = line.code + end.characters
+
+    // An LF straight after a CR makes a CRLF, and so isn't a line of its own.
+    if not (source.ends_with("\r") and written == "\n") { with_lf.add(line.code + "\n") }
+    source.add(written)
+  }
+
+  expect outcome_of(source + "end: show") == outcome_of(with_lf + "end: show")
+}
