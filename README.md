@@ -121,6 +121,7 @@ register or both, as in `r2 + map - 1`. The top of processor.stet gives the four
 The assembler also takes `label:`, `name = 2 * 3 + 1`, `; comments`, `.org address`, `.byte 1, 2`,
 `.word 1, 2`, `.fill count, byte` and `.pixels ..88aa..`, which is a line of a tile in hexadecimal
 colors, with a dot for 0. Only labels and names from earlier lines work in `=`, `.org` and a count.
+LF, CRLF and a lone CR each end one line, and a source may mix them.
 
 A screen is 128 by 96 pixels in 16 colors, drawn from these addresses:
 

@@ -52,7 +52,10 @@ type Statement { line: Int, address: Int, word: Str, operands: List<Str> }
 pub fn assemble(source: Str) -> List<u8> fails AssemblyError {
   var names = Names.of_pairs(built_in_names), statements = List<Statement>(), address = 0
   for button in Button.all { names["button_{button.name}"] = button.bit }
-  for index, line in source.lines() {
+
+  // `lines` doesn't end a line at a lone CR.
+  lf_source = source.replace("\r\n", "\n").replace("\r", "\n")
+  for index, line in lf_source.lines() {
     code = line.cut(';').0.trim()
     place(code, index + 1, edit address, edit names, edit statements) catch mistake {
       fail AssemblyError { line: index + 1, mistake }
