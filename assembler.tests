@@ -129,3 +129,20 @@ test "a source gives the same bytes, or the same error, whichever line ends it h
 
   expect outcome_of(source + "end: show") == outcome_of(with_lf + "end: show")
 }
+
+test "a label on an .org line names the address after the move" {
+  program = assemble("load r1, score\nshow\njump 0\nscore: .org 0x100\n.byte 42")
+  expect program.size == 257 and program[..4] == [12, 1, 0, 1]
+}
+
+test "a label above an .org names the address before the move" {
+  program = assemble("load r1, score\nshow\njump 0\nscore:\n.org 0x100\n.byte 42")
+  expect program.size == 257 and program[..4] == [12, 1, 12, 0]
+}
+
+test "an .org can't use its own line's label" {
+  expect assemble("show\nhere: .org here + 8") fails AssemblyError {
+    line: 2,
+    mistake: :unknown_name("here"),
+  }
+}
