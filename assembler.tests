@@ -12,6 +12,7 @@ test assemble {
   "n = 2 * 3 - 1\n.byte n, -n, 255"     => [5, 251, 255]
   ".org 2\nhere: .word here, -2"        => [0, 0, 2, 0, 0xfe, 0xff]
   ".org 2\n.byte 1\n.org 0\n.fill 2, 7" => [7, 7, 1]
+  "show\nend: .fill 6 - end, 7"         => [23, 0, 0, 0, 7, 7]
   ".pixels 12.....f"                    => [0x21, 0, 0, 0xf0]
 }
 
@@ -43,6 +44,8 @@ test mistake_in {
   "r1: show"                   => :bad_name("r1")
   "9 = 1"                      => :bad_name("9")
   "map: show"                  => :defined_twice("map")
+  "r1: .org nowhere"           => :bad_name("r1")
+  "a:\na: .org -1"             => :defined_twice("a")
   "set r16, 1"                 => :bad_operands
   "set r1"                     => :bad_operands
   "set r1,"                    => :bad_operands
@@ -144,5 +147,40 @@ test "an .org can't use its own line's label" {
   expect assemble("show\nhere: .org here + 8") fails AssemblyError {
     line: 2,
     mistake: :unknown_name("here"),
+  }
+}
+
+type Labeled = nothing | org(Bool) | instruction | byte | word | fill | pixels
+type LabeledLines = List<Labeled> where it.size <= 12
+
+test "every label names the place where its line's bytes go, or the next ones would" (
+  lines: LabeledLines,
+) {
+  var source = "", address = 0, places = List<(Int, List<u8>)>()
+  for index, line in lines {
+    // A line may move forward or back, but to a stretch of its own, so that nothing overlaps.
+    if line is :org(is_far) { address = 0x40 * (index + 1) + 0x400 * Int(is_far) }
+    code = match line {
+      :nothing => ""
+      :org(_) => ".org {address}"
+      :instruction => "set r1, {index}"
+      :byte => ".byte {index + 1}"
+      :word => ".word {index + 1}"
+      :fill => ".fill 3, {index + 1}"
+      :pixels => ".pixels {(index + 1).zero_pad(8)}"
+    }
+
+    source.add("line{index}: {code}\n")
+    bytes = assemble(code)
+    places.push((address, bytes))
+    address += bytes.size
+  }
+
+  source.add(".org 0x800\n")
+  for index in 0..lines.size { source.add(".word line{index}\n") }
+
+  program = assemble(source)
+  for index, (start, bytes) in places {
+    expect program.le16(0x800 + 2 * index) == u16(start) and program[start..].starts_with(bytes)
   }
 }
