@@ -41,4 +41,3 @@ None.
   a game crashes. It never plays the passengers beyond that row.
 - `capacity.measure` plays one frame more than it's asked for, so that each game's last frame falls
   due. A game that crashes in that extra frame fails it too.
-- A label on the same line as `.org` names the address before the move.

@@ -120,7 +120,9 @@ register or both, as in `r2 + map - 1`. The top of processor.stet gives the four
 
 The assembler also takes `label:`, `name = 2 * 3 + 1`, `; comments`, `.org address`, `.byte 1, 2`,
 `.word 1, 2`, `.fill count, byte` and `.pixels ..88aa..`, which is a line of a tile in hexadecimal
-colors, with a dot for 0. Only labels and names from earlier lines work in `=`, `.org` and a count.
+colors, with a dot for 0. Only labels and names from earlier lines work in `=`, `.org` and a count,
+though a count can also use its own line's label. A label on an `.org` line names the address after
+the move, so `score: .org 0x100` puts score at 0x100.
 LF, CRLF and a lone CR each end one line, and a source may mix them.
 
 A screen is 128 by 96 pixels in 16 colors, drawn from these addresses:
@@ -188,7 +190,8 @@ hours with the largest `cycles_per_tick`.
 - That playing, assembling and encoding take time in proportion to their input (test/growth.sh).
 - The exact number of switches and spare cycles, against a plain scheduler.
 - That `memory`, `allowance` and `switching_cycles` return the right part of the board.
-- The default hardware, which bit each button is, the assembler, `png` and the demo's games.
+- The assembler, including that its answer doesn't depend on line ends, and where each label points.
+- The default hardware, which bit each button is, `png` and the demo's games.
 
 ## What's checked at run time
 A seat number or a pixel that doesn't exist panics. So do `catch_up_cycles` under 7,

@@ -87,24 +87,28 @@ fn place(
   from code
 
   if code.cut('=') is (name, some(expression)) {
-    define(edit names, name.trim(), constant(expression, names))
+    value = constant(expression, names)
+    names[new_name(name.trim(), names)] = value
     return
   }
 
-  var rest = code
-  if code.cut(':') is (label, some(after)) {
-    define(edit names, label.trim(), address)
+  var label: Str? = none, rest = code
+  if code.cut(':') is (name, some(after)) {
+    label = new_name(name.trim(), names)
     rest = after.trim()
   }
 
-  word = rest.words().first() else return
+  word = rest.words().first() else ""
   after_word = rest.trim_prefix(word).trim()
   operands = if after_word.is_empty() { [] } else { after_word.split(',').map(part => part.trim()) }
   if word == ".org" {
     [target] = operands else fail :bad_operands
     address = within(constant(target, names), 0, memory_size)
-    return
   }
+
+  // A label names the address after its line's move, so the move can't use it.
+  if label is some(name) { names[name] = address }
+  if word.is_empty() or word == ".org" { return }
 
   size = match (word, operands) {
     (".byte" | ".word" | ".pixels", []) => fail :bad_operands
@@ -120,14 +124,17 @@ fn place(
   address += size
 }
 
-fn define(edit names: Names, name: Str, value: Int) fails Mistake {
+// Returns the name, if it's free to be defined.
+fn new_name(name: Str, names: Names) -> Str fails Mistake {
+  from name
+
   is_word = name.bytes.all(byte => byte.is_letter() or byte.is_digit() or byte == '_')
   if name.is_empty() or name[0].is_digit() or not is_word or register_named(name) is not none {
     fail :bad_name(name)
   }
 
   if names.has(name) { fail :defined_twice(name) }
-  names[name] = value
+  name
 }
 
 fn bytes_of(statement: Statement, names: Names) -> List<u8> fails Mistake {
