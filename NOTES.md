@@ -10,34 +10,60 @@ None.
 4. An announcement freezes every game on the same tick, and mine carries on from where it stopped.
 5. Switching seats copies no memory.
 6. The figures are honest: the board never spends more cycles than it has, and each of my turns at
-   the tile unit is counted as either drawn or missed.
+   the tile unit is counted exactly once, as drawn, missed or empty.
 7. No program, however broken, can crash or hang the board.
 8. My program's bytes, or its error and line number, don't depend on which line ends my editor writes.
+9. My new game finds nothing of the one before it: its memory and registers are just as at power-on.
+10. Whatever my neighbors start or quit, my memory, allowance and savings are untouched, and I still
+    get my guaranteed cycles.
 
 ## Other rules that a user would notice
 - Seats are numbered from 0, and their turns are spread evenly over the frame in that order.
-- A game starts at its first turn, which draws its memory as loaded and counts as a drawn frame. So
-  it has a whole frame for its first picture, and saves its allowance until then.
+- A game begins at its seat's next turn after power-on or a start. That turn draws its memory as loaded
+  and counts as a drawn frame. So it has a whole frame for its first picture, and saves its allowance
+  until then.
+- A start or a quit stops the seat's game at once, even if it's hung or crashed. The last picture stays
+  up until the seat's next turn, the abandoned frame isn't a miss, and no seat's turn moves.
+- After a quit, a seat is empty until its next start. It runs nothing, its memory reads as zeros, and
+  each of its turns blanks its screen to color 0 and counts as empty. An empty seat can be quit again.
+- A start or a quit is refused during an announcement. Otherwise a start is refused if its program is
+  too large, or else if there are too few cycles. A refusal changes nothing.
 - A late game carries on with the frame that it missed, and shows it at a later turn.
-- A bad opcode, an address outside the seat's memory or a division by zero crashes that game for
-  good. Its last picture stays up, and it misses every later frame.
+- A bad opcode, an address outside the seat's memory or a division by zero crashes that game. Its last
+  picture stays up, and it misses every frame until a start or a quit.
+- A report's crash is the present game's, so a start or a quit clears it. Nothing clears the seat's
+  first crash of the flight.
 - A shift by 16 or more gives 0.
 - Savings never expire. A seat spends at most `catch_up_cycles` of them in a tick, and the board keeps
   that much room for every seat. Room that isn't used is spare.
+- A seat keeps its savings and its totals for the whole flight. An empty seat keeps its allowance too,
+  and goes on saving it.
+- A new game's allowance replaces its seat's from the next tick. One that names none asks for the
+  seat's present allowance, or for 1 if that is 0. It has to fit in a tick beside every other seat's
+  present allowance, empty or not.
 - The seat nearest to missing a frame is the unfinished one whose turn comes soonest.
 - A hung game keeps its place in the line for spare cycles, since the board can't tell it from a slow
   one.
 - Spare cycles aren't charged to a seat's credit. If the nearest seat's next instruction doesn't fit
   in what's left, those few cycles go idle.
-- A seat with an allowance of 0 is guaranteed nothing, and runs on spare cycles alone. A game that names
-  no allowance gets at least 1, or its row is refused.
+- A seat with an allowance of 0 earns nothing, and runs on spare cycles and on any savings from earlier
+  games. A game that names no allowance gets at least 1, or its row or its start is refused.
 - A game's buttons change only when it starts a frame. A tap since its last frame shows for one.
   Pressing a button that's already down isn't a tap.
+- Held buttons stay held through a start or a quit. Taps from before a start are dropped.
 - A tap during an announcement is dropped. A button that's pressed during one counts if it's still
   down when the game's next frame starts.
 - Announcements don't nest: one `end_announcement` resumes the board. Frozen ticks earn no allowance
   and count toward no frame.
-- `capacity.measure` stops at the first row that fails, even if a longer one might pass, and fails if
-  a game crashes. It never plays the passengers beyond that row.
+- A passenger's changes may be listed in any order. A frame's changes come before its presses, seat by
+  seat from 0, and in listed order within a seat. The first that's refused fails the play.
+- Changes at or beyond the number of frames that were asked for are ignored, also in the extra frame
+  that `capacity.measure` plays.
+- `capacity.measure` stops at the first row that fails, even if a longer one might pass. It never plays
+  the passengers beyond that row. Empty turns aren't misses.
+- `capacity.measure` treats a refused change like a row that's refused at power-on, whatever crashed or
+  was missed before it. Too few cycles is a limit, and a program that's too large is a failure.
+- In a row that isn't refused, any crash fails `capacity.measure`, even if that game was later
+  replaced. It gives the first crash of the lowest seat that had one.
 - `capacity.measure` plays one frame more than it's asked for, so that each game's last frame falls
   due. A game that crashes in that extra frame fails it too.
