@@ -69,6 +69,7 @@ fn main() {
 | `Board(hardware, games)` | Makes a board, or fails if it can't draw every screen or keep every guarantee. |
 | `tick()`, `run_frame()` | Runs one tick, or a frame's worth. |
 | `press(seat, button)`, `release(seat, button)` | Holds or lets go of `:up`, `:down`, `:left`, `:right`, `:a` or `:b`. |
+| `start(seat, game)` | Replaces a seat's game, or fails if an announcement is on or the game doesn't fit. |
 | `begin_announcement()`, `end_announcement()` | Freezes and resumes every game. |
 | `picture(seat)` | What's on the screen. `color_at(x, y)` is a position in `png.palette`. |
 | `report(seat)` | Frames drawn and missed, cycles spent and carried, and why the game crashed, if it did. |

@@ -45,6 +45,12 @@ pub fn Pad.release(edit self, button: Button) {
   @held &= ~button.bit
 }
 
+pub fn Pad.drop_taps(edit self) {
+  claim self == Pad { held: old @held }
+
+  @unseen_presses = 0
+}
+
 // Returns the buttons for the frame that's starting.
 pub fn Pad.latch(edit self) -> u8 {
   claim every button: Button {

@@ -58,6 +58,20 @@ pub fn Scheduler.new(hardware: Hardware, take allowances: List<u32>) -> Schedule
   Scheduler { hardware, accounts: List.filled(allowances.size, Account {}), allowances }
 }
 
+// Returns false if the processor couldn't keep the new promise beside all the others.
+pub fn Scheduler.set_allowance(edit self, seat: Size, allowance: u32) -> Bool {
+  require seat < @allowances.size
+  claim result == (old self).has_room_for(seat, allowance)
+  claim @allowances
+    == if result { (old @allowances).with_item_at(seat, allowance) } else { old @allowances }
+  claim identical(self, Scheduler { ..old self, allowances: @allowances })
+
+  reserved = @allowances.sum(each => @hardware.reserved_for(each))
+  if reserved - @allowances[seat] + allowance > @hardware.cycles_per_tick { return false }
+  @allowances[seat] = allowance
+  true
+}
+
 // Runs one tick. Frames are due in the order of the seats, beginning with first_due and wrapping
 // around.
 pub fn Scheduler.run_tick(edit self, edit banks: [Bank], first_due: Size) {
@@ -209,6 +223,13 @@ fn add_cycles(edit total: Size, cycles: Size) {
 // All the cycles that have been spent, on games and on switching between them.
 pub spec fn Scheduler.cycles_spent(self) -> Int {
   @accounts.sum(account => account.guaranteed + account.spare) + @switch.cycles
+}
+
+// Whether the row would fit in a tick if one seat had this allowance, and the others kept theirs.
+pub spec fn Scheduler.has_room_for(self, seat: Int, allowance: Int) -> Bool {
+  others = @allowances.sum() - @allowances[seat]
+  overhead = @allowances.size * (@hardware.catch_up_cycles + @hardware.switch_cycles)
+  allowance + others + overhead <= @hardware.cycles_per_tick
 }
 
 // Nothing has changed but the totals of cycles, and the number of the selected seat.

@@ -13,6 +13,13 @@ test "allowances are accepted only if they fit beside the switches and the catch
   expect Scheduler.new(hardware, [40, 37]) is none
 }
 
+test "a new allowance has to fit beside the other seats'" {
+  var scheduler = scheduler_of(100, [30, 36])
+  expect not scheduler.set_allowance(0, 41) and scheduler.allowances == [30, 36]
+  expect not scheduler.set_allowance(0, u32.max_value())
+  expect scheduler.set_allowance(0, 40) and scheduler.allowances == [40, 36]
+}
+
 test "a seat saves up for an instruction that's longer than its allowance" {
   var scheduler = scheduler_of(100, [50, 3]), banks = banks_of([hog(), steady(100)])
   var spent = List<Int>()

@@ -30,11 +30,17 @@ pub const screen_height = tile_unit.screen_height
 pub data Game {
   program: List<u8>,
 
-  // The cycles that it's guaranteed for each tick. Games without one share equally what's left.
+  // The cycles that it's guaranteed for each tick. At power-on, games without one share equally
+  // what's left. One that's started later asks for its seat's, or for 1 if that is 0.
   allowance: u32? = none,
 }
 
-pub type Refusal = no_seats | too_many_screens | too_few_cycles | program_too_large(Size)
+pub type Refusal =
+  | no_seats
+  | too_many_screens
+  | too_few_cycles
+  | program_too_large(Size)
+  | announcement_on
 
 Refusal is Shown {
   fn text(self) -> Text {
@@ -43,6 +49,7 @@ Refusal is Shown {
       :too_many_screens => "the tile unit can't draw that many screens in a frame"
       :too_few_cycles => "the processor can't guarantee every seat its cycles"
       :program_too_large(seat) => "seat {seat}'s program is over {memory_size} bytes"
+      :announcement_on => "no game can start or quit during an announcement"
     }
   }
 }
@@ -110,6 +117,7 @@ pub fn Board.new(hardware: Hardware, games: [Game]) -> Board fails Refusal {
   claim if fails :too_many_screens { has_too_many_screens }
   claim if fails :program_too_large(seat) { games[seat].program.size > memory_size }
   claim if fails :too_few_cycles { not is_affordable(hardware, games, 1) }
+  claim if fails refusal { refusal is not :announcement_on }
 
   claim if succeeds {
     result.seat_count() == games.size
@@ -137,15 +145,20 @@ pub fn Board.new(hardware: Hardware, games: [Game]) -> Board fails Refusal {
 
   Board {
     scheduler: Scheduler.new(hardware, allowances_of(hardware, games)) else fail :too_few_cycles,
-
-    // A game starts at its first turn, so that it has a whole frame for its first picture too.
-    banks: games.map(game => Bank { ..Bank(game.program), state: :ready }),
+    banks: games.map(game => loaded(game.program)),
     screens: List.filled(games.size, Screen { picture: Picture.blank() }),
     pads: List.filled(games.size, Pad {}),
 
     // Turns are spread evenly, so that the games' deadlines are too.
     turns: List.filled_by(games.size, seat => seat * hardware.ticks_per_frame / games.size),
   }
+}
+
+// A game begins at its seat's next turn, so that it has a whole frame for its first picture too.
+fn loaded(program: [u8]) -> Bank {
+  require program.size <= memory_size
+
+  Bank { ..Bank(program), state: :ready }
 }
 
 fn allowances_of(hardware: Hardware, games: [Game]) -> List<u32> fails Refusal {
@@ -323,6 +336,43 @@ pub fn Board.run_frame(edit self) {
   }
 }
 
+// Stops whatever is in a seat, and loads a game that begins at the seat's next turn.
+pub fn Board.start(edit self, seat: Size, game: Game) fails Refusal {
+  require seat < @seat_count()
+  spec before = old self
+  spec present = before.scheduler.allowances[seat]
+  spec asked = game.allowance else (if present == 0 { 1 } else { present })
+
+  // A start is refused for the first reason that applies, and then changes nothing.
+  claim if before.is_frozen {
+    fails :announcement_on
+  } else if game.program.size > memory_size {
+    fails :program_too_large(named) and named == seat
+  } else if not before.scheduler.has_room_for(seat, asked) {
+    fails :too_few_cycles
+  } else {
+    succeeds
+  }
+
+  claim if fails { identical(self, before) }
+
+  // The new game finds nothing of the one before it, apart from the buttons that are still down.
+  claim if succeeds {
+    identical(@banks[seat], Bank { ..Bank(game.program), state: :ready })
+      and @pads[seat] == Pad { held: before.pads[seat].held }
+      and @scheduler.allowances[seat] == asked
+  }
+
+  claim @has_only_changed_game(before, seat)
+
+  if @is_frozen { fail :announcement_on }
+  if game.program.size > memory_size { fail :program_too_large(seat) }
+  allowance = game.allowance else max(@allowance(seat), 1)
+  if not @scheduler.set_allowance(seat, allowance) { fail :too_few_cycles }
+  @banks[seat] = loaded(game.program)
+  @pads[seat].drop_taps()
+}
+
 // Freezes every game, and the tile unit's turns with them, until the announcement ends.
 pub fn Board.begin_announcement(edit self) {
   claim identical(self, Board { ..old self, is_frozen: true })
@@ -455,6 +505,21 @@ spec fn Board.has_played(self, before: Board, seat: Int) -> Bool {
       identical(@banks[seat], ran)
         and @pads[seat] == buttons
         and @screens[seat].picture == screen.picture
+    }
+}
+
+// The other seats are untouched, and so are this one's picture, savings, totals and turn.
+spec fn Board.has_only_changed_game(self, before: Board, seat: Int) -> Bool {
+  identical(self, Board { ..before, scheduler: @scheduler, banks: @banks, pads: @pads })
+    and @scheduler.hardware == before.scheduler.hardware
+    and @scheduler.accounts == before.scheduler.accounts
+    and @scheduler.switch == before.scheduler.switch
+    and every other in 0..@banks.size {
+      if other != seat {
+        identical(@banks[other], before.banks[other])
+          and @pads[other] == before.pads[other]
+          and @scheduler.allowances[other] == before.scheduler.allowances[other]
+      }
     }
 }
 

@@ -278,3 +278,93 @@ test "a board is charged for a switch only when the seat changes" {
   // For each tick, the processor goes to seat 1 once and comes back once.
   expect alone.switching_cycles() == 0 and pair.switching_cycles() - before == 6 * 2 * 2
 }
+
+// Its byte at 0x1000 is the number of frames that it has begun.
+fn frame_counter() -> List<u8> { assembled("add r1, 1\nstore r1, 0x1000\nshow\njump 0") }
+
+test "a game that's started again begins afresh, and its seat keeps its allowance and totals" {
+  var board = Board(Hardware {}, [Game { program: frame_counter(), allowance: 100 }])
+  board.run_frames(10)
+  expect board.memory(0)[0x1000] == 10
+
+  board.start(0, Game { program: frame_counter() })
+  expect board.memory(0)[0x1000] == 0
+
+  board.run_frames(3)
+  report = board.report(0)
+  expect board.memory(0)[0x1000] == 3 and board.allowance(0) == 100
+  expect report.frames_drawn == 13 and report.frames_missed == 0
+  expect report.cycles.guaranteed == 74 and report.cycles.carried == 41_526
+}
+
+test "a start on any tick replaces a hung or crashed game, and is drawn at the seat's usual turn" {
+  var board = board_of([idle(), each(hog(), assembled("div r1, 0"), counter(300))])
+  board.run_frames(2)
+  for _ in 0..each(0..6) { board.tick() }
+  before = board.report(1)
+  picture = copy board.picture(1)
+  ticks_to_turn = (3 - board.ticks_done).floor_mod(6)
+
+  board.start(1, Game { program: assembled("jump 0\n.org tiles\n.fill 32, 0x55") })
+  for _ in 0..ticks_to_turn { board.tick() }
+  expect board.picture(1) == picture and board.report(1).frames_drawn == before.frames_drawn
+
+  board.tick()
+  after = board.report(1)
+  expect board.picture(1).color_at(0, 0) == 5 and after.crash is none
+  expect after.frames_drawn == before.frames_drawn + 1
+  expect after.frames_missed == before.frames_missed
+}
+
+test "a new game's allowance has to fit beside the other seats'" {
+  var board = Board(Hardware {}, List.filled(2, Game { program: idle(), allowance: 1000 }))
+  expect board.start(0, Game { program: idle(), allowance: 1030 }) succeeds
+  expect board.start(0, Game { program: idle(), allowance: 1031 }) fails :too_few_cycles
+  expect board.start(1, Game { program: idle(), allowance: 0 }) succeeds
+  expect board.start(0, Game { program: idle(), allowance: 2030 }) succeeds
+  expect board.start(1, Game { program: idle() }) fails :too_few_cycles
+  expect board.start(0, Game { program: idle(), allowance: 2029 }) succeeds
+  expect board.start(1, Game { program: idle() }) succeeds
+  expect board.allowance(0) == 2029 and board.allowance(1) == 1
+}
+
+test "a game with an allowance of 0 can still spend what its seat saved" {
+  var board = Board(small, [Game { program: idle(), allowance: 10 }])
+  board.run_frames(2)
+  board.start(0, Game { program: hog(), allowance: 0 })
+  board.run_frames(4)
+  cycles = board.report(0).cycles
+  expect cycles.guaranteed == 120 and cycles.carried == 0
+}
+
+test "a new game sees the buttons that are held, and no tap from before it" {
+  var board = Board(Hardware {}, [Game { program: idle() }])
+  board.press(0, :a)
+  board.press(0, :b)
+  board.release(0, :b)
+  board.start(0, Game { program: assembled("buttons r1\nstore r1, 0x1000\nshow\njump 0") })
+  board.press(0, :left)
+  board.release(0, :left)
+  board.run_frame()
+  expect board.memory(0)[0x1000] == 20
+
+  board.run_frame()
+  expect board.memory(0)[0x1000] == 16
+}
+
+test "a change is refused for the first reason that applies, and the old game carries on" {
+  var board = Board(Hardware {}, [Game { program: frame_counter() }])
+  too_large = Game { program: List.filled(16385, 0) }
+  board.run_frames(10)
+  board.begin_announcement()
+  expect board.start(0, too_large) fails :announcement_on
+
+  board.end_announcement()
+  expect board.start(0, too_large) fails :program_too_large(0)
+  expect board.start(0, Game { ..too_large, allowance: 9999 }) fails :program_too_large(0)
+  expect board.start(0, Game { program: idle(), allowance: 9999 }) fails :too_few_cycles
+
+  board.run_frame()
+  expect board.memory(0)[0x1000] == 11
+  expect board.start(0, Game { program: List.filled(16384, 0) }) succeeds
+}
