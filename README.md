@@ -70,9 +70,10 @@ fn main() {
 | `tick()`, `run_frame()` | Runs one tick, or a frame's worth. |
 | `press(seat, button)`, `release(seat, button)` | Holds or lets go of `:up`, `:down`, `:left`, `:right`, `:a` or `:b`. |
 | `start(seat, game)` | Replaces a seat's game, or fails if an announcement is on or the game doesn't fit. |
+| `quit(seat)` | Empties a seat until its next start, or fails if an announcement is on. |
 | `begin_announcement()`, `end_announcement()` | Freezes and resumes every game. |
 | `picture(seat)` | What's on the screen. `color_at(x, y)` is a position in `png.palette`. |
-| `report(seat)` | Frames drawn and missed, cycles spent and carried, and why the game crashed, if it did. |
+| `report(seat)` | Frames drawn, missed and empty, cycles spent and carried, and why the game crashed, if it did. |
 | `memory(seat)`, `allowance(seat)`, `switching_cycles()` | The seat's memory and guarantee, and what switches have cost the board. |
 | `capacity.play(hardware, passengers, frames)` | Plays scripted presses on a new board, and returns it. |
 | `capacity.measure(hardware, passengers, frames)` | Adds seats until one more would be refused or miss a frame. Play enough frames to reach each game's busiest. |
@@ -91,7 +92,8 @@ Each seat has a bank of 16 registers and 16 KiB of memory. In each tick:
 2. What's left of the tick is spare. It goes to the working seat whose turn comes soonest, until that
    finishes its frame, and then to the next.
 3. If it's a seat's turn and its game has run `show`, the tile unit draws its screen, and the game
-   starts its next frame. Otherwise it misses the frame, and the last picture stays up.
+   starts its next frame. Otherwise it misses the frame, and the last picture stays up. An empty
+   seat's turn blanks its screen, and isn't a miss.
 
 So a game whose frames each take at most `allowance * ticks_per_frame` cycles never misses one. A row
 is accepted if its allowances, plus `catch_up_cycles` and `switch_cycles` for each seat, fit in a

@@ -58,8 +58,9 @@ const ops: List<Op> = List.filled_by(256, opcode => Op.all.get(opcode) else :inv
 
 pub type Fault = bad_opcode | bad_address | divided_by_zero
 
-// A game is working on a frame, or is ready with one and waits for the tile unit, or has crashed.
-pub type State = working | ready | crashed(Fault)
+// A game is working on a frame, or is ready with one and waits for the tile unit, or has crashed. A
+// bank that has no game is empty.
+pub type State = working | ready | crashed(Fault) | empty
 
 pub data Bank {
   registers: [u16; register_count],

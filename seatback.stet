@@ -2,7 +2,7 @@
 //
 // Time passes in ticks. In each one, the scheduler divides the processor's cycles among the seats,
 // and then the tile unit may draw one seat's screen. Each seat has that turn once in a frame, and
-// misses the frame if its game isn't ready.
+// misses the frame if it has a game that isn't ready.
 
 pub module
 
@@ -55,9 +55,20 @@ Refusal is Shown {
 }
 
 // What has happened to a seat since the board was turned on.
-pub data Report { frames_drawn: Size, frames_missed: Size, cycles: Account, crash: Fault? }
+pub data Report {
+  frames_drawn: Size,
+  frames_missed: Size,
+  frames_empty: Size,
+  cycles: Account,
+  crash: Fault?,
+}
 
-type Screen { picture: Picture, frames_drawn: Size = 0, frames_missed: Size = 0 }
+type Screen {
+  picture: Picture,
+  frames_drawn: Size = 0,
+  frames_missed: Size = 0,
+  frames_empty: Size = 0,
+}
 
 pub type Board {
   scheduler: Scheduler,
@@ -92,9 +103,10 @@ pub type Board {
     turn * @turns.size <= seat * @scheduler.hardware.ticks_per_frame < (turn + 1) * @turns.size
   }
 
-  // Each seat has one turn in every frame, which is counted as either drawn or missed.
+  // Each seat has one turn in every frame, which is counted once, as drawn, missed or empty.
   claim every seat, screen in @screens {
-    screen.frames_drawn + screen.frames_missed == @frames + (if seat < @turns_done { 1 } else { 0 })
+    screen.frames_drawn + screen.frames_missed + screen.frames_empty
+      == @frames + (if seat < @turns_done { 1 } else { 0 })
   }
 
   // During an announcement, no call changes anything but the pads, or whether it's still on.
@@ -270,8 +282,14 @@ pub fn Board.tick(edit self) {
 
 // A game that isn't ready may be halfway through changing its tiles, so its last picture stays up.
 fn take_turn(edit bank: Bank, edit screen: Screen, edit buttons: Pad) {
-  claim (screen.frames_missed > old screen.frames_missed) == (old bank.state is not :ready)
-  claim if old bank.state is not :ready { screen.picture == old screen.picture }
+  claim (screen.frames_missed > old screen.frames_missed) == is_late(old bank)
+  claim if is_late(old bank) { screen.picture == old screen.picture }
+
+  if bank.state is :empty {
+    screen.picture = Picture.blank()
+    count_frame(edit screen.frames_empty)
+    return
+  }
 
   if bank.state is not :ready {
     count_frame(edit screen.frames_missed)
@@ -373,6 +391,24 @@ pub fn Board.start(edit self, seat: Size, game: Game) fails Refusal {
   @pads[seat].drop_taps()
 }
 
+// Stops whatever is in a seat, which is then empty until its next start.
+pub fn Board.quit(edit self, seat: Size) fails Refusal {
+  require seat < @seat_count()
+  spec before = old self
+  claim if before.is_frozen { fails :announcement_on } else { succeeds }
+  claim if fails { identical(self, before) }
+  claim if succeeds {
+    @banks[seat].state is :empty and @memory(seat).all(byte => byte == 0)
+  }
+
+  // The seat keeps its allowance and its buttons too.
+  claim @has_only_changed_game(before, seat)
+  claim @scheduler.allowances == before.scheduler.allowances and @pads == before.pads
+
+  if @is_frozen { fail :announcement_on }
+  @banks[seat] = Bank { ..Bank([]), state: :empty }
+}
+
 // Freezes every game, and the tile unit's turns with them, until the announcement ends.
 pub fn Board.begin_announcement(edit self) {
   claim identical(self, Board { ..old self, is_frozen: true })
@@ -420,7 +456,9 @@ pub fn Board.picture(self, seat: Size) -> read Picture {
 pub fn Board.report(self, seat: Size) -> Report {
   require seat < @seat_count()
   claim result.frames_drawn == @screens[seat].frames_drawn
-  claim result.frames_drawn + result.frames_missed == @frames + Int(seat < @turns_done)
+  claim result.frames_empty == @screens[seat].frames_empty
+  claim result.frames_drawn + result.frames_missed + result.frames_empty
+    == @frames + Int(seat < @turns_done)
   claim result.cycles == @scheduler.accounts[seat]
   claim every fault: Fault {
     (result.crash == fault) == (@banks[seat].state == :crashed(fault))
@@ -429,6 +467,7 @@ pub fn Board.report(self, seat: Size) -> Report {
   Report {
     frames_drawn: @screens[seat].frames_drawn,
     frames_missed: @screens[seat].frames_missed,
+    frames_empty: @screens[seat].frames_empty,
     cycles: @scheduler.accounts[seat],
     crash: if @banks[seat].state is :crashed(fault) { fault } else { none },
   }
@@ -487,12 +526,16 @@ spec fn Board.has_played(self, before: Board, seat: Int) -> Bool {
   ran = after_running(before.banks[seat], cycles)
   has_turn = not before.is_frozen and before.ticks_to_turn(seat) == 0
   is_drawn = has_turn and ran.state is :ready
+  is_blanked = has_turn and before.banks[seat].state is :empty
   buttons = before.pads[seat]
   screen = before.screens[seat]
 
   cycles_run(before.banks[seat], cycles) == cycles
     and @screens[seat].frames_drawn == screen.frames_drawn + Int(is_drawn)
-    and @screens[seat].frames_missed == screen.frames_missed + Int(has_turn and not is_drawn)
+    and @screens[seat].frames_missed
+      == screen.frames_missed + Int(has_turn and not is_drawn and not is_blanked)
+    and @screens[seat].frames_empty == screen.frames_empty + Int(is_blanked)
+    and (@banks[seat].state is :empty) == (before.banks[seat].state is :empty)
     and if is_drawn {
       identical(@banks[seat], Bank {
         ..ran,
@@ -504,8 +547,20 @@ spec fn Board.has_played(self, before: Board, seat: Int) -> Bool {
     } else {
       identical(@banks[seat], ran)
         and @pads[seat] == buttons
-        and @screens[seat].picture == screen.picture
+        and if is_blanked {
+          is_blank(@screens[seat].picture)
+        } else {
+          @screens[seat].picture == screen.picture
+        }
     }
+}
+
+spec fn is_late(bank: Bank) -> Bool { bank.state is :working | :crashed(_) }
+
+spec fn is_blank(picture: Picture) -> Bool {
+  every x in 0..screen_width {
+    every y in 0..screen_height { picture.color_at(x, y) == 0 }
+  }
 }
 
 // The other seats are untouched, and so are this one's picture, savings, totals and turn.

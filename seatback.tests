@@ -293,7 +293,7 @@ test "a game that's started again begins afresh, and its seat keeps its allowanc
   board.run_frames(3)
   report = board.report(0)
   expect board.memory(0)[0x1000] == 3 and board.allowance(0) == 100
-  expect report.frames_drawn == 13 and report.frames_missed == 0
+  expect report.frames_drawn == 13 and report.frames_missed == 0 and report.frames_empty == 0
   expect report.cycles.guaranteed == 74 and report.cycles.carried == 41_526
 }
 
@@ -316,9 +316,12 @@ test "a start on any tick replaces a hung or crashed game, and is drawn at the s
   expect after.frames_missed == before.frames_missed
 }
 
-test "a new game's allowance has to fit beside the other seats'" {
+test "a new game's allowance has to fit beside the other seats', empty or not" {
   var board = Board(Hardware {}, List.filled(2, Game { program: idle(), allowance: 1000 }))
   expect board.start(0, Game { program: idle(), allowance: 1030 }) succeeds
+  expect board.start(0, Game { program: idle(), allowance: 1031 }) fails :too_few_cycles
+
+  board.quit(1)
   expect board.start(0, Game { program: idle(), allowance: 1031 }) fails :too_few_cycles
   expect board.start(1, Game { program: idle(), allowance: 0 }) succeeds
   expect board.start(0, Game { program: idle(), allowance: 2030 }) succeeds
@@ -357,6 +360,7 @@ test "a change is refused for the first reason that applies, and the old game ca
   too_large = Game { program: List.filled(16385, 0) }
   board.run_frames(10)
   board.begin_announcement()
+  expect board.quit(0) fails :announcement_on
   expect board.start(0, too_large) fails :announcement_on
 
   board.end_announcement()
@@ -367,4 +371,57 @@ test "a change is refused for the first reason that applies, and the old game ca
   board.run_frame()
   expect board.memory(0)[0x1000] == 11
   expect board.start(0, Game { program: List.filled(16384, 0) }) succeeds
+}
+
+fn is_all(picture: Picture, color: Int) -> Bool {
+  for y in 0..96 {
+    for x in 0..128 {
+      if picture.color_at(x, y) != color { return false }
+    }
+  }
+
+  true
+}
+
+test "after a quit, the last picture stays up until the seat's turn blanks it" {
+  yellow = assembled("show\njump 0\n.org tiles\n.fill 32, 0xaa")
+  var board = Board(Hardware {}, [Game { program: idle() }, Game { program: yellow }])
+  board.run_frame()
+  expect is_all(board.picture(1), 10)
+
+  board.quit(1)
+  for _ in 0..16 { board.tick() }
+  expect is_all(board.picture(1), 10)
+
+  board.tick()
+  expect is_all(board.picture(1), 0)
+}
+
+test "an empty seat runs nothing, reads as zeros and goes on saving, and can be quit again" {
+  var board = Board(small, [Game { program: hog(), allowance: 10 }])
+  board.run_frame()
+  before = board.report(0).cycles
+  board.quit(0)
+  expect board.memory(0) == List.filled(16384, u8(0))
+
+  board.run_frame()
+  board.quit(0)
+  board.run_frame()
+  report = board.report(0)
+  expect report.frames_drawn == 1 and report.frames_missed == 0 and report.frames_empty == 2
+  expect report.cycles == Account { ..before, carried: before.carried + 120 }
+  expect board.allowance(0) == 10
+}
+
+test "a button that's pressed in an empty seat reaches the next game only if it's still down" {
+  var board = board_of([idle()])
+  board.press(0, :left)
+  board.quit(0)
+  board.press(0, :a)
+  board.run_frame()
+  board.press(0, :b)
+  board.release(0, :b)
+  board.start(0, Game { program: recorder(1) })
+  board.run_frame()
+  expect board.memory(0)[0x100] == 20
 }
