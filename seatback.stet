@@ -60,7 +60,8 @@ pub data Report {
   frames_missed: Size,
   frames_empty: Size,
   cycles: Account,
-  crash: Fault?,
+  crash: Fault?,        // Its present game's.
+  first_crash: Fault?,  // Of any game that it has had.
 }
 
 type Screen {
@@ -76,6 +77,9 @@ pub type Board {
   screens: List<Screen>,
   pads: List<Pad>,
 
+  // Each seat's first crash among the games that it no longer has.
+  past_crashes: List<Fault?>,
+
   // The tick of the frame at whose end each seat has its turn.
   turns: List<Size>,
 
@@ -88,6 +92,7 @@ pub type Board {
 }
   where screens.size == banks.size
     and pads.size == banks.size
+    and past_crashes.size == banks.size
     and turns.size == banks.size
     and scheduler.accounts.size == banks.size
     and turns_done <= banks.size
@@ -108,6 +113,9 @@ pub type Board {
     screen.frames_drawn + screen.frames_missed + screen.frames_empty
       == @frames + (if seat < @turns_done { 1 } else { 0 })
   }
+
+  // Nothing clears or replaces a seat's first crash.
+  claim every pub method { @keeps_first_crashes(old self) }
 
   // During an announcement, no call changes anything but the pads, or whether it's still on.
   claim every pub method {
@@ -139,13 +147,14 @@ pub fn Board.new(hardware: Hardware, games: [Game]) -> Board fails Refusal {
       and not result.is_frozen
   }
 
-  // Each seat starts with its own program, and with nothing pressed, drawn or spent.
+  // Each seat starts with its own program, and with nothing pressed, drawn, spent or crashed.
   claim if succeeds {
     every seat, game in games {
       identical(result.banks[seat], Bank { ..Bank(game.program), state: :ready })
         and result.pads[seat] == Pad {}
         and result.screens[seat].picture == Picture.blank()
         and result.scheduler.accounts[seat] == Account {}
+        and result.first_crash(seat) is none
     }
   }
 
@@ -160,6 +169,7 @@ pub fn Board.new(hardware: Hardware, games: [Game]) -> Board fails Refusal {
     banks: games.map(game => loaded(game.program)),
     screens: List.filled(games.size, Screen { picture: Picture.blank() }),
     pads: List.filled(games.size, Pad {}),
+    past_crashes: List.filled(games.size, none),
 
     // Turns are spread evenly, so that the games' deadlines are too.
     turns: List.filled_by(games.size, seat => seat * hardware.ticks_per_frame / games.size),
@@ -387,6 +397,7 @@ pub fn Board.start(edit self, seat: Size, game: Game) fails Refusal {
   if game.program.size > memory_size { fail :program_too_large(seat) }
   allowance = game.allowance else max(@allowance(seat), 1)
   if not @scheduler.set_allowance(seat, allowance) { fail :too_few_cycles }
+  @past_crashes[seat] = @first_crash(seat)
   @banks[seat] = loaded(game.program)
   @pads[seat].drop_taps()
 }
@@ -406,6 +417,7 @@ pub fn Board.quit(edit self, seat: Size) fails Refusal {
   claim @scheduler.allowances == before.scheduler.allowances and @pads == before.pads
 
   if @is_frozen { fail :announcement_on }
+  @past_crashes[seat] = @first_crash(seat)
   @banks[seat] = Bank { ..Bank([]), state: :empty }
 }
 
@@ -464,13 +476,26 @@ pub fn Board.report(self, seat: Size) -> Report {
     (result.crash == fault) == (@banks[seat].state == :crashed(fault))
   }
 
+  claim result.first_crash == (@past_crashes[seat] else result.crash)
+
   Report {
     frames_drawn: @screens[seat].frames_drawn,
     frames_missed: @screens[seat].frames_missed,
     frames_empty: @screens[seat].frames_empty,
     cycles: @scheduler.accounts[seat],
-    crash: if @banks[seat].state is :crashed(fault) { fault } else { none },
+    crash: crash_of(@banks[seat]),
+    first_crash: @first_crash(seat),
   }
+}
+
+fn Board.first_crash(self, seat: Size) -> Fault? {
+  require seat < @seat_count()
+
+  @past_crashes[seat] else crash_of(@banks[seat])
+}
+
+fn crash_of(bank: Bank) -> Fault? {
+  if bank.state is :crashed(fault) { fault } else { none }
 }
 
 // The cycles that a seat is guaranteed for each tick.
@@ -563,9 +588,17 @@ spec fn is_blank(picture: Picture) -> Bool {
   }
 }
 
-// The other seats are untouched, and so are this one's picture, savings, totals and turn.
+// The other seats are untouched, and so are this one's picture, savings, totals, turn and first
+// crash.
 spec fn Board.has_only_changed_game(self, before: Board, seat: Int) -> Bool {
-  identical(self, Board { ..before, scheduler: @scheduler, banks: @banks, pads: @pads })
+  identical(self, Board {
+    ..before,
+    scheduler: @scheduler,
+    banks: @banks,
+    pads: @pads,
+    past_crashes: @past_crashes,
+  })
+    and @first_crash(seat) == before.first_crash(seat)
     and @scheduler.hardware == before.scheduler.hardware
     and @scheduler.accounts == before.scheduler.accounts
     and @scheduler.switch == before.scheduler.switch
@@ -573,9 +606,16 @@ spec fn Board.has_only_changed_game(self, before: Board, seat: Int) -> Bool {
       if other != seat {
         identical(@banks[other], before.banks[other])
           and @pads[other] == before.pads[other]
+          and @past_crashes[other] == before.past_crashes[other]
           and @scheduler.allowances[other] == before.scheduler.allowances[other]
       }
     }
+}
+
+spec fn Board.keeps_first_crashes(self, before: Board) -> Bool {
+  @banks.size == before.banks.size and every seat in 0..@banks.size {
+    before.first_crash(seat) is none or @first_crash(seat) == before.first_crash(seat)
+  }
 }
 
 // The guaranteed cycles that a seat can count on before its next turn.

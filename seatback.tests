@@ -425,3 +425,31 @@ test "a button that's pressed in an empty seat reaches the next game only if it'
   board.run_frame()
   expect board.memory(0)[0x100] == 20
 }
+
+test "a hung game can be quit and a crashed one replaced, and the first crash is remembered" {
+  var board =
+    Board(Hardware {}, [Game { program: hog() }, Game { program: assembled("div r1, 0") }])
+  board.run_frames(5)
+  board.quit(0)
+  board.start(1, Game { program: idle() })
+  board.run_frames(5)
+  hung = board.report(0)
+  crashed = board.report(1)
+  expect (hung.frames_drawn, hung.frames_missed, hung.frames_empty) == (1, 4, 5)
+  expect (crashed.frames_drawn, crashed.frames_missed, crashed.frames_empty) == (6, 4, 0)
+  expect hung.first_crash is none
+  expect crashed.crash is none and crashed.first_crash == :divided_by_zero
+}
+
+test "a later crash doesn't replace a seat's first" {
+  var board = board_of([assembled("div r1, 0")])
+  board.run_frame()
+  expect board.report(0).first_crash == :divided_by_zero
+
+  board.start(0, Game { program: [] })
+  board.run_frame()
+  expect board.report(0).crash == :bad_opcode and board.report(0).first_crash == :divided_by_zero
+
+  board.quit(0)
+  expect board.report(0).crash is none and board.report(0).first_crash == :divided_by_zero
+}
