@@ -102,13 +102,17 @@ type FewCycles = u32 where it <= 20
 data Load { allowance: FewCycles, frame_cycles: u8 }
 type Loads = List<Load> where 1 <= it.size <= 5
 
+// A seat that asks for another allowance before a tick.
+data Request { tick: u8, seat: u8, allowance: FewCycles }
+
 test "every cycle goes where the plain scheduler sends it" (
   loads: Loads,
   switch_cycles: FewCycles,
   extra_catch_up: FewCycles,
   unreserved: FewCycles,
+  requests: List<Request>,
 ) {
-  allowances = loads.map(load => u32(load.allowance))
+  var allowances = loads.map(load => u32(load.allowance))
   catch_up_cycles = 7 + extra_catch_up
   reserved = allowances.sum(allowance => Int(allowance + catch_up_cycles + switch_cycles))
   hardware = Hardware {
@@ -121,6 +125,16 @@ test "every cycle goes where the plain scheduler sends it" (
   var plain = PlainScheduler { accounts: List.filled(loads.size, Account {}) }
   var banks = banks_of(loads.map(load => steady(3 + Int(load.frame_cycles))))
   for tick in 0..30 {
+    for request in requests.filter(request => request.tick % 30 == tick) {
+      seat = Int(request.seat) % loads.size
+      var wanted = copy allowances
+      wanted[seat] = request.allowance
+      fits = wanted.sum(allowance => Int(allowance + catch_up_cycles + switch_cycles))
+        <= hardware.cycles_per_tick
+      expect scheduler.set_allowance(seat, request.allowance) == fits
+      if fits { allowances = wanted }
+    }
+
     first_due = tick % (loads.size + 1)
     var plain_banks = copy banks
     plain.run_tick(hardware, allowances, edit plain_banks, first_due)

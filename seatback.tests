@@ -453,3 +453,70 @@ test "a later crash doesn't replace a seat's first" {
   board.quit(0)
   expect board.report(0).crash is none and board.report(0).first_crash == :divided_by_zero
 }
+
+type Step = start(Neighbor, u8?) | quit | tap(Button) | ticks(u8) | toggle_announcement
+type Steps = List<(u8, Step)> where it.size <= 30
+
+fn Board.take_step(edit self, seat: Size, step: Step) {
+  match step {
+    :start(neighbor, cycles) => {
+      game = Game { program: program_of(neighbor), allowance: cycles.map(n => u32(n % 100)) }
+      @start(seat, game) catch _ {}
+    }
+    :quit => @quit(seat) catch _ {}
+    :tap(button) => {
+      @press(seat, button)
+      @release(seat, button)
+    }
+    :ticks(count) => for _ in 0..count % 16 { @tick() }
+    :toggle_announcement => if @is_frozen { @end_announcement() } else { @begin_announcement() }
+  }
+}
+
+test "a game that fits its allowance misses no frame, whatever its neighbors start or quit" (
+  allowance: Allowance,
+  place: u8,
+  steps: Steps,
+) {
+  mine = Int(place) % 3
+  var games = List.filled(3, Game { program: hog() })
+  games[mine] = Game { program: steady(6 * Int(allowance)), allowance: u32(allowance) }
+  var board = Board(small, games), ticks = 0
+  for (neighbor, step) in steps {
+    before = board.report(mine)
+    memory = copy board.memory(mine)
+    board.take_step((mine + 1 + Int(neighbor) % 2) % 3, step)
+    if step is :ticks(count) {
+      if not board.is_frozen { ticks += count % 16 }
+    } else {
+      expect board.report(mine) == before and board.memory(mine) == memory
+    }
+
+    report = board.report(mine)
+    expect report.frames_missed == 0 and report.frames_empty == 0
+    expect report.cycles.guaranteed + report.cycles.carried == ticks * allowance
+    for seat in 0..3 {
+      counts = board.report(seat)
+      turns = (ticks + 5 - 2 * seat) / 6
+      expect counts.frames_drawn + counts.frames_missed + counts.frames_empty == turns
+    }
+  }
+}
+
+test "a new game is just as at power-on, whatever its seat has been through" (steps: Steps) {
+  dirties_registers = List.filled_by(15, at => "set r{at + 1}, -1\n").join("")
+  dirty = assembled("{dirties_registers}show\njump 0\n.org 0x100\n.fill 0x3f00, 0xff")
+  var board = board_of([dirty]), fresh = board_of([recorder(1)])
+  board.press(0, :a)
+  board.release(0, :a)
+  board.run_frame()
+  for (_, step) in steps { board.take_step(0, step) }
+  board.end_announcement()
+  board.start(0, Game { program: recorder(1), allowance: 110 })
+  expect board.banks == fresh.banks
+
+  while board.ticks_done != 0 { board.tick() }
+  board.run_frames(3)
+  fresh.run_frames(3)
+  expect board.banks == fresh.banks and board.picture(0) == fresh.picture(0)
+}
