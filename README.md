@@ -75,7 +75,7 @@ fn main() {
 | `picture(seat)` | What's on the screen. `color_at(x, y)` is a position in `png.palette`. |
 | `report(seat)` | Frames drawn, missed and empty, cycles spent and carried, the present game's crash, and the seat's first. |
 | `memory(seat)`, `allowance(seat)`, `switching_cycles()` | The seat's memory and guarantee, and what switches have cost the board. |
-| `capacity.play(hardware, passengers, frames)` | Plays scripted presses on a new board, and returns it. |
+| `capacity.play(hardware, passengers, frames)` | Plays scripted presses, starts and quits on a new board, and returns it. |
 | `capacity.measure(hardware, passengers, frames)` | Adds seats until one more would be refused or miss a frame. Play enough frames to reach each game's busiest. |
 
 ## How the board works

@@ -9,7 +9,12 @@ import ./seatback { Board, Button, Fault, Game, Hardware, Refusal }
 
 pub type Press = script.Press
 
-pub data Passenger { game: Game, presses: List<Press> = [] }
+pub type Action = start(Game) | quit
+
+// It's made before that frame's presses. A seat's changes in one frame are made in listed order.
+pub data Change { frame: Size, action: Action }
+
+pub data Passenger { game: Game, presses: List<Press> = [], changes: List<Change> = [] }
 
 // Why the board couldn't serve one more seat.
 pub type Limit = missed_frames | too_many_screens | too_few_cycles
@@ -24,13 +29,14 @@ Crashed is Shown {
   fn text(self) -> Text { "passenger {@passenger}'s game crashed: {@fault}" }
 }
 
-// Seats the passengers on a new board, and returns it as it is after that many frames.
+// Seats the passengers on a new board, and returns it as it is after that many frames. It fails
+// if the row or one of its changes is refused.
 pub fn play(hardware: Hardware, passengers: [Passenger], frames: Size) -> Board fails Refusal {
   claim if succeeds {
     result.seat_count() == passengers.size and result.frames == frames
   }
 
-  // The board has this hardware, and each seat has its own passenger's game and presses.
+  // The board has this hardware, and each seat has its own passenger's game, presses and changes.
   claim before Board.new(chosen, games) {
     chosen == hardware and games == passengers.map(passenger => passenger.game)
   }
@@ -40,9 +46,28 @@ pub fn play(hardware: Hardware, passengers: [Passenger], frames: Size) -> Board 
     not passengers[seat].holds(button, board.frames)
   }
 
+  claim before Board.start(board, seat, game) {
+    passengers[seat].changes.has(Change { frame: board.frames, action: :start(game) })
+  }
+
+  claim before Board.quit(board, seat) {
+    passengers[seat].changes.has(Change { frame: board.frames, action: :quit })
+  }
+
   var board = Board(hardware, passengers.map(passenger => passenger.game))
   var scripts = passengers.map(passenger => Script(passenger.presses))
+  cues = cues_of(passengers)
+  var cues_done: Size = 0
   for frame in 0..frames {
+    while cues.get(cues_done) is some(cue) and cue.frame == frame {
+      match passengers[cue.seat].changes[cue.position].action {
+        :start(game) => board.start(cue.seat, game)
+        :quit => board.quit(cue.seat)
+      }
+
+      cues_done += 1
+    }
+
     for seat in 0..passengers.size {
       for button in Button.all {
         if scripts[seat].holds(button, frame) {
@@ -57,6 +82,25 @@ pub fn play(hardware: Hardware, passengers: [Passenger], frames: Size) -> Board 
   }
 
   board
+}
+
+// Where to find a change, so that sorting it doesn't copy its program.
+data Cue { frame: Size, seat: Size, position: Size }
+
+// A row's changes in the order in which they're made.
+fn cues_of(passengers: [Passenger]) -> List<Cue> {
+  claim every cue in result { is_listed(cue, passengers) }
+
+  var cues = List<Cue>()
+  for seat, passenger in passengers {
+    for position, change in passenger.changes {
+      cues.push(Cue { frame: change.frame, seat, position })
+    }
+  }
+
+  // The sort is stable, so a frame's changes stay in order of seat, and then as they were listed.
+  cues.sort_by_int(cue => cue.frame)
+  cues
 }
 
 // Plays longer and longer rows, repeating the passengers in order, and stops at the first that's
@@ -139,6 +183,12 @@ fn play_row(hardware: Hardware, passengers: [Passenger], seats: Size, frames: Si
 
 spec fn Passenger.holds(self, button: Button, frame: Int) -> Bool {
   @presses.any(press => press.button == button and press.from <= frame < press.until)
+}
+
+spec fn is_listed(cue: Cue, passengers: [Passenger]) -> Bool {
+  cue.seat < passengers.size
+    and cue.position < passengers[cue.seat].changes.size
+    and passengers[cue.seat].changes[cue.position].frame == cue.frame
 }
 
 spec fn has_missed(board: Board) -> Bool {

@@ -9,6 +9,12 @@ const small = Hardware {
 
 fn playing(program: [u8]) -> Passenger { Passenger { game: Game { program } } }
 
+fn start_at(frame: Size, program: [u8], allowance: u32? = none) -> Change {
+  Change { frame, action: :start(Game { program, allowance }) }
+}
+
+fn quit_at(frame: Size) -> Change { Change { frame, action: :quit } }
+
 fn capacity_for(cycles_per_frame: Int) -> Capacity {
   measure(small, [playing(steady(cycles_per_frame))], 60) catch e { panic("{e}") }
 }
@@ -104,16 +110,52 @@ test "presses reach their own seat in their frames, even if they overlap or are 
 }
 
 type Pressed { button: Button, from: FewFrames, until: FewFrames }
-type Seat { presses: List<Pressed>, work: u8 }
+type Changed = start(u8, u8?) | quit
+type Seat { presses: List<Pressed>, work: u8, changes: List<(u8, Changed)> }
 type Seats = List<Seat> where 1 <= it.size <= 3
 
-test "a row plays as if each passenger had pressed the buttons by hand" (seats: Seats) {
-  // Each game logs its buttons, and some are slow enough to miss frames.
+// It logs its buttons, and may be slow enough to miss frames.
+fn logger(work: u8) -> List<u8> {
+  delay = "div r3, 1\n".repeat(work % 60)
+  assembled("frame: buttons r1\nstore r1, r2 + 0x400\nadd r2, 1\n{delay}show\njump frame")
+}
+
+fn play_by_hand(passengers: [Passenger], frames: Size) -> Board fails Refusal {
+  var board = Board(small, passengers.map(passenger => passenger.game))
+  for frame in 0..frames {
+    for seat, passenger in passengers {
+      for change in passenger.changes {
+        if change.frame != frame { continue }
+        if change.action is :start(game) { board.start(seat, game) } else { board.quit(seat) }
+      }
+    }
+
+    for seat, passenger in passengers {
+      for button in Button.all {
+        if passenger.presses.any(p => p.button == button and p.from <= frame < p.until) {
+          board.press(seat, button)
+        } else {
+          board.release(seat, button)
+        }
+      }
+    }
+
+    board.run_frame()
+  }
+
+  board
+}
+
+test "a row plays as if each passenger had made the changes and pressed the buttons by hand" (
+  seats: Seats,
+) {
   passengers = seats.map(seat => {
-    work = "div r3, 1\n".repeat(seat.work % 60)
-    source = "frame: buttons r1\nstore r1, r2 + 0x400\nadd r2, 1\n{work}show\njump frame"
     Passenger {
-      game: Game { program: assembled(source) },
+      game: Game { program: logger(seat.work) },
+      changes: seat.changes.map(((frame, changed)) => match changed {
+        :start(work, cycles) => start_at(frame % 15, logger(work), cycles.map(n => u32(n % 32)))
+        :quit => quit_at(frame % 15)
+      }),
       presses: seat.presses.map(p => Press {
         button: p.button,
         from: p.from - 1,
@@ -122,24 +164,15 @@ test "a row plays as if each passenger had pressed the buttons by hand" (seats: 
     }
   })
 
-  var by_hand = Board(small, passengers.map(passenger => passenger.game))
-  for frame in 0..13 {
-    for seat, passenger in passengers {
-      for button in Button.all {
-        if passenger.presses.any(p => p.button == button and p.from <= frame < p.until) {
-          by_hand.press(seat, button)
-        } else {
-          by_hand.release(seat, button)
-        }
-      }
-    }
-
-    by_hand.run_frame()
+  by_hand = play_by_hand(passengers, 13) catch refusal {
+    expect play(small, passengers, 13) fails given and given == refusal
+    return
   }
 
   board = play(small, passengers, 13)
   for seat in 0..seats.size {
     expect board.memory(seat) == by_hand.memory(seat) and board.report(seat) == by_hand.report(seat)
+    expect board.allowance(seat) == by_hand.allowance(seat)
   }
 }
 
@@ -154,4 +187,31 @@ test "a long script of presses is played to its end" {
   passenger = Passenger { game: Game { program: adds_up_buttons }, presses }
   board = play(Hardware { ticks_per_frame: 2 }, [passenger], 40_000)
   expect board.memory(0).le16(0x100) == u16.wrap(20_000 * 63)
+}
+
+test "changes are made by frame and then in listed order, up to the frames that were asked for" {
+  changes: List<Change> = [
+    quit_at(6),
+    quit_at(3),
+    start_at(3, idle()),
+    start_at(0, hog()),
+    quit_at(0),
+    start_at(Size.largest(), []),
+  ]
+  report = play(small, [Passenger { ..playing(hog()), changes }], 6).report(0)
+  expect (report.frames_drawn, report.frames_missed, report.frames_empty) == (3, 0, 3)
+}
+
+test "a frame's changes go seat by seat, so only a lower seat can make room in the same frame" {
+  game = Game { program: idle(), allowance: 43 }
+  gives = Passenger { game, changes: [start_at(2, idle(), 0)] }
+  takes = Passenger { game, changes: [start_at(2, idle(), 86)] }
+  expect play(small, [gives, takes], 3).allowance(1) == 86
+  expect play(small, [takes, gives], 3) fails :too_few_cycles
+}
+
+test "a refused change fails the play" {
+  passenger = Passenger { ..playing(idle()), changes: [start_at(2, List.filled(16385, 0))] }
+  expect play(small, [playing(idle()), passenger], 3) fails :program_too_large(1)
+  expect play(small, [playing(idle()), passenger], 2) succeeds
 }
