@@ -36,6 +36,12 @@ pub fn play(hardware: Hardware, passengers: [Passenger], frames: Size) -> Board 
     result.seat_count() == passengers.size and result.frames == frames
   }
 
+  claim if succeeds {
+    every seat, passenger in passengers {
+      passenger.quits() or result.report(seat).frames_empty == 0
+    }
+  }
+
   // The board has this hardware, and each seat has its own passenger's game, presses and changes.
   claim before Board.new(chosen, games) {
     chosen == hardware and games == passengers.map(passenger => passenger.game)
@@ -110,7 +116,7 @@ pub fn measure(hardware: Hardware, passengers: [Passenger], frames: Size) -> Cap
   // With no frame to judge, any game would pass.
   require frames > 0
 
-  // No row up to the answer misses a single frame, or has a game that crashed.
+  // No row up to the answer misses a single frame, or has had a game that crashed.
   claim if succeeds {
     every seats in 1..=result.seats {
       play_row(hardware, passengers, seats, frames) returns board
@@ -119,10 +125,12 @@ pub fn measure(hardware: Hardware, passengers: [Passenger], frames: Size) -> Cap
     }
   }
 
-  // Nor is any frame left unjudged: each of their games has had all of its frames drawn.
+  // Nor is any frame left unjudged: each seat has had all of its frames drawn, apart from the
+  // turns for which its passenger left it empty.
   claim if succeeds {
     every seats in 1..=result.seats {
-      play_row(hardware, passengers, seats, frames) returns board and has_shown(board, frames)
+      play_row(hardware, passengers, seats, frames) returns board
+        and has_shown(board, passengers, frames)
     }
   }
 
@@ -143,7 +151,9 @@ pub fn measure(hardware: Hardware, passengers: [Passenger], frames: Size) -> Cap
   claim if fails Crashed { passenger, fault } {
     any seats in 1..=hardware.ticks_per_frame {
       play_row(hardware, passengers, seats, frames) returns board and any seat in 0..seats {
-        seat % passengers.size == passenger and board.report(seat).crash == fault
+        seat % passengers.size == passenger
+          and board.report(seat).first_crash == fault
+          and every lower in 0..seat { board.report(lower).first_crash is none }
       }
     }
   }
@@ -158,7 +168,9 @@ pub fn measure(hardware: Hardware, passengers: [Passenger], frames: Size) -> Cap
 
     reports = List.filled_by(board.seat_count(), seat => board.report(seat))
     for seat, report in reports {
-      if report.crash is some(fault) { fail Crashed { passenger: seat % passengers.size, fault } }
+      if report.first_crash is some(fault) {
+        fail Crashed { passenger: seat % passengers.size, fault }
+      }
     }
 
     if reports.any(report => report.frames_missed > 0) {
@@ -170,16 +182,26 @@ pub fn measure(hardware: Hardware, passengers: [Passenger], frames: Size) -> Cap
 }
 
 // Plays until each game's last frame has been due. That takes one frame more, since a frame that
-// starts at one turn is due at the next.
+// starts at one turn is due at the next. No change is made in that extra frame.
 fn play_row(hardware: Hardware, passengers: [Passenger], seats: Size, frames: Size) -> Board
     fails Refusal {
   require not passengers.is_empty()
 
-  row = List.filled_by(seats, seat => passengers[seat % passengers.size])
+  row = List.filled_by(seats, seat => passengers[seat % passengers.size].changing_before(frames))
   play(hardware, row, Size.of(frames + 1) else panic("a total of frames stays under 2^56"))
 }
 
+fn Passenger.changing_before(self, end: Size) -> Passenger {
+  Passenger {
+    game: @game,
+    presses: @presses,
+    changes: @changes.filter(change => change.frame < end),
+  }
+}
+
 // The claims above are written in terms of these definitions.
+
+spec fn Passenger.quits(self) -> Bool { @changes.any(change => change.action is :quit) }
 
 spec fn Passenger.holds(self, button: Button, frame: Int) -> Bool {
   @presses.any(press => press.button == button and press.from <= frame < press.until)
@@ -196,10 +218,14 @@ spec fn has_missed(board: Board) -> Bool {
 }
 
 // A seat's first picture is its memory as loaded, which isn't one of its game's frames.
-spec fn has_shown(board: Board, frames: Int) -> Bool {
-  every seat in 0..board.seat_count() { board.report(seat).frames_drawn - 1 >= frames }
+spec fn has_shown(board: Board, passengers: [Passenger], frames: Int) -> Bool {
+  every seat in 0..board.seat_count() {
+    report = board.report(seat)
+    report.frames_drawn + report.frames_empty - 1 >= frames
+      and (report.frames_empty == 0 or passengers[seat % passengers.size].quits())
+  }
 }
 
 spec fn has_crashed(board: Board) -> Bool {
-  any seat in 0..board.seat_count() { board.report(seat).crash is not none }
+  any seat in 0..board.seat_count() { board.report(seat).first_crash is not none }
 }

@@ -215,3 +215,47 @@ test "a refused change fails the play" {
   expect play(small, [playing(idle()), passenger], 3) fails :program_too_large(1)
   expect play(small, [playing(idle()), passenger], 2) succeeds
 }
+
+test "a start with too few cycles is a limit, unless it's beyond the frames that were asked for" {
+  passenger = Passenger {
+    game: Game { program: idle(), allowance: 100 },
+    changes: [start_at(5, idle(), 500)],
+  }
+
+  expect measure(Hardware {}, [passenger], 6) == Capacity { seats: 4, limit: :too_few_cycles }
+  expect measure(Hardware {}, [passenger], 5) == Capacity { seats: 18, limit: :too_few_cycles }
+}
+
+test "a quit in the extra frame doesn't hide a last frame that's late" {
+  passenger = Passenger { ..playing(hog()), changes: [quit_at(1)] }
+  expect measure(small, [passenger], 1) == Capacity { seats: 0, limit: :missed_frames }
+  expect measure(small, [passenger], 2) == Capacity { seats: 6, limit: :too_many_screens }
+}
+
+test "a crash fails the measuring even if its game is replaced" {
+  passenger = Passenger { ..playing(assembled("div r1, 0")), changes: [start_at(3, idle())] }
+  expect measure(Hardware {}, [passenger], 10) fails Crashed {
+    passenger: 0,
+    fault: :divided_by_zero,
+  }
+}
+
+test "measuring gives a seat's first crash, even one that cost no frame" {
+  passenger = Passenger { ..playing(assembled("div r1, 0")), changes: [start_at(1, [])] }
+  expect measure(small, [playing(idle()), passenger], 10) fails Crashed {
+    passenger: 1,
+    fault: :divided_by_zero,
+  }
+
+  quits = Passenger { ..playing([]), changes: [quit_at(1)] }
+  expect measure(small, [quits], 10) fails Crashed { passenger: 0, fault: :bad_opcode }
+}
+
+test "a refused change comes before any crash or miss in its row" {
+  program = each(assembled("div r1, 0"), hog())
+  greedy = Passenger { ..playing(program), changes: [start_at(3, idle(), 94)] }
+  expect measure(small, [greedy], 10) == Capacity { seats: 0, limit: :too_few_cycles }
+
+  too_large = Passenger { ..playing(program), changes: [start_at(3, List.filled(16385, 0))] }
+  expect measure(small, [playing(idle()), too_large], 10) fails Refusal.program_too_large(1)
+}

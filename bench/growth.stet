@@ -2,10 +2,16 @@
 // that the answer doesn't depend on the machine's speed.
 import seatback { Button, Game, Hardware, Picture }
 import ../assembler { assemble }
-import ../capacity { Passenger, Press }
+import ../capacity { Change, Passenger, Press }
 import ../png
 
-type Job = play_taps | play_unsorted_holds | measure_taps | assemble_labels | encode_pictures
+type Job =
+  | play_taps
+  | play_unsorted_holds
+  | measure_taps
+  | measure_unsorted_changes
+  | assemble_labels
+  | encode_pictures
 
 const one_screen = Hardware { ticks_per_frame: 1 }
 
@@ -19,6 +25,16 @@ fn pressing(frames: Size, frames_held: Size) -> Passenger {
   }
 }
 
+// A passenger who quits or starts a game in every frame, and lists the last first.
+fn changing(frames: Size) -> Passenger {
+  game = Game { program: assemble("frame: show\njump frame") }
+  changes = List.filled_by(frames, frame => {
+    Change { frame, action: if frame % 2 == 0 { :quit } else { :start(game) } }
+  })
+
+  Passenger { game, changes: changes.reversed() }
+}
+
 // Returns a figure from the call's answer, so that the call can't be optimized away.
 fn Job.run(self, size: Size) -> Int {
   match self {
@@ -29,6 +45,7 @@ fn Job.run(self, size: Size) -> Int {
       capacity.play(one_screen, [passenger], size).report(0).frames_drawn
     }
     :measure_taps => capacity.measure(one_screen, [pressing(size, 1)], size).seats
+    :measure_unsorted_changes => capacity.measure(one_screen, [changing(size)], size).seats
     :assemble_labels =>
       assemble(List.filled_by(size, at => "line{at}: .byte line{at} - {at}").join("\n")).size
     :encode_pictures => png.encode(List.filled(size / 100, Picture.blank()), columns: 4).size

@@ -1,5 +1,6 @@
 import random
 import seatback { Button }
+import ../capacity { Capacity, Change }
 
 fn alone(source: Str) -> Board {
   Board(Hardware { ticks_per_frame: 8 }, [Game { program: assemble(source) }])
@@ -54,6 +55,23 @@ test "a 2 MHz board serves seven seats of life, as eight would miss just one fra
 test "six frames of life, which reach its busiest, are enough to find how many seats it can have" {
   life = Passenger { game: Game { program: assemble(life_source) } }
   expect capacity.measure(Hardware { cycles_per_tick: 1024 }, [life], 6).seats == 7
+}
+
+test "a board serves more seats of life when they begin a frame apart" {
+  set_time_limit(120s)
+  game = Game { program: assemble(life_source) }
+  together = List.filled(6, Passenger { game })
+  apart = List.filled_by(6, frame => Passenger {
+    game,
+    changes: [Change { frame: 0, action: :quit }, Change { frame, action: :start(game) }],
+  })
+
+  slow = Hardware { cycles_per_tick: 512 }
+  expect capacity.measure(Hardware {}, apart, 120)
+    == Capacity { seats: 32, limit: :too_many_screens }
+  expect capacity.measure(slow, apart, 120) == Capacity { seats: 11, limit: :missed_frames }
+  expect capacity.measure(Hardware {}, together, 120).seats == 14
+  expect capacity.measure(slow, together, 120).seats == 3
 }
 
 fn misses_beside_life(source: Str) -> List<Int> {
