@@ -36,10 +36,19 @@ pub fn play(hardware: Hardware, passengers: [Passenger], frames: Size) -> Board 
     result.seat_count() == passengers.size and result.frames == frames
   }
 
+  // Only a passenger who quits has empty turns.
   claim if succeeds {
     every seat, passenger in passengers {
       passenger.quits() or result.report(seat).frames_empty == 0
     }
+  }
+
+  // It fails just when the board refuses the row or a start, which is never for an announcement.
+  claim fails == (Board.new failed _ or Board.start failed _)
+  claim if fails refusal {
+    refusal is :too_few_cycles | :program_too_large(_)
+      or passengers.is_empty()
+      or passengers.size > hardware.ticks_per_frame
   }
 
   // The board has this hardware, and each seat has its own passenger's game, presses and changes.
@@ -65,7 +74,11 @@ pub fn play(hardware: Hardware, passengers: [Passenger], frames: Size) -> Board 
   cues = cues_of(passengers)
   var cues_done: Size = 0
   for frame in 0..frames {
+    invariant is_under_way(board, passengers, frame)
+
     while cues.get(cues_done) is some(cue) and cue.frame == frame {
+      invariant is_under_way(board, passengers, frame)
+
       match passengers[cue.seat].changes[cue.position].action {
         :start(game) => board.start(cue.seat, game)
         :quit => board.quit(cue.seat)
@@ -75,7 +88,11 @@ pub fn play(hardware: Hardware, passengers: [Passenger], frames: Size) -> Board 
     }
 
     for seat in 0..passengers.size {
+      invariant is_under_way(board, passengers, frame)
+
       for button in Button.all {
+        invariant is_under_way(board, passengers, frame)
+
         if scripts[seat].holds(button, frame) {
           board.press(seat, button)
         } else {
@@ -186,6 +203,8 @@ pub fn measure(hardware: Hardware, passengers: [Passenger], frames: Size) -> Cap
 fn play_row(hardware: Hardware, passengers: [Passenger], seats: Size, frames: Size) -> Board
     fails Refusal {
   require not passengers.is_empty()
+  claim before Board.start(board, _, _) { board.frames < frames }
+  claim before Board.quit(board, _) { board.frames < frames }
 
   row = List.filled_by(seats, seat => passengers[seat % passengers.size].changing_before(frames))
   play(hardware, row, Size.of(frames + 1) else panic("a total of frames stays under 2^56"))
@@ -211,6 +230,14 @@ spec fn is_listed(cue: Cue, passengers: [Passenger]) -> Bool {
   cue.seat < passengers.size
     and cue.position < passengers[cue.seat].changes.size
     and passengers[cue.seat].changes[cue.position].frame == cue.frame
+}
+
+// A row that's being played has reached this frame, and only those who quit have had an empty seat.
+spec fn is_under_way(board: Board, passengers: [Passenger], frame: Int) -> Bool {
+  board.seat_count() == passengers.size
+    and board.frames == frame
+    and not board.is_frozen
+    and every seat, passenger in passengers { passenger.quits() or board.is_never_empty(seat) }
 }
 
 spec fn has_missed(board: Board) -> Bool {

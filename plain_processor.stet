@@ -6,6 +6,7 @@ import ./processor { Bank, State }
 // The bank after as many whole instructions as fit in the budget.
 pub spec fn after_running(bank: Bank, budget: Int) -> Bank {
   decreases budget
+  claim (result.state is :empty) == (bank.state is :empty)
 
   if bank.state is not :working or next_cycles(bank) > budget { return bank }
   after_running(stepped(bank), budget - next_cycles(bank))
@@ -32,6 +33,7 @@ pub spec fn can_finish(bank: Bank, budget: Int) -> Bool {
 
 // The bank after one instruction.
 pub fn stepped(take bank: Bank) -> Bank {
+  claim result.state is not :empty
   claim never panics
 
   bank.state = execute(edit bank)

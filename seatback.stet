@@ -333,6 +333,11 @@ pub fn Board.run_frame(edit self) {
     }
   }
 
+  // Only a quit empties a seat.
+  claim every seat in 0..@banks.size {
+    if before.is_never_empty(seat) { @is_never_empty(seat) }
+  }
+
   prove every seat in 0..@banks.size {
     if can_finish(@banks[seat], @allowance(seat) * (@ticks_to_turn(seat) + 1)) { @is_on_time(seat) }
   } by {
@@ -354,6 +359,10 @@ pub fn Board.run_frame(edit self) {
       drawn = @screens[seat].frames_drawn - before.screens[seat].frames_drawn
       drawn >= 0
         and @screens[seat].frames_missed >= before.screens[seat].frames_missed
+        and @screens[seat].frames_empty >= before.screens[seat].frames_empty
+        and (before.banks[seat].state is :empty
+          or (@banks[seat].state is not :empty
+            and @screens[seat].frames_empty == before.screens[seat].frames_empty))
         and (not before.is_on_time(seat)
           or drawn > 0
           or (@is_on_time(seat)
@@ -578,6 +587,11 @@ spec fn Board.has_played(self, before: Board, seat: Int) -> Bool {
           @screens[seat].picture == screen.picture
         }
     }
+}
+
+// The seat has a game, and has had one at each of its turns.
+internal spec fn Board.is_never_empty(self, seat: Int) -> Bool {
+  @banks[seat].state is not :empty and @screens[seat].frames_empty == 0
 }
 
 spec fn is_late(bank: Bank) -> Bool { bank.state is :working | :crashed(_) }
