@@ -1,7 +1,8 @@
 # seatback: one board, many seats
 A package that emulates an invented airline game board, on which one processor and one tile unit
 serve a whole row of screens. Give it each seat's byte program and button presses, and it gives back
-their pictures and missed frames. It can also find how many seats a board will serve.
+their pictures and missed frames. Passengers can start, change and quit games in mid-flight. It can also
+find how many seats a board will serve.
 
 ## Try it
     stet build demo/main.stet -o tmp/demo && tmp/demo
@@ -18,7 +19,9 @@ compares four boards:
 
 One more seat would miss a frame (misses), or couldn't be guaranteed any cycles (cycles), or
 wouldn't get a turn at the tile unit (screens). The figures are for two seconds of one script of
-presses, and a longer flight or other presses can lower them.
+presses, and a longer flight or other presses can lower them. All the games begin together there, so
+copies reach their busiest frame together. The default board serves 32 seats of life, and not 14, when
+their starts are spread over six frames.
 
 ## Use it
 Add it to your project with `stet add DIR cabin/seatback`, where DIR is this folder. The package
@@ -28,7 +31,7 @@ needs no permissions. This example saves a file, so give it `may edit seat.png` 
 import io
 import cabin/seatback { Board, Game, Hardware }
 import cabin/seatback/assembler
-import cabin/seatback/capacity { Passenger }
+import cabin/seatback/capacity { Change, Passenger }
 import cabin/seatback/png
 
 fn main() {
@@ -59,7 +62,17 @@ fn main() {
   Console.print("seat 1 missed {board.report(1).frames_missed} frames")
   io.save("seat.png", png.encode([board.picture(1)]))
 
-  found = capacity.measure(Hardware {}, [Passenger { game: Game { program } }], frames: 60)
+  board.quit(0)
+  board.start(1, Game { program })  // It begins afresh, and keeps the seat's allowance of 100.
+
+  // A quit at frame 0 gives a passenger who begins later.
+  game = Game { program }
+  late = Passenger {
+    game,
+    changes: [Change { frame: 0, action: :quit }, Change { frame: 3, action: :start(game) }],
+  }
+
+  found = capacity.measure(Hardware {}, [Passenger { game }, late], frames: 60)
   Console.print("the board serves {found.seats} seats")
 }
 ```
@@ -76,7 +89,7 @@ fn main() {
 | `report(seat)` | Frames drawn, missed and empty, cycles spent and carried, the present game's crash, and the seat's first. |
 | `memory(seat)`, `allowance(seat)`, `switching_cycles()` | The seat's memory and guarantee, and what switches have cost the board. |
 | `capacity.play(hardware, passengers, frames)` | Plays scripted presses, starts and quits on a new board, and returns it. |
-| `capacity.measure(hardware, passengers, frames)` | Adds seats until one more would be refused or miss a frame. Play enough frames to reach each game's busiest. |
+| `capacity.measure(hardware, passengers, frames)` | Adds seats until one more would be refused, have a start refused for too few cycles, or miss a frame. Play enough frames to reach each game's busiest. |
 
 ## How the board works
 | `Hardware` | Default | Meaning |
@@ -97,12 +110,13 @@ Each seat has a bank of 16 registers and 16 KiB of memory. In each tick:
 
 So a game whose frames each take at most `allowance * ticks_per_frame` cycles never misses one. A row
 is accepted if its allowances, plus `catch_up_cycles` and `switch_cycles` for each seat, fit in a
-tick. Games that name no allowance share equally what's left.
+tick. Games that name no allowance share equally what's left at power-on. That leaves little or no room
+for a later start to ask for more, so name the allowances if a seat may need to.
 
 **A game that relies on spare cycles can miss frames beside a hung one.** The board can't tell a hung
 game from a slow one, so it keeps its place in the line for spare cycles. On the default board, 13
 seats of life miss nothing beside an idle game, and 17 of 120 frames each beside a hung one. Only an
-allowance that covers a game's busiest frame prevents that.
+allowance that covers a game's busiest frame prevents that, until the hung game is quit or replaced.
 
 ## Writing a game
 A program is the first bytes of its seat's memory, pictures included, and runs from address 0.
@@ -138,16 +152,26 @@ A screen is 128 by 96 pixels in 16 colors, drawn from these addresses:
 | `tiles` | 0x2000 | 256 tiles of 8 by 8 pixels, in 32 bytes each. A byte's low half is its left pixel. |
 
 ## What's proved
-These hold for any programs, presses and hardware.
+These hold for any programs, presses, starts, quits and hardware.
 
 **Each seat is on its own.**
 - A game starts with its own program. In a tick, its memory and registers change just as they would
   on a processor of its own, in exactly the cycles that it's charged. Only its own instructions can
   crash it.
 - If it's ready at its turn, every pixel of its picture is drawn from its own memory, and its buttons
-  come from its own pad. No tick changes its picture, buttons or pad otherwise.
+  come from its own pad. An empty seat's turn blanks its screen. No tick changes a seat's picture,
+  buttons or pad otherwise.
 - A press or a release changes only that button of that seat. A press is a tap unless the button was
   already down or an announcement is on, and a tap is kept until one frame has seen it.
+
+**A new game finds nothing of the one before it.**
+- After a start, the seat's memory and registers are just as at power-on, its held buttons are still
+  held, and its taps are gone. It has the allowance that it asked for.
+- After a quit, the seat runs nothing and its memory is all zeros, until its next start. It keeps its
+  allowance.
+- Neither touches another seat, or this seat's picture, savings, totals or turn.
+- Each is refused just when it should be, for the first reason that applies, and then changes nothing.
+- Each clears the present game's crash. No call clears or replaces a seat's first crash.
 
 **It gets its cycles.**
 - Each seat's allowance is either spent or carried forward, and its game runs every instruction that
@@ -172,25 +196,30 @@ hours with the largest `cycles_per_tick`.
 - A row is refused only if it's empty, has more seats than a frame has ticks, has a program that's too
   large, or doesn't fit in a tick with one cycle for each game that names no allowance. The reason
   that's given is true. Such games get the largest equal share that fits.
-- Turns are spread evenly. Each seat has one in a frame, counted as drawn if its game was ready, and
-  as missed if not.
+- Turns are spread evenly. Each seat has one in a frame, counted once: as empty if it has no game,
+  as drawn if its game was ready, and otherwise as missed.
 - `capacity.play` uses the hardware that it's given, gives each seat its own passenger's game, and
-  presses or releases a button only as that passenger's script says.
-- In every row up to `capacity.measure`'s answer, each game shows all the frames that were asked for,
-  with no miss or crash. A row with one more seat fails for the reason that's given.
+  presses, releases, starts or quits only as that passenger's script says. It fails just when the
+  board refuses the row or a start.
+- In every row up to `capacity.measure`'s answer, no seat misses a frame or has ever crashed, and each
+  frame that was asked for is drawn or empty. Only a passenger who lists a quit has empty ones. A row
+  with one more seat fails for the reason that's given.
+- `capacity.measure` makes no change in its extra frame. A crash that it gives is the first of the
+  lowest seat that had one.
 
 ### Where the proofs stop
 - What an instruction does and costs, and what memory looks like on a screen, are defined by
   plain_processor.stet and plain_tile_unit.stet. The real ones are proved to agree with those. That
   they match the tables above rests on examples and on reading them.
 - No claim can see a copy that's made and then dropped, so that a switch makes none is only tested.
-- That `capacity.play` leaves out no press or release is only tested. So is how `capacity.measure`
-  fills a row, by repeating the passengers in order.
+- That `capacity.play` leaves out no press, release or change is only tested, as is the order of a
+  frame's changes and presses. So is how `capacity.measure` fills a row, by repeating the passengers
+  in order, with all their changes before its extra frame.
 
 ## What's only tested
 - That a switch copies no memory even for a moment. test/switching.sh fails if a switch takes a
   quarter of the time of copying 16 KiB. It would miss a much smaller copy, such as the registers.
-- That playing, assembling and encoding take time in proportion to their input (test/growth.sh).
+- That playing, measuring a seat, assembling and encoding take time in proportion to their input (test/growth.sh).
 - The exact number of switches and spare cycles, against a plain scheduler.
 - That `memory`, `allowance` and `switching_cycles` return the right part of the board.
 - The assembler, including that its answer doesn't depend on line ends, and where each label points.
@@ -205,3 +234,7 @@ bench/main.stet times it. On one x86-64 core, an emulated cycle takes about 2 ns
 1 µs, so ten minutes of a saturated default board with 32 seats take about 4 seconds. Each tick visits
 every seat, so a frame's time also grows with seats times ticks. `capacity.measure` plays every row up
 to its answer, so over 60 frames, an answer of 32 seats takes under 0.1 seconds and one of 512 about 30.
+
+A start takes about 0.5 µs on a row of 32, and grows with the number of seats. `capacity.measure` keeps
+a copy of a passenger's script for each seat, programs included. So starting a 16 KiB program in each of
+3,600 frames takes 13 seconds and 1.9 GB to reach 32 seats.
