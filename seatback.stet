@@ -418,7 +418,7 @@ pub fn Board.quit(edit self, seat: Size) fails Refusal {
   claim if before.is_frozen { fails :announcement_on } else { succeeds }
   claim if fails { identical(self, before) }
   claim if succeeds {
-    @banks[seat].state is :empty and @memory(seat).all(byte => byte == 0)
+    @banks[seat].state is :empty and @banks[seat].memory.all(byte => byte == 0)
   }
 
   // The seat keeps its allowance and its buttons too.
