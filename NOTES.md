@@ -16,21 +16,30 @@ None.
 9. My new game finds nothing of the one before it: its memory and registers are just as at power-on.
 10. Whatever my neighbors start or quit, my memory, allowance and savings are untouched, and I still
     get my guaranteed cycles.
+11. My half-rate game never misses a frame if each of its frames fits in two frames' worth of its
+    allowance.
 
 ## Other rules that a user would notice
 - Seats are numbered from 0, and their turns are spread evenly over the frame in that order.
 - A game begins at its seat's next turn after power-on or a start. That turn draws its memory as loaded
   and counts as a drawn frame. So it has a whole frame for its first picture, and saves its allowance
   until then.
+- A game runs at full rate unless it asks for half. A new game doesn't inherit the rate of the last.
+- After a turn that starts a half-rate game's frame, the seat's next turn is a rest, and the frame is
+  due at the turn after that. Its allowance is earned in every tick, and has to fit, as at full rate.
+- A rest counts as drawn, whether the game is ready, working or crashed. It leaves the picture and the
+  game's buttons as they are, and keeps its taps for its next frame. A ready game goes on waiting.
+- A start or a quit cancels a coming rest.
 - A start or a quit stops the seat's game at once, even if it's hung or crashed. The last picture stays
   up until the seat's next turn, the abandoned frame isn't a miss, and no seat's turn moves.
 - After a quit, a seat is empty until its next start. It runs nothing, its memory reads as zeros, and
   each of its turns blanks its screen to color 0 and counts as empty. An empty seat can be quit again.
 - A start or a quit is refused during an announcement. Otherwise a start is refused if its program is
   too large, or else if there are too few cycles. A refusal changes nothing.
-- A late game carries on with the frame that it missed, and shows it at a later turn.
+- A late game carries on with the frame that it missed, which is due at every turn until it's drawn,
+  at either rate.
 - A bad opcode, an address outside the seat's memory or a division by zero crashes that game. Its last
-  picture stays up, and it misses every frame until a start or a quit.
+  picture stays up, and it misses every turn but a coming rest, until a start or a quit.
 - A report's crash is the present game's, so a start or a quit clears it. Nothing clears the seat's
   first crash of the flight.
 - A shift by 16 or more gives 0.
@@ -41,7 +50,8 @@ None.
 - A new game's allowance replaces its seat's from the next tick. One that names none asks for the
   seat's present allowance, or for 1 if that is 0. It has to fit in a tick beside every other seat's
   present allowance, empty or not.
-- The seat nearest to missing a frame is the unfinished one whose turn comes soonest.
+- The seat nearest to missing a frame is the unfinished one whose frame is due soonest. No frame is
+  due at a rest, so a seat whose next turn is a rest comes after every seat whose next turn isn't.
 - A hung game keeps its place in the line for spare cycles, since the board can't tell it from a slow
   one.
 - Spare cycles aren't charged to a seat's credit. If the nearest seat's next instruction doesn't fit
@@ -57,7 +67,7 @@ None.
   and count toward no frame.
 - A passenger's changes may be listed in any order. A frame's changes come before its presses, seat by
   seat from 0, and in listed order within a seat. The first that's refused fails the play.
-- Changes at or beyond the number of frames that were asked for are ignored, also in the extra frame
+- Changes at or beyond the number of frames that were asked for are ignored, also in the extra frames
   that `capacity.measure` plays.
 - `capacity.measure` stops at the first row that fails, even if a longer one might pass. It never plays
   the passengers beyond that row. Empty turns aren't misses.
@@ -66,4 +76,7 @@ None.
 - In a row that isn't refused, any crash fails `capacity.measure`, even if that game was later
   replaced. It gives the first crash of the lowest seat that had one.
 - `capacity.measure` plays one frame more than it's asked for, so that each game's last frame falls
-  due. A game that crashes in that extra frame fails it too.
+  due, or two more for a row in which a half-rate game is ever loaded. A game that's replaced at once
+  was loaded, and one whose start is ignored wasn't.
+- A miss or a crash in an extra frame counts like any other, in every seat. So a full-rate game is
+  judged on one more frame in a row that has a half-rate game.
