@@ -2,7 +2,7 @@
 //
 // Time passes in ticks. In each one, the scheduler divides the processor's cycles among the seats,
 // and then the tile unit may draw one seat's screen. Each seat has that turn once in a frame, and
-// misses the frame if it has a game that isn't ready.
+// misses the frame if it has a game that isn't ready, unless that turn is a half-rate game's rest.
 
 pub module
 
@@ -27,12 +27,17 @@ pub type Picture = tile_unit.Picture
 pub const screen_width = tile_unit.screen_width
 pub const screen_height = tile_unit.screen_height
 
+// At half rate, the turn after one that starts a frame is a rest, so each frame has twice as long.
+pub type Rate = full | half
+
 pub data Game {
   program: List<u8>,
 
   // The cycles that it's guaranteed for each tick. At power-on, games without one share equally
   // what's left. One that's started later asks for its seat's, or for 1 if that is 0.
   allowance: u32? = none,
+
+  rate: Rate = :full,
 }
 
 pub type Refusal =
@@ -77,6 +82,10 @@ pub type Board {
   screens: List<Screen>,
   pads: List<Pad>,
 
+  // The rate of each seat's latest game, and whether the seat's next turn is a rest.
+  rates: List<Rate>,
+  will_rest: List<Bool>,
+
   // Each seat's first crash among the games that it no longer has.
   past_crashes: List<Fault?>,
 
@@ -92,6 +101,8 @@ pub type Board {
 }
   where screens.size == banks.size
     and pads.size == banks.size
+    and rates.size == banks.size
+    and will_rest.size == banks.size
     and past_crashes.size == banks.size
     and turns.size == banks.size
     and scheduler.accounts.size == banks.size
@@ -112,6 +123,11 @@ pub type Board {
   claim every seat, screen in @screens {
     screen.frames_drawn + screen.frames_missed + screen.frames_empty
       == @frames + (if seat < @turns_done { 1 } else { 0 })
+  }
+
+  // Only a half-rate game rests.
+  claim every seat in 0..@banks.size {
+    if @will_rest[seat] { @rates[seat] is :half and @banks[seat].state is not :empty }
   }
 
   // Nothing clears or replaces a seat's first crash.
@@ -147,10 +163,13 @@ pub fn Board.new(hardware: Hardware, games: [Game]) -> Board fails Refusal {
       and not result.is_frozen
   }
 
-  // Each seat starts with its own program, and with nothing pressed, drawn, spent or crashed.
+  // Each seat starts with its own program and rate, and with nothing pressed, drawn, spent or
+  // crashed.
   claim if succeeds {
     every seat, game in games {
       identical(result.banks[seat], Bank { ..Bank(game.program), state: :ready })
+        and result.rates[seat] == game.rate
+        and not result.will_rest[seat]
         and result.pads[seat] == Pad {}
         and result.screens[seat].picture == Picture.blank()
         and result.scheduler.accounts[seat] == Account {}
@@ -169,6 +188,8 @@ pub fn Board.new(hardware: Hardware, games: [Game]) -> Board fails Refusal {
     banks: games.map(game => loaded(game.program)),
     screens: List.filled(games.size, Screen { picture: Picture.blank() }),
     pads: List.filled(games.size, Pad {}),
+    rates: games.map(game => game.rate),
+    will_rest: List.filled(games.size, false),
     past_crashes: List.filled(games.size, none),
 
     // Turns are spread evenly, so that the games' deadlines are too.
@@ -230,6 +251,13 @@ pub fn Board.tick(edit self) {
   // A game whose guaranteed cycles are enough to finish its frame doesn't miss it.
   claim every seat in 0..@banks.size { @is_kept_on_time(before, seat) }
 
+  // They're enough for a frame that fits in a frame's worth of allowances, or in two at half rate.
+  claim every seat in 0..@banks.size {
+    if @has_started_frame(before, seat) and can_finish(@banks[seat], @cycles_for_a_frame(seat)) {
+      @is_on_time(seat)
+    }
+  }
+
   // No seat gets a spare cycle while one whose frame is due sooner is left unfinished.
   claim every urgent in 0..@banks.size {
     every other in 0..@banks.size {
@@ -259,6 +287,7 @@ pub fn Board.tick(edit self) {
     banks: @banks,
     screens: @screens,
     pads: @pads,
+    will_rest: @will_rest,
     ticks_done: @ticks_done,
     turns_done: @turns_done,
     frames: @frames,
@@ -274,7 +303,14 @@ pub fn Board.tick(edit self) {
 
   seat = @turns_done
   if @turns.get(seat) == @ticks_done {
-    take_turn(edit @banks[seat], edit @screens[seat], edit @pads[seat])
+    if @will_rest[seat] {
+      count_frame(edit @screens[seat].frames_drawn)
+      @will_rest[seat] = false
+    } else {
+      has_started = take_turn(edit @banks[seat], edit @screens[seat], edit @pads[seat])
+      @will_rest[seat] = has_started and @rates[seat] is :half
+    }
+
     @turns_done += 1
   }
 
@@ -291,25 +327,27 @@ pub fn Board.tick(edit self) {
 }
 
 // A game that isn't ready may be halfway through changing its tiles, so its last picture stays up.
-fn take_turn(edit bank: Bank, edit screen: Screen, edit buttons: Pad) {
+// Returns whether the game has started its next frame.
+fn take_turn(edit bank: Bank, edit screen: Screen, edit buttons: Pad) -> Bool {
   claim (screen.frames_missed > old screen.frames_missed) == is_late(old bank)
   claim if is_late(old bank) { screen.picture == old screen.picture }
 
   if bank.state is :empty {
     screen.picture = Picture.blank()
     count_frame(edit screen.frames_empty)
-    return
+    return false
   }
 
   if bank.state is not :ready {
     count_frame(edit screen.frames_missed)
-    return
+    return false
   }
 
   tile_unit.draw(bank.memory, edit screen.picture)
   count_frame(edit screen.frames_drawn)
   bank.buttons = buttons.latch()
   bank.state = :working
+  true
 }
 
 fn count_frame(edit total: Size) {
@@ -325,9 +363,10 @@ pub fn Board.run_frame(edit self) {
     not @is_frozen and @frames == before.frames + 1 and @ticks_done == before.ticks_done
   }
 
-  // Whatever its neighbors do, a game's frame is drawn if it fits in its allowances until its turn.
+  // Whatever its neighbors do, a game doesn't miss a frame that fits in its allowances until it's
+  // due.
   claim every seat in 0..@banks.size {
-    allowances = before.allowance(seat) * (before.ticks_to_turn(seat) + 1)
+    allowances = before.allowance(seat) * (before.ticks_to_due(seat) + 1)
     if not before.is_frozen and can_finish(before.banks[seat], allowances) {
       @report(seat).frames_drawn == before.report(seat).frames_drawn + 1
     }
@@ -339,12 +378,12 @@ pub fn Board.run_frame(edit self) {
   }
 
   prove every seat in 0..@banks.size {
-    if can_finish(@banks[seat], @allowance(seat) * (@ticks_to_turn(seat) + 1)) { @is_on_time(seat) }
+    if can_finish(@banks[seat], @allowance(seat) * (@ticks_to_due(seat) + 1)) { @is_on_time(seat) }
   } by {
     plain_processor.enough_cycles_finish(
       @banks[seat],
-      @allowance(seat) * (@ticks_to_turn(seat) + 1),
-      @cycles_to_turn(seat),
+      @allowance(seat) * (@ticks_to_due(seat) + 1),
+      @cycles_to_due(seat),
     )
   }
 
@@ -398,6 +437,8 @@ pub fn Board.start(edit self, seat: Size, game: Game) fails Refusal {
     identical(@banks[seat], Bank { ..Bank(game.program), state: :ready })
       and @pads[seat] == Pad { held: before.pads[seat].held }
       and @scheduler.allowances[seat] == asked
+      and @rates[seat] == game.rate
+      and not @will_rest[seat]
   }
 
   claim @has_only_changed_game(before, seat)
@@ -408,6 +449,8 @@ pub fn Board.start(edit self, seat: Size, game: Game) fails Refusal {
   if not @scheduler.set_allowance(seat, allowance) { fail :too_few_cycles }
   @past_crashes[seat] = @first_crash(seat)
   @banks[seat] = loaded(game.program)
+  @rates[seat] = game.rate
+  @will_rest[seat] = false
   @pads[seat].drop_taps()
 }
 
@@ -428,6 +471,7 @@ pub fn Board.quit(edit self, seat: Size) fails Refusal {
   if @is_frozen { fail :announcement_on }
   @past_crashes[seat] = @first_crash(seat)
   @banks[seat] = Bank { ..Bank([]), state: :empty }
+  @will_rest[seat] = false
 }
 
 // Freezes every game, and the tile unit's turns with them, until the announcement ends.
@@ -553,21 +597,27 @@ spec fn Board.ticks_to_turn(self, seat: Int) -> Int {
   if wait >= 0 { wait } else { wait + @scheduler.hardware.ticks_per_frame }
 }
 
+// The ticks until the turn at which a seat could next miss a frame.
+spec fn Board.ticks_to_due(self, seat: Int) -> Int {
+  @ticks_to_turn(seat) + if @will_rest[seat] { Int(@scheduler.hardware.ticks_per_frame) } else { 0 }
+}
+
 // All that a tick does to a seat. Of the other seats, it depends only on the cycles that they
 // leave.
 spec fn Board.has_played(self, before: Board, seat: Int) -> Bool {
   cycles = scheduler.charged(before.scheduler, @scheduler, seat)
   ran = after_running(before.banks[seat], cycles)
   has_turn = not before.is_frozen and before.ticks_to_turn(seat) == 0
-  is_drawn = has_turn and ran.state is :ready
+  is_rest = has_turn and before.will_rest[seat]
+  is_drawn = has_turn and not is_rest and ran.state is :ready
   is_blanked = has_turn and before.banks[seat].state is :empty
   buttons = before.pads[seat]
   screen = before.screens[seat]
 
   cycles_run(before.banks[seat], cycles) == cycles
-    and @screens[seat].frames_drawn == screen.frames_drawn + Int(is_drawn)
+    and @screens[seat].frames_drawn == screen.frames_drawn + Int(is_drawn or is_rest)
     and @screens[seat].frames_missed
-      == screen.frames_missed + Int(has_turn and not is_drawn and not is_blanked)
+      == screen.frames_missed + Int(has_turn and not is_drawn and not is_rest and not is_blanked)
     and @screens[seat].frames_empty == screen.frames_empty + Int(is_blanked)
     and (@banks[seat].state is :empty) == (before.banks[seat].state is :empty)
     and if is_drawn {
@@ -578,9 +628,11 @@ spec fn Board.has_played(self, before: Board, seat: Int) -> Bool {
       })
         and @pads[seat] == Pad { held: buttons.held }
         and @screens[seat].picture.shows(ran.memory)
+        and @will_rest[seat] == (before.rates[seat] is :half)
     } else {
       identical(@banks[seat], ran)
         and @pads[seat] == buttons
+        and @will_rest[seat] == (before.will_rest[seat] and not has_turn)
         and if is_blanked {
           is_blank(@screens[seat].picture)
         } else {
@@ -610,6 +662,8 @@ spec fn Board.has_only_changed_game(self, before: Board, seat: Int) -> Bool {
     scheduler: @scheduler,
     banks: @banks,
     pads: @pads,
+    rates: @rates,
+    will_rest: @will_rest,
     past_crashes: @past_crashes,
   })
     and @first_crash(seat) == before.first_crash(seat)
@@ -620,6 +674,8 @@ spec fn Board.has_only_changed_game(self, before: Board, seat: Int) -> Bool {
       if other != seat {
         identical(@banks[other], before.banks[other])
           and @pads[other] == before.pads[other]
+          and @rates[other] == before.rates[other]
+          and @will_rest[other] == before.will_rest[other]
           and @past_crashes[other] == before.past_crashes[other]
           and @scheduler.allowances[other] == before.scheduler.allowances[other]
       }
@@ -632,26 +688,34 @@ spec fn Board.keeps_first_crashes(self, before: Board) -> Bool {
   }
 }
 
-// The guaranteed cycles that a seat can count on before its next turn.
-spec fn Board.cycles_to_turn(self, seat: Int) -> Int {
-  @scheduler.due(seat) + @scheduler.allowances[seat] * @ticks_to_turn(seat)
+// The guaranteed cycles that a seat can count on before its frame is due.
+spec fn Board.cycles_to_due(self, seat: Int) -> Int {
+  @scheduler.due(seat) + @scheduler.allowances[seat] * @ticks_to_due(seat)
 }
 
-spec fn Board.is_on_time(self, seat: Int) -> Bool {
-  can_finish(@banks[seat], @cycles_to_turn(seat))
+// A frame's worth of a seat's allowance, or two frames' worth at half rate.
+spec fn Board.cycles_for_a_frame(self, seat: Int) -> Int {
+  frames = if @rates[seat] is :half { 2 } else { 1 }
+  frames * @scheduler.hardware.ticks_per_frame * @scheduler.allowances[seat]
 }
+
+spec fn Board.is_on_time(self, seat: Int) -> Bool { can_finish(@banks[seat], @cycles_to_due(seat)) }
 
 // A game that was on time hasn't missed its frame, and is still on time unless that has been drawn.
 spec fn Board.is_kept_on_time(self, before: Board, seat: Int) -> Bool {
   if not before.is_on_time(seat) { return true }
   @screens[seat].frames_missed == before.screens[seat].frames_missed
-    and (@screens[seat].frames_drawn > before.screens[seat].frames_drawn or @is_on_time(seat))
+    and (@has_started_frame(before, seat) or @is_on_time(seat))
+}
+
+// Over a tick, a game has had a frame drawn and started the next. A rest only counts as drawn.
+spec fn Board.has_started_frame(self, before: Board, seat: Int) -> Bool {
+  @screens[seat].frames_drawn > before.screens[seat].frames_drawn and not before.will_rest[seat]
 }
 
 // Whether a game is still working on the frame that it was working on before.
 spec fn Board.is_unfinished(self, before: Board, seat: Int) -> Bool {
-  @banks[seat].state is :working
-    and @screens[seat].frames_drawn == before.screens[seat].frames_drawn
+  @banks[seat].state is :working and not @has_started_frame(before, seat)
 }
 
 proof fn shares_add_up(hardware: Hardware, games: [Game], share: u32) {
@@ -666,8 +730,8 @@ proof fn being_served_keeps_a_seat_on_time(before: Board, after: Board, seat: In
   require 0 <= seat < before.banks.size, after.banks.size == before.banks.size, not before.is_frozen
   require after.scheduler.allowances == before.scheduler.allowances
   require after.scheduler.hardware == before.scheduler.hardware
-  require before.ticks_to_turn(seat) == 0
-    or after.ticks_to_turn(seat) == before.ticks_to_turn(seat) - 1
+  require before.ticks_to_due(seat) == 0
+    or after.ticks_to_due(seat) == before.ticks_to_due(seat) - 1
   require after.has_played(before, seat)
   require scheduler.is_served(
     before.scheduler,
@@ -680,15 +744,15 @@ proof fn being_served_keeps_a_seat_on_time(before: Board, after: Board, seat: In
 
   if before.is_on_time(seat) {
     cycles = scheduler.charged(before.scheduler, after.scheduler, seat)
-    budget = before.cycles_to_turn(seat)
-    if before.ticks_to_turn(seat) == 0 {
+    budget = before.cycles_to_due(seat)
+    if before.ticks_to_due(seat) == 0 {
       plain_processor.enough_cycles_finish(before.banks[seat], budget, cycles)
     } else {
       plain_processor.the_rest_finishes(
         before.banks[seat],
         budget,
         cycles,
-        max(budget - cycles, after.cycles_to_turn(seat)),
+        max(budget - cycles, after.cycles_to_due(seat)),
       )
     }
   }

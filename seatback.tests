@@ -520,3 +520,128 @@ test "a new game is just as at power-on, whatever its seat has been through" (st
   fresh.run_frames(3)
   expect board.banks == fresh.banks and board.picture(0) == fresh.picture(0)
 }
+
+fn at_half_rate(program: [u8]) -> Board {
+  Board(Hardware {}, [Game { program, allowance: 100, rate: :half }])
+}
+
+// The turns that seat 0 has had drawn, missed and empty.
+fn Board.counts(self) -> (Int, Int, Int) {
+  report = @report(0)
+  (report.frames_drawn, report.frames_missed, report.frames_empty)
+}
+
+// Seat 0's byte at 0x1000 after each of that many more frames.
+fn Board.watch(edit self, frames: Int) -> List<u8> {
+  var bytes = List<u8>()
+  for _ in 0..frames {
+    @run_frame()
+    bytes.push(@memory(0)[0x1000])
+  }
+
+  bytes
+}
+
+fn slow(passes: Int) -> List<u8> {
+  assembled("set r2, {passes}\nsub r2, 1\njne r2, r0, 4\nshow\njump 0")
+}
+
+test "a half-rate game starts a frame at every other turn, and earns its allowance in every tick" {
+  var board = at_half_rate(frame_counter())
+  expect board.watch(10) == [1, 1, 2, 2, 3, 3, 4, 4, 5, 5]
+  expect board.counts() == (10, 0, 0)
+  expect board.report(0).cycles == Account { guaranteed: 28, carried: 31_972 }
+}
+
+fn ten_frames_of_slow(passes: Int, rate: Rate) -> (Int, Int, Int) {
+  var board = Board(Hardware {}, [Game { program: slow(passes), rate }])
+  board.run_frames(10)
+  board.counts()
+}
+
+test "a game that takes two frames over each picture misses none at half rate" {
+  expect ten_frames_of_slow(30_000, :full) == (5, 5, 0)
+  expect ten_frames_of_slow(30_000, :half) == (10, 0, 0)
+}
+
+test "a half-rate game's late frame is due at every turn until it's drawn" {
+  expect ten_frames_of_slow(50_000, :half) == (7, 3, 0)
+
+  // These miss twice in a row: one after its first frame, and one with 65,536 passes from the
+  // start.
+  expect ten_frames_of_slow(65_535, :half) == (6, 4, 0)
+  expect ten_frames_of_slow(0, :half) == (6, 4, 0)
+}
+
+test "a rest leaves the picture as it is, even if the next one is ready" {
+  program = assembled("set r1, 0xaa\nstore r1, tiles\nshow\njump 0")
+  var half = at_half_rate(program), full = Board(Hardware {}, [Game { program }])
+  half.run_frames(2)
+  full.run_frames(2)
+  expect half.picture(0).color_at(0, 0) == 0 and full.picture(0).color_at(0, 0) == 10
+
+  half.run_frame()
+  expect half.picture(0).color_at(0, 0) == 10
+}
+
+test "a rest keeps a tap for the game's next frame" {
+  var board = at_half_rate(assembled("buttons r1\nstore r1, 0x1000\nshow\njump 0"))
+  board.run_frame()
+  board.press(0, :a)
+  board.release(0, :a)
+  expect board.watch(4) == [0, 16, 16, 0]
+}
+
+test "a game that works through a rest sees no change in its buttons" {
+  var board = at_half_rate(assembled("buttons r1\nstore r1, 0x1000\njump 0"))
+  board.press(0, :left)
+  board.run_frame()
+  board.release(0, :left)
+  board.press(0, :a)
+  expect board.watch(3) == [4, 4, 4]
+}
+
+test "a crashed game still has its coming rest, and then misses every turn" {
+  var board = at_half_rate(assembled("div r1, 0"))
+  board.run_frames(5)
+  expect board.counts() == (2, 3, 0) and board.report(0).crash == :divided_by_zero
+}
+
+test "a start cancels a coming rest, and the new game has its own rate" {
+  var board = at_half_rate(frame_counter())
+  board.run_frame()
+  board.start(0, Game { program: frame_counter() })
+  expect board.watch(3) == [1, 2, 3]
+
+  for _ in 0..2 {
+    board.start(0, Game { program: frame_counter(), rate: :half })
+    expect board.watch(3) == [1, 1, 2]
+  }
+}
+
+test "a quit cancels a coming rest" {
+  var board = at_half_rate(frame_counter())
+  board.run_frame()
+  board.quit(0)
+  board.run_frame()
+  expect board.counts() == (1, 0, 1)
+}
+
+test "neither a refusal nor an announcement cancels a coming rest, or changes the rate" {
+  var board = at_half_rate(frame_counter())
+  board.run_frame()
+  expect board.start(0, Game {
+    program: idle(),
+    allowance: 2040,
+    rate: :half,
+  }) fails :too_few_cycles
+
+  expect board.start(0, Game { program: List.filled(16385, 0) }) fails :program_too_large(0)
+
+  board.begin_announcement()
+  expect board.quit(0) fails :announcement_on
+  expect board.start(0, Game { program: idle() }) fails :announcement_on
+  board.run_frame()
+  board.end_announcement()
+  expect board.watch(4) == [1, 2, 2, 3]
+}
