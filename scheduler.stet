@@ -73,9 +73,9 @@ pub fn Scheduler.set_allowance(edit self, seat: Size, allowance: u32) -> Bool {
 }
 
 // Runs one tick. Frames are due in the order of the seats, beginning with first_due and wrapping
-// around.
-pub fn Scheduler.run_tick(edit self, edit banks: [Bank], first_due: Size) {
-  require banks.size == @accounts.size, first_due <= banks.size
+// around. Those of seats that will rest are due a lap later, after all the others.
+pub fn Scheduler.run_tick(edit self, edit banks: [Bank], first_due: Size, will_rest: [Bool]) {
+  require banks.size == @accounts.size, first_due <= banks.size, will_rest.size == banks.size
   claim @has_only_counted(old self)
   claim @cycles_spent() - (old self).cycles_spent() <= @hardware.cycles_per_tick
   claim every seat in 0..banks.size {
@@ -83,7 +83,7 @@ pub fn Scheduler.run_tick(edit self, edit banks: [Bank], first_due: Size) {
   }
 
   claim 0 <= @switch.cycles - old @switch.cycles <= 2 * banks.size * @hardware.switch_cycles
-  claim is_spare_in_order(old @accounts, @accounts, banks, first_due)
+  claim is_spare_in_order(old @accounts, @accounts, banks, first_due, will_rest)
   claim if any bank in banks { bank.state is :working } { is_tick_used_up(old self, self) }
   claim every seat in 0..banks.size {
     ran_for((old banks)[seat], banks[seat], charged(old self, self, seat))
@@ -96,7 +96,7 @@ pub fn Scheduler.run_tick(edit self, edit banks: [Bank], first_due: Size) {
   spent = @run_allowances(edit banks)
   spec halfway = self
   spec banks_halfway = banks
-  @run_spare(edit banks, first_due, @hardware.cycles_per_tick - spent)
+  @run_spare(edit banks, first_due, will_rest, @hardware.cycles_per_tick - spent)
   prove every seat in 0..banks.size {
     ran_for((old banks)[seat], banks[seat], charged(old self, self, seat))
   } by {
@@ -144,8 +144,14 @@ fn Scheduler.run_allowances(edit self, edit banks: [Bank]) -> Size {
   spent
 }
 
-fn Scheduler.run_spare(edit self, edit banks: [Bank], first_due: Size, spare: Size) {
-  require banks.size == @accounts.size, first_due <= banks.size
+fn Scheduler.run_spare(
+  edit self,
+  edit banks: [Bank],
+  first_due: Size,
+  will_rest: [Bool],
+  spare: Size,
+) {
+  require banks.size == @accounts.size, first_due <= banks.size, will_rest.size == banks.size
   claim @hardware == old @hardware and @allowances == old @allowances
   claim @cycles_spent() - (old self).cycles_spent() <= spare
   claim 0 <= @switch.cycles - old @switch.cycles <= banks.size * @hardware.switch_cycles
@@ -157,43 +163,55 @@ fn Scheduler.run_spare(edit self, edit banks: [Bank], first_due: Size, spare: Si
     ran_for((old banks)[seat], banks[seat], charged(old self, self, seat))
   }
 
-  claim is_spare_in_order(old @accounts, @accounts, banks, first_due)
+  claim is_spare_in_order(old @accounts, @accounts, banks, first_due, will_rest)
   claim every seat in 0..banks.size {
     @accounts[seat].guaranteed == (old @accounts)[seat].guaranteed
       and @accounts[seat].carried == (old @accounts)[seat].carried
       and (banks[seat].state is not :working or (old banks)[seat].state is :working)
   }
 
-  var left = spare
-  for place in 0..banks.size {
+  // The line goes around the row a second time if it has passed over a seat that will rest.
+  var left = spare, has_passed_over = false
+  for lap in 0..2 {
     invariant @cycles_spent() - (old self).cycles_spent() == spare - left
+    invariant is_line_at(old self, self, old banks, banks, first_due, will_rest, lap * banks.size)
 
-    invariant every each in 0..banks.size {
-      if place_in_line(each, first_due, banks.size) < place {
-        banks[each].state is not :working
-          and ran_for((old banks)[each], banks[each], charged(old self, self, each))
+    for place in 0..banks.size {
+      invariant @cycles_spent() - (old self).cycles_spent() == spare - left
+      invariant is_line_at(
+        old self,
+        self,
+        old banks,
+        banks,
+        first_due,
+        will_rest,
+        lap * banks.size + place,
+      )
+
+      seat = if first_due + place < banks.size {
+        first_due + place
       } else {
-        @accounts[each].spare == (old @accounts)[each].spare
-          and identical(banks[each], (old banks)[each])
+        first_due + place - banks.size
       }
+
+      if banks[seat].state is not :working { continue }
+      if lap == 0 and will_rest[seat] {
+        has_passed_over = true
+        continue
+      }
+
+      if @switch.seat != seat and left <= @hardware.switch_cycles { return }
+
+      left -= @switch.select(seat, @hardware.switch_cycles)
+      used = run_game(edit banks[seat], left)
+      add_cycles(edit @accounts[seat].spare, used)
+      left -= used
+
+      // Too little is left for its next instruction, and no seat behind it may go first.
+      if banks[seat].state is :working { return }
     }
 
-    seat = if first_due + place < banks.size {
-      first_due + place
-    } else {
-      first_due + place - banks.size
-    }
-
-    if banks[seat].state is not :working { continue }
-    if @switch.seat != seat and left <= @hardware.switch_cycles { return }
-
-    left -= @switch.select(seat, @hardware.switch_cycles)
-    used = run_game(edit banks[seat], left)
-    add_cycles(edit @accounts[seat].spare, used)
-    left -= used
-
-    // Too little is left for its next instruction, and no seat behind it may go first.
-    if banks[seat].state is :working { return }
+    if not has_passed_over { return }
   }
 }
 
@@ -272,12 +290,13 @@ pub spec fn is_spare_in_order(
   after: [Account],
   banks: [Bank],
   first_due: Int,
+  will_rest: [Bool],
 ) -> Bool {
   every ahead in 0..banks.size {
     every behind in 0..banks.size {
       if banks[ahead].state is :working
-          and place_in_line(ahead, first_due, banks.size)
-            < place_in_line(behind, first_due, banks.size) {
+          and place_in_line(ahead, first_due, will_rest)
+            < place_in_line(behind, first_due, will_rest) {
         after[behind].spare == before[behind].spare
       }
     }
@@ -293,6 +312,29 @@ spec fn is_too_few(cycles: Int, hardware: Hardware) -> Bool {
   cycles < longest_instruction or cycles <= hardware.switch_cycles
 }
 
-spec fn place_in_line(seat: Int, first_due: Int, seats: Int) -> Int {
-  if seat >= first_due { seat - first_due } else { seat - first_due + seats }
+spec fn place_in_line(seat: Int, first_due: Int, will_rest: [Bool]) -> Int {
+  seats = will_rest.size
+  place = if seat >= first_due { seat - first_due } else { seat - first_due + seats }
+  if will_rest[seat] { place + seats } else { place }
+}
+
+// The seats before this place in the line have stopped working, and the others have had nothing.
+spec fn is_line_at(
+  before: Scheduler,
+  after: Scheduler,
+  banks_before: [Bank],
+  banks: [Bank],
+  first_due: Int,
+  will_rest: [Bool],
+  place: Int,
+) -> Bool {
+  every seat in 0..banks.size {
+    if place_in_line(seat, first_due, will_rest) < place {
+      banks[seat].state is not :working
+        and ran_for(banks_before[seat], banks[seat], charged(before, after, seat))
+    } else {
+      after.accounts[seat].spare == before.accounts[seat].spare
+        and identical(banks[seat], banks_before[seat])
+    }
+  }
 }

@@ -24,7 +24,7 @@ test "a seat saves up for an instruction that's longer than its allowance" {
   var scheduler = scheduler_of(100, [50, 3]), banks = banks_of([hog(), steady(100)])
   var spent = List<Int>()
   for _ in 0..6 {
-    scheduler.run_tick(edit banks, 0)
+    scheduler.run_tick(edit banks, 0, [false, false])
     spent.push(scheduler.accounts[1].guaranteed)
   }
 
@@ -34,20 +34,22 @@ test "a seat saves up for an instruction that's longer than its allowance" {
 test "what an idle seat didn't use is kept, and paid back without touching its neighbor's" {
   var scheduler = scheduler_of(64, [20, 20]), banks = banks_of([hog(), hog()])
   banks[1].state = :ready
-  for _ in 0..5 { scheduler.run_tick(edit banks, 0) }
+  for _ in 0..5 { scheduler.run_tick(edit banks, 0, [false, false]) }
   expect scheduler.accounts[1] == Account { carried: 100 }
 
   banks[1].state = :working
   for tick in 1..=12 {
-    scheduler.run_tick(edit banks, 0)
+    scheduler.run_tick(edit banks, 0, [false, false])
     expect scheduler.accounts[1].guaranteed == 20 * tick + min(10 * tick, 100)
     expect scheduler.accounts[0].guaranteed == 20 * (5 + tick)
   }
 }
 
-fn spare_cycles(first_due: Size) -> List<Int> {
+fn spare_cycles(first_due: Size) -> List<Int> { spare_with_rests(first_due, [false, false, false]) }
+
+fn spare_with_rests(first_due: Size, will_rest: [Bool]) -> List<Int> {
   var scheduler = scheduler_of(200, [10, 10, 10]), banks = banks_of([hog(), hog(), steady(43)])
-  scheduler.run_tick(edit banks, first_due)
+  scheduler.run_tick(edit banks, first_due, will_rest)
   scheduler.accounts.map(account => account.spare)
 }
 
@@ -57,6 +59,13 @@ test spare_cycles {
   1 => [0, 164, 0]
   2 => [130, 0, 33]
   3 => [164, 0, 0]
+}
+
+test "seats that will rest get spare cycles after all the others, in the order of their turns" {
+  expect spare_with_rests(0, [true, false, false]) == [0, 164, 0]
+  expect spare_with_rests(2, [false, false, true]) == [164, 0, 0]
+  expect spare_with_rests(1, [true, true, false]) == [0, 130, 33]
+  expect spare_with_rests(2, [true, true, true]) == [130, 0, 33]
 }
 
 // A plain scheduler, written from README.md, for the exact figures that the claims only limit: the
@@ -69,11 +78,14 @@ fn PlainScheduler.run_tick(
   allowances: [u32],
   edit banks: [Bank],
   first_due: Int,
+  will_rest: [Bool],
 ) {
+  by_turn = List.filled_by(banks.size, place => (first_due + place) % banks.size)
+  line = by_turn.filter(seat => not will_rest[seat]) + by_turn.filter(seat => will_rest[seat])
   var left = Int(hardware.cycles_per_tick)
   for visit in 0..2 * banks.size {
     is_spare = visit >= banks.size
-    seat = if is_spare { (first_due + visit) % banks.size } else { visit }
+    seat = if is_spare { line[visit - banks.size] } else { visit }
     edit account = @accounts[seat]
     if not is_spare { account.carried += allowances[seat] }
     if banks[seat].state != :working { continue }
@@ -99,7 +111,7 @@ fn PlainScheduler.run_tick(
 }
 
 type FewCycles = u32 where it <= 20
-data Load { allowance: FewCycles, frame_cycles: u8 }
+data Load { allowance: FewCycles, frame_cycles: u8, is_half_rate: Bool }
 type Loads = List<Load> where 1 <= it.size <= 5
 
 // A seat that asks for another allowance before a tick.
@@ -124,6 +136,7 @@ test "every cycle goes where the plain scheduler sends it" (
   var scheduler = Scheduler.new(hardware, allowances) else panic("the test's allowances fit")
   var plain = PlainScheduler { accounts: List.filled(loads.size, Account {}) }
   var banks = banks_of(loads.map(load => steady(3 + Int(load.frame_cycles))))
+  var will_rest = List.filled(loads.size, false)
   for tick in 0..30 {
     for request in requests.filter(request => request.tick % 30 == tick) {
       seat = Int(request.seat) % loads.size
@@ -137,11 +150,17 @@ test "every cycle goes where the plain scheduler sends it" (
 
     first_due = tick % (loads.size + 1)
     var plain_banks = copy banks
-    plain.run_tick(hardware, allowances, edit plain_banks, first_due)
-    scheduler.run_tick(edit banks, first_due)
+    plain.run_tick(hardware, allowances, edit plain_banks, first_due, will_rest)
+    scheduler.run_tick(edit banks, first_due, will_rest)
     expect scheduler.accounts == plain.accounts and banks == plain_banks
     expect scheduler.switch.cycles == plain.switches * switch_cycles
 
-    if edit banks.get(first_due) is some(bank) and bank.state == :ready { bank.state = :working }
+    if first_due == loads.size { continue }
+    if will_rest[first_due] {
+      will_rest[first_due] = false
+    } else if banks[first_due].state == :ready {
+      banks[first_due].state = :working
+      will_rest[first_due] = loads[first_due].is_half_rate
+    }
   }
 }

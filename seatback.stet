@@ -262,7 +262,7 @@ pub fn Board.tick(edit self) {
   claim every urgent in 0..@banks.size {
     every other in 0..@banks.size {
       if @is_unfinished(before, urgent)
-          and before.ticks_to_turn(urgent) < before.ticks_to_turn(other) {
+          and before.ticks_to_due(urgent) < before.ticks_to_due(other) {
         @scheduler.accounts[other].spare == before.scheduler.accounts[other].spare
       }
     }
@@ -299,7 +299,7 @@ pub fn Board.tick(edit self) {
 
   if @is_frozen { return }
 
-  @scheduler.run_tick(edit @banks, @turns_done)
+  @scheduler.run_tick(edit @banks, @turns_done, @will_rest)
 
   seat = @turns_done
   if @turns.get(seat) == @ticks_done {

@@ -645,3 +645,27 @@ test "neither a refusal nor an announcement cancels a coming rest, or changes th
   board.end_announcement()
   expect board.watch(4) == [1, 2, 2, 3]
 }
+
+test "spare cycles go to a frame that's due before they go to a seat whose rest comes sooner" {
+  var board = Board(small, [
+    Game { program: steady(600), allowance: 0 },
+    Game { program: hog(), allowance: 0, rate: :half },
+  ])
+
+  // Seat 1's rest is at tick 9, but its frame isn't due until tick 15. Seat 0's is due at tick 12.
+  for _ in 0..7 { board.tick() }
+  before = board.report(1).cycles
+  for _ in 7..10 { board.tick() }
+  expect board.report(1).cycles == before
+
+  for _ in 10..13 { board.tick() }
+  expect board.counts() == (3, 0, 0) and board.report(0).cycles.spare == 1200
+}
+
+test "a half-rate game can use the spare cycles of both its frames, and no more" {
+  var fits = Board(small, [Game { program: counter(477), allowance: 0, rate: :half }])
+  var late = Board(small, [Game { program: counter(479), allowance: 0, rate: :half }])
+  fits.run_frames(3)
+  late.run_frames(3)
+  expect fits.counts() == (3, 0, 0) and late.counts() == (2, 1, 0)
+}
