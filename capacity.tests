@@ -1,4 +1,5 @@
 import ./programs { assembled, hog, idle, steady }
+import ./seatback { Rate }
 
 const small = Hardware {
   cycles_per_tick: 100,
@@ -9,8 +10,8 @@ const small = Hardware {
 
 fn playing(program: [u8]) -> Passenger { Passenger { game: Game { program } } }
 
-fn start_at(frame: Size, program: [u8], allowance: u32? = none) -> Change {
-  Change { frame, action: :start(Game { program, allowance }) }
+fn start_at(frame: Size, program: [u8], allowance: u32? = none, rate: Rate = :full) -> Change {
+  Change { frame, action: :start(Game { program, allowance, rate }) }
 }
 
 fn quit_at(frame: Size) -> Change { Change { frame, action: :quit } }
@@ -110,8 +111,8 @@ test "presses reach their own seat in their frames, even if they overlap or are 
 }
 
 type Pressed { button: Button, from: FewFrames, until: FewFrames }
-type Changed = start(u8, u8?) | quit
-type Seat { presses: List<Pressed>, work: u8, changes: List<(u8, Changed)> }
+type Changed = start(u8, u8?, Rate) | quit
+type Seat { presses: List<Pressed>, work: u8, rate: Rate, changes: List<(u8, Changed)> }
 type Seats = List<Seat> where 1 <= it.size <= 3
 
 // It logs its buttons, and may be slow enough to miss frames.
@@ -151,9 +152,10 @@ test "a row plays as if each passenger had made the changes and pressed the butt
 ) {
   passengers = seats.map(seat => {
     Passenger {
-      game: Game { program: logger(seat.work) },
+      game: Game { program: logger(seat.work), rate: seat.rate },
       changes: seat.changes.map(((frame, changed)) => match changed {
-        :start(work, cycles) => start_at(frame % 15, logger(work), cycles.map(n => u32(n % 32)))
+        :start(work, cycles, rate) =>
+          start_at(frame % 15, logger(work), cycles.map(n => u32(n % 32)), rate)
         :quit => quit_at(frame % 15)
       }),
       presses: seat.presses.map(p => Press {

@@ -454,13 +454,13 @@ test "a later crash doesn't replace a seat's first" {
   expect board.report(0).crash is none and board.report(0).first_crash == :divided_by_zero
 }
 
-type Step = start(Neighbor, u8?) | quit | tap(Button) | ticks(u8) | toggle_announcement
+type Step = start(Neighbor, u8?, Rate) | quit | tap(Button) | ticks(u8) | toggle_announcement
 type Steps = List<(u8, Step)> where it.size <= 30
 
 fn Board.take_step(edit self, seat: Size, step: Step) {
   match step {
-    :start(neighbor, cycles) => {
-      game = Game { program: program_of(neighbor), allowance: cycles.map(n => u32(n % 100)) }
+    :start(neighbor, cycles, rate) => {
+      game = Game { program: program_of(neighbor), allowance: cycles.map(n => u32(n % 100)), rate }
       @start(seat, game) catch _ {}
     }
     :quit => @quit(seat) catch _ {}
@@ -668,4 +668,86 @@ test "a half-rate game can use the spare cycles of both its frames, and no more"
   fits.run_frames(3)
   late.run_frames(3)
   expect fits.counts() == (3, 0, 0) and late.counts() == (2, 1, 0)
+}
+
+test "a half-rate game that fits in two frames of its allowance misses none, whoever sits beside it" (
+  allowance: Allowance,
+  place: u8,
+  steps: Steps,
+) {
+  mine = Int(place) % 3
+  var games = List.filled(3, Game { program: hog() })
+  games[mine] = Game {
+    program: steady(12 * Int(allowance)),
+    allowance: u32(allowance),
+    rate: :half,
+  }
+
+  var board = Board(small, games)
+  for (neighbor, step) in steps { board.take_step((mine + 1 + Int(neighbor) % 2) % 3, step) }
+  board.end_announcement()
+  board.run_frames(6)
+  expect board.report(mine).frames_missed == 0
+}
+
+// A seat's turns, written from README.md. Its game is frame_counter, which is always ready in time.
+type PlainSeat { rate: Rate?, turns_of_game: Int = 0, drawn: Int = 0, empty: Int = 0 }
+
+fn PlainSeat.frames_begun(self) -> Int {
+  if @rate == :half { @turns_of_game.ceil_div(2) } else { @turns_of_game }
+}
+
+type Event = start(Rate) | quit | ticks(u8) | toggle_announcement
+type Events = List<(Bool, Event)> where it.size <= 30
+
+test "each game begins a frame at every turn or every other, counting from its own start" (
+  first: Rate,
+  second: Rate,
+  events: Events,
+) {
+  game = Game { program: frame_counter() }
+  var board = Board(small, [Game { ..game, rate: first }, Game { ..game, rate: second }])
+  var plain = [PlainSeat { rate: first }, PlainSeat { rate: second }], ticks = 0
+  for (is_second, event) in events {
+    seat = Int(is_second)
+    match event {
+      :start(rate) => {
+        board.start(seat, Game { ..game, rate }) catch _ {}
+        if not board.is_frozen {
+          plain[seat] = PlainSeat { ..plain[seat], rate, turns_of_game: 0 }
+        }
+      }
+      :quit => {
+        board.quit(seat) catch _ {}
+        if not board.is_frozen {
+          plain[seat] = PlainSeat { ..plain[seat], rate: none, turns_of_game: 0 }
+        }
+      }
+      :toggle_announcement => board.take_step(seat, :toggle_announcement)
+      :ticks(count) => for _ in 0..count % 16 {
+        board.tick()
+        if board.is_frozen { continue }
+
+        // A game that begins a frame at the end of one tick has counted it by the end of the next.
+        for at in 0..2 { expect board.memory(at)[0x1000] == plain[at].frames_begun() }
+
+        if ticks % 3 == 0 {
+          edit turn = plain[ticks / 3 % 2]
+          if turn.rate is none {
+            turn.empty += 1
+          } else {
+            turn.drawn += 1
+            turn.turns_of_game += 1
+          }
+        }
+
+        ticks += 1
+      }
+    }
+  }
+
+  for seat in 0..2 {
+    report = board.report(seat)
+    expect report.frames_drawn == plain[seat].drawn and report.frames_empty == plain[seat].empty
+  }
 }
