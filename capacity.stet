@@ -199,15 +199,19 @@ pub fn measure(hardware: Hardware, passengers: [Passenger], frames: Size) -> Cap
 }
 
 // Plays until each game's last frame has been due. That takes one frame more, since a frame that
-// starts at one turn is due at the next. No change is made in that extra frame.
+// starts at one turn is due at the next, or two more at half rate. No change is made in those.
 fn play_row(hardware: Hardware, passengers: [Passenger], seats: Size, frames: Size) -> Board
     fails Refusal {
   require not passengers.is_empty()
   claim before Board.start(board, _, _) { board.frames < frames }
   claim before Board.quit(board, _) { board.frames < frames }
+  claim if succeeds {
+    result.frames == frames + extra_frames(passengers, seats, frames)
+  }
 
   row = List.filled_by(seats, seat => passengers[seat % passengers.size].changing_before(frames))
-  play(hardware, row, Size.of(frames + 1) else panic("a total of frames stays under 2^56"))
+  extra = if row.any(passenger => passenger.has_half_rate_game()) { 2 } else { 1 }
+  play(hardware, row, Size.of(frames + extra) else panic("a total of frames stays under 2^56"))
 }
 
 fn Passenger.changing_before(self, end: Size) -> Passenger {
@@ -218,12 +222,32 @@ fn Passenger.changing_before(self, end: Size) -> Passenger {
   }
 }
 
+fn Passenger.has_half_rate_game(self) -> Bool {
+  @game.rate is :half
+    or @changes.any(change => change.action is :start(game) and game.rate is :half)
+}
+
 // The claims above are written in terms of these definitions.
 
 spec fn Passenger.quits(self) -> Bool { @changes.any(change => change.action is :quit) }
 
 spec fn Passenger.holds(self, button: Button, frame: Int) -> Bool {
   @presses.any(press => press.button == button and press.from <= frame < press.until)
+}
+
+spec fn Passenger.loads_half_rate_before(self, end: Int) -> Bool {
+  @game.rate == :half or any change in @changes {
+    change.frame < end and change.action is :start(game) and game.rate == :half
+  }
+}
+
+// How many more frames it takes for the last frame of a row's slowest game to fall due.
+spec fn extra_frames(passengers: [Passenger], seats: Int, frames: Int) -> Int {
+  has_half_rate = any seat in 0..seats {
+    passengers[seat % passengers.size].loads_half_rate_before(frames)
+  }
+
+  if has_half_rate { 2 } else { 1 }
 }
 
 spec fn is_listed(cue: Cue, passengers: [Passenger]) -> Bool {
@@ -244,11 +268,13 @@ spec fn has_missed(board: Board) -> Bool {
   any seat in 0..board.seat_count() { board.report(seat).frames_missed != 0 }
 }
 
-// A seat's first picture is its memory as loaded, which isn't one of its game's frames.
+// A seat's first picture is its memory as loaded, which isn't one of its game's frames, and nor is
+// the rest that may follow it.
 spec fn has_shown(board: Board, passengers: [Passenger], frames: Int) -> Bool {
   every seat in 0..board.seat_count() {
     report = board.report(seat)
-    report.frames_drawn + report.frames_empty - 1 >= frames
+    report.frames_drawn + report.frames_empty - extra_frames(passengers, board.seat_count(), frames)
+        >= frames
       and (report.frames_empty == 0 or passengers[seat % passengers.size].quits())
   }
 }

@@ -261,3 +261,59 @@ test "a refused change comes before any crash or miss in its row" {
   too_large = Passenger { ..playing(program), changes: [start_at(3, List.filled(16385, 0))] }
   expect measure(small, [playing(idle()), too_large], 10) fails Refusal.program_too_large(1)
 }
+
+fn at_half_rate(program: [u8]) -> Passenger { Passenger { game: Game { program, rate: :half } } }
+
+test "a half-rate game's last frame has to be on time too" {
+  expect measure(Hardware {}, [at_half_rate(hog())], 1)
+    == Capacity { seats: 0, limit: :missed_frames }
+
+  later = Passenger { ..playing(idle()), changes: [start_at(4, hog(), rate: :half)] }
+  expect measure(Hardware {}, [later], 5) == Capacity { seats: 0, limit: :missed_frames }
+  expect measure(Hardware {}, [later], 4) == Capacity { seats: 32, limit: :too_many_screens }
+}
+
+test "a half-rate game is served only if it finishes every frame that it starts in those asked for" (
+  frames: FewFrames,
+  stalls_in: FewFrames,
+) {
+  game = at_half_rate(assembled("show\n".repeat(stalls_in - 1) + "again: jump again"))
+  expect measure(small, [game], frames).seats == if 2 * (stalls_in - 1) < frames { 0 } else { 6 }
+}
+
+test "a board serves more seats of a game at half rate" {
+  expect measure(small, [at_half_rate(steady(250))], 60)
+    == Capacity { seats: 4, limit: :missed_frames }
+  expect measure(small, [at_half_rate(steady(601))], 60)
+    == Capacity { seats: 1, limit: :missed_frames }
+}
+
+test "only a row in which a half-rate game is loaded plays a second extra frame" {
+  // Over two frames, it misses only in a second extra one.
+  stalls = playing(assembled("show\nshow\nagain: jump again"))
+  expect measure(small, [stalls, stalls, at_half_rate(idle())], 2)
+    == Capacity { seats: 2, limit: :missed_frames }
+
+  ignored = Passenger { ..playing(idle()), changes: [start_at(each(2, 3), idle(), rate: :half)] }
+  expect measure(small, [stalls, ignored], 2) == Capacity { seats: 6, limit: :too_many_screens }
+
+  replaced = Passenger { ..at_half_rate(idle()), changes: [start_at(0, idle())] }
+  quit = Passenger { ..playing(idle()), changes: [start_at(1, idle(), rate: :half), quit_at(1)] }
+  expect measure(small, [stalls, replaced], 2) == Capacity { seats: 1, limit: :missed_frames }
+  expect measure(small, [stalls, quit], 2) == Capacity { seats: 1, limit: :missed_frames }
+}
+
+test "changes are ignored in both extra frames" {
+  frame = each(1, 2)
+  hides = Passenger { ..at_half_rate(hog()), changes: [quit_at(frame)] }
+  greedy = Passenger { ..at_half_rate(idle()), changes: [start_at(frame, idle(), 999)] }
+  expect measure(small, [hides], 1) == Capacity { seats: 0, limit: :missed_frames }
+  expect measure(small, [greedy], 1) == Capacity { seats: 6, limit: :too_many_screens }
+}
+
+test "a crash in the second extra frame fails the measuring" {
+  expect measure(small, [at_half_rate(assembled("show\ndiv r1, 0"))], 1) fails Crashed {
+    passenger: 0,
+    fault: :divided_by_zero,
+  }
+}
