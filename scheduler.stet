@@ -174,10 +174,20 @@ fn Scheduler.run_spare(
   var left = spare, has_passed_over = false
   for lap in 0..2 {
     invariant @cycles_spent() - (old self).cycles_spent() == spare - left
+    invariant 0 <= @switch.cycles - old @switch.cycles <= stopped(banks) * @hardware.switch_cycles
     invariant is_line_at(old self, self, old banks, banks, first_due, will_rest, lap * banks.size)
+    invariant has_passed_over == (lap > 0)
 
     for place in 0..banks.size {
       invariant @cycles_spent() - (old self).cycles_spent() == spare - left
+      invariant 0 <= @switch.cycles - old @switch.cycles <= stopped(banks) * @hardware.switch_cycles
+      invariant has_passed_over
+        or (lap == 0 and every each in 0..banks.size {
+          if place_in_turns(each, first_due, banks.size) < place {
+            banks[each].state is not :working
+          }
+        })
+
       invariant is_line_at(
         old self,
         self,
@@ -313,10 +323,16 @@ spec fn is_too_few(cycles: Int, hardware: Hardware) -> Bool {
 }
 
 spec fn place_in_line(seat: Int, first_due: Int, will_rest: [Bool]) -> Int {
-  seats = will_rest.size
-  place = if seat >= first_due { seat - first_due } else { seat - first_due + seats }
-  if will_rest[seat] { place + seats } else { place }
+  place = place_in_turns(seat, first_due, will_rest.size)
+  if will_rest[seat] { place + will_rest.size } else { place }
 }
+
+spec fn place_in_turns(seat: Int, first_due: Int, seats: Int) -> Int {
+  if seat >= first_due { seat - first_due } else { seat - first_due + seats }
+}
+
+// How many games aren't working. The line moves on from a seat only when its game has joined them.
+spec fn stopped(banks: [Bank]) -> Int { banks.count(bank => bank.state is not :working) }
 
 // The seats before this place in the line have stopped working, and the others have had nothing.
 spec fn is_line_at(
