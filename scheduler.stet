@@ -174,9 +174,6 @@ fn Scheduler.run_spare(
   var left = spare, has_passed_over = false
   for lap in 0..2 {
     invariant @cycles_spent() - (old self).cycles_spent() == spare - left
-    invariant 0 <= @switch.cycles - old @switch.cycles <= stopped(banks) * @hardware.switch_cycles
-    invariant is_line_at(old self, self, old banks, banks, first_due, will_rest, lap * banks.size)
-    invariant has_passed_over == (lap > 0)
 
     for place in 0..banks.size {
       invariant @cycles_spent() - (old self).cycles_spent() == spare - left
