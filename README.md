@@ -1,8 +1,8 @@
 # seatback: one board, many seats
 A package that emulates an invented airline game board, on which one processor and one tile unit
 serve a whole row of screens. Give it each seat's byte program and button presses, and it gives back
-their pictures and missed frames. Passengers can start, change and quit games in mid-flight. It can also
-find how many seats a board will serve.
+their pictures and missed frames. Passengers can start, change and quit games in mid-flight, and a game
+can run at half rate. It can also find how many seats a board will serve.
 
 ## Try it
     stet build demo/main.stet -o tmp/demo && tmp/demo
@@ -64,6 +64,7 @@ fn main() {
 
   board.quit(0)
   board.start(1, Game { program })  // It begins afresh, and keeps the seat's allowance of 100.
+  board.start(0, Game { program, rate: :half })  // It owes 30 pictures a second, and not 60.
 
   // A quit at frame 0 gives a passenger who begins later.
   game = Game { program }
@@ -102,16 +103,21 @@ fn main() {
 Each seat has a bank of 16 registers and 16 KiB of memory. In each tick:
 1. Every seat is credited with its allowance. If its game is working, it spends its credit, up to its
    allowance plus `catch_up_cycles`. The rest is carried forward. Instructions are never split.
-2. What's left of the tick is spare. It goes to the working seat whose turn comes soonest, until that
-   finishes its frame, and then to the next.
+2. What's left of the tick is spare. It goes to the working seat whose frame is due soonest, until
+   that finishes its frame, and then to the next.
 3. If it's a seat's turn and its game has run `show`, the tile unit draws its screen, and the game
    starts its next frame. Otherwise it misses the frame, and the last picture stays up. An empty
-   seat's turn blanks its screen, and isn't a miss.
+   seat's turn blanks its screen, and isn't a miss. Nor is a half-rate game's rest.
 
-So a game whose frames each take at most `allowance * ticks_per_frame` cycles never misses one. A row
-is accepted if its allowances, plus `catch_up_cycles` and `switch_cycles` for each seat, fit in a
-tick. Games that name no allowance share equally what's left at power-on. That leaves little or no room
-for a later start to ask for more, so name the allowances if a seat may need to.
+A `Game` has a `rate`, which is `:full` unless it asks for `:half`. At full rate, a frame is due at the
+turn after the one that starts it. At half rate that turn is a rest, which changes nothing but counts
+as drawn, and the frame is due at the next. A late frame is due at every turn until it's drawn.
+
+So a game whose frames each take at most `allowance * ticks_per_frame` cycles never misses one, and at
+half rate they may take twice that. At either rate, a row is accepted if its allowances, plus
+`catch_up_cycles` and `switch_cycles` for each seat, fit in a tick. Games that name no allowance share
+equally what's left at power-on. That leaves little or no room for a later start to ask for more, so
+name the allowances if a seat may need to.
 
 **A game that relies on spare cycles can miss frames beside a hung one.** The board can't tell a hung
 game from a slow one, so it keeps its place in the line for spare cycles. On the default board, 13
@@ -152,21 +158,23 @@ A screen is 128 by 96 pixels in 16 colors, drawn from these addresses:
 | `tiles` | 0x2000 | 256 tiles of 8 by 8 pixels, in 32 bytes each. A byte's low half is its left pixel. |
 
 ## What's proved
-These hold for any programs, presses, starts, quits and hardware.
+These hold for any programs, rates, presses, starts, quits and hardware.
 
 **Each seat is on its own.**
 - A game starts with its own program. In a tick, its memory and registers change just as they would
   on a processor of its own, in exactly the cycles that it's charged. Only its own instructions can
   crash it.
-- If it's ready at its turn, every pixel of its picture is drawn from its own memory, and its buttons
-  come from its own pad. An empty seat's turn blanks its screen. No tick changes a seat's picture,
-  buttons or pad otherwise.
+- If it's ready at a turn that isn't a rest, every pixel of its picture is drawn from its own memory,
+  and its buttons come from its own pad. An empty seat's turn blanks its screen. No tick changes a
+  seat's picture, buttons or pad otherwise.
+- A turn is a rest just when the seat's last turn started a half-rate game's frame, and no start or quit
+  has come since. So a full-rate game never rests.
 - A press or a release changes only that button of that seat. A press is a tap unless the button was
   already down or an announcement is on, and a tap is kept until one frame has seen it.
 
 **A new game finds nothing of the one before it.**
 - After a start, the seat's memory and registers are just as at power-on, its held buttons are still
-  held, and its taps are gone. It has the allowance that it asked for.
+  held, and its taps are gone. It has the allowance and the rate that it asked for.
 - After a quit, the seat runs nothing and its memory is all zeros, until its next start. It keeps its
   allowance.
 - Neither touches another seat, or this seat's picture, savings, totals or turn.
@@ -176,8 +184,9 @@ These hold for any programs, presses, starts, quits and hardware.
 **It gets its cycles.**
 - Each seat's allowance is either spent or carried forward, and its game runs every instruction that
   fits in what step 1 owes it.
-- A game that can finish its frame on its allowances until its turn doesn't miss that frame.
-- No seat gets a spare cycle while one whose turn comes sooner is left unfinished. While any frame is
+- A game that can finish its frame on its allowances until it's due doesn't miss that frame. That's so
+  for any frame that fits in a frame's worth of its allowance, or in two frames' worth at half rate.
+- No seat gets a spare cycle while one whose frame is due sooner is left unfinished. While any frame is
   unfinished, the cycles that go idle are fewer than 8 or no more than a switch takes.
 - The cycles charged to games and switches never exceed the tick's, and the charge for switching is
   at most two switches for each seat.
@@ -197,15 +206,15 @@ hours with the largest `cycles_per_tick`.
   large, or doesn't fit in a tick with one cycle for each game that names no allowance. The reason
   that's given is true. Such games get the largest equal share that fits.
 - Turns are spread evenly. Each seat has one in a frame, counted once: as empty if it has no game,
-  as drawn if its game was ready, and otherwise as missed.
+  as drawn if it was a rest or its game was ready, and otherwise as missed.
 - `capacity.play` uses the hardware that it's given, gives each seat its own passenger's game, and
   presses, releases, starts or quits only as that passenger's script says. It fails just when the
   board refuses the row or a start.
 - In every row up to `capacity.measure`'s answer, no seat misses a frame or has ever crashed, and each
   frame that was asked for is drawn or empty. Only a passenger who lists a quit has empty ones. A row
   with one more seat fails for the reason that's given.
-- `capacity.measure` makes no change in its extra frame. A crash that it gives is the first of the
-  lowest seat that had one.
+- `capacity.measure` plays one extra frame, or two for a row that loads a half-rate game, and makes no
+  change in them. A crash that it gives is the first of the lowest seat that had one.
 
 ### Where the proofs stop
 - What an instruction does and costs, and what memory looks like on a screen, are defined by
@@ -214,7 +223,7 @@ hours with the largest `cycles_per_tick`.
 - No claim can see a copy that's made and then dropped, so that a switch makes none is only tested.
 - That `capacity.play` leaves out no press, release or change is only tested, as is the order of a
   frame's changes and presses. So is how `capacity.measure` fills a row, by repeating the passengers
-  in order, with all their changes before its extra frame.
+  in order, with all their changes before its extra frames.
 
 ## What's only tested
 - That a switch copies no memory even for a moment. test/switching.sh fails if a switch takes a
@@ -223,7 +232,7 @@ hours with the largest `cycles_per_tick`.
 - The exact number of switches and spare cycles, against a plain scheduler.
 - That `memory`, `allowance` and `switching_cycles` return the right part of the board.
 - The assembler, including that its answer doesn't depend on line ends, and where each label points.
-- The default hardware, which bit each button is, `png` and the demo's games.
+- The default hardware and rate, which bit each button is, `png` and the demo's games.
 
 ## What's checked at run time
 A seat number or a pixel that doesn't exist panics. So do `catch_up_cycles` under 7,
