@@ -170,22 +170,23 @@ These hold for any programs, rates, presses, starts, quits and hardware.
 - A turn is a rest just when the seat's last turn started a half-rate game's frame, and no start or quit
   has come since. So a full-rate game never rests.
 - A press or a release changes only that button of that seat. A press is a tap unless the button was
-  already down or an announcement is on, and a tap is kept until one frame has seen it.
+  already down or an announcement is on. A tap is kept until one frame has seen it, or a start drops it.
 
 **A new game finds nothing of the one before it.**
 - After a start, the seat's memory and registers are just as at power-on, its held buttons are still
   held, and its taps are gone. It has the allowance and the rate that it asked for.
 - After a quit, the seat runs nothing and its memory is all zeros, until its next start. It keeps its
   allowance.
-- Neither touches another seat, or this seat's picture, savings, totals or turn.
-- Each is refused just when it should be, for the first reason that applies, and then changes nothing.
-- Each clears the present game's crash. No call clears or replaces a seat's first crash.
+- A start or a quit touches no other seat, and leaves this seat's picture, savings, totals and turn alone.
+- Both are refused during an announcement. Otherwise only a start is refused, if its program is too
+  large, or else if its allowance doesn't fit. A refusal changes nothing.
+- A start or a quit clears the present game's crash. No call clears or replaces a seat's first crash.
 
 **It gets its cycles.**
-- Each seat's allowance is either spent or carried forward, and its game runs every instruction that
-  fits in what step 1 owes it.
-- A game that can finish its frame on its allowances until it's due doesn't miss that frame. That's so
-  for any frame that fits in a frame's worth of its allowance, or in two frames' worth at half rate.
+- Each seat's allowance is either spent or carried forward. In each tick, a working game runs every
+  instruction that fits in its allowance plus up to `catch_up_cycles` of its savings.
+- A game doesn't miss a frame if its guaranteed cycles are enough to finish it by the time it's due.
+  They're enough for any frame of at most `allowance * ticks_per_frame` cycles, or twice that at half rate.
 - No seat gets a spare cycle while one whose frame is due sooner is left unfinished. While any frame is
   unfinished, the cycles that go idle are fewer than 8 or no more than a switch takes.
 - The cycles charged to games and switches never exceed the tick's, and the charge for switching is
@@ -210,20 +211,27 @@ hours with the largest `cycles_per_tick`.
 - `capacity.play` uses the hardware that it's given, gives each seat its own passenger's game, and
   presses, releases, starts or quits only as that passenger's script says. It fails just when the
   board refuses the row or a start.
-- In every row up to `capacity.measure`'s answer, no seat misses a frame or has ever crashed, and each
-  frame that was asked for is drawn or empty. Only a passenger who lists a quit has empty ones. A row
-  with one more seat fails for the reason that's given.
-- `capacity.measure` plays one extra frame, or two for a row that loads a half-rate game, and makes no
-  change in them. A crash that it gives is the first of the lowest seat that had one.
+- In every row up to `capacity.measure`'s answer, no seat misses a frame or has ever crashed. Each turn
+  counts as drawn, or as empty for a passenger who lists a quit. A row with one more seat fails for the
+  reason that's given.
+- `capacity.measure` plays the frames that were asked for and one more, or two more for a row that loads
+  a half-rate game. Nobody starts or quits in the extra frames.
+- If `capacity.measure` fails with a crash, it's the first crash of the lowest seat that had one.
 
 ### Where the proofs stop
+- No misses doesn't mean that every frame was finished. A rest counts as drawn, and a frame that a start
+  or a quit abandons isn't a miss. So even a hung game passes `capacity.measure` if it's replaced or quit
+  before its frame is due.
+- The rules on games, buttons and cycles are proved of `tick`. `run_frame` is proved to advance one frame
+  and to draw the games that are on time. That it does nothing but run those ticks is only tested.
 - What an instruction does and costs, and what memory looks like on a screen, are defined by
   plain_processor.stet and plain_tile_unit.stet. The real ones are proved to agree with those. That
   they match the tables above rests on examples and on reading them.
 - No claim can see a copy that's made and then dropped, so that a switch makes none is only tested.
 - That `capacity.play` leaves out no press, release or change is only tested, as is the order of a
-  frame's changes and presses. So is how `capacity.measure` fills a row, by repeating the passengers
-  in order, with all their changes before its extra frames.
+  frame's changes and presses.
+- What `capacity.measure` concludes from the rows that it plays is proved. That they're the right rows is
+  only tested: your hardware, and your passengers repeated in order, with their games, presses and changes.
 
 ## What's only tested
 - That a switch copies no memory even for a moment. test/switching.sh fails if a switch takes a
