@@ -317,3 +317,53 @@ test "a crash in the second extra frame fails the measuring" {
     fault: :divided_by_zero,
   }
 }
+
+fn idling(allowance: u32?, changes: [Change] = []) -> Passenger {
+  Passenger { game: Game { program: idle(), allowance }, changes }
+}
+
+fn allowances_after(passengers: [Passenger], frames: Size) -> List<u32> fails Refusal {
+  board = play(Hardware {}, passengers, frames)
+  List.filled_by(passengers.size, seat => board.allowance(seat))
+}
+
+test "games that name no allowance leave room for a start that asks for more" {
+  sharer = idling(none)
+  asker = idling(10, [start_at(3, idle(), 11)])
+  full = Capacity { seats: 32, limit: :too_many_screens }
+  expect measure(Hardware { cycles_per_tick: each(2048, 1_000_000) }, [sharer, asker], 60) == full
+  expect measure(Hardware { cycles_per_tick: 2065 }, List.filled(31, sharer) + [asker], 60) == full
+  expect allowances_after([sharer, asker], 60) == [2019, 11]
+  expect allowances_after([sharer, asker], 3) == [2020, 10]
+}
+
+fn sharer_beside(changes: [Change]) -> List<u32> fails Refusal {
+  allowances_after([idling(none), idling(none, changes)], 10)
+}
+
+test "the share goes down to 1, and then the refusal is the first that a share of 1 meets" {
+  too_large = start_at(5, List.filled(16385, 0))
+  expect sharer_beside([start_at(3, idle(), 1500)]) == [530, 1500]
+  expect sharer_beside([start_at(3, idle(), 2029)]) == [1, 2029]
+  expect sharer_beside([start_at(3, idle(), 2030)]) fails :too_few_cycles
+  expect sharer_beside([start_at(3, idle(), 1500), too_large]) fails :program_too_large(1)
+  expect sharer_beside([start_at(3, idle(), 2030), too_large]) fails :too_few_cycles
+  expect sharer_beside([start_at(7, idle(), 2030), too_large]) fails :program_too_large(1)
+}
+
+test "the share has to fit after each start, in the order in which they're made" {
+  gives = idling(1000, [start_at(2, idle(), 0)])
+  takes = idling(0, [start_at(2, idle(), 1000)])
+  expect allowances_after([idling(none), gives, takes], 10) == [1021, 0, 1000]
+  expect allowances_after([idling(none), takes, gives], 10) == [21, 1000, 0]
+}
+
+test "a start that names no allowance keeps its seat's share, or takes 1 if its seat had 0" {
+  expect sharer_beside([start_at(3, idle())]) == [1015, 1015]
+  expect allowances_after([idling(none), idling(0, [start_at(3, idle())])], 10) == [2029, 1]
+}
+
+test "a start that's made after the last sharer has gone doesn't lower the share" {
+  board = play(Hardware {}, [idling(none, [start_at(1, idle(), 2039), start_at(1, idle(), 0)])], 2)
+  expect board.report(0).cycles.guaranteed + board.report(0).cycles.carried == 2039 * 32
+}
