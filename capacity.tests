@@ -1,3 +1,4 @@
+import random
 import ./programs { assembled, hog, idle, steady }
 import ./seatback { Rate }
 
@@ -121,8 +122,18 @@ fn logger(work: u8) -> List<u8> {
   assembled("frame: buttons r1\nstore r1, r2 + 0x400\nadd r2, 1\n{delay}show\njump frame")
 }
 
+// Tries every share, from the largest down, on a board that's made by hand.
 fn play_by_hand(passengers: [Passenger], frames: Size) -> Board fails Refusal {
-  var board = Board(small, passengers.map(passenger => passenger.game))
+  for share in reverse 2..=small.cycles_per_tick {
+    return play_with_share(passengers, frames, share) catch _ { continue }
+  }
+
+  play_with_share(passengers, frames, 1)
+}
+
+fn play_with_share(passengers: [Passenger], frames: Size, share: u32) -> Board fails Refusal {
+  games = passengers.map(p => Game { ..p.game, allowance: p.game.allowance else share })
+  var board = Board(small, games)
   for frame in 0..frames {
     for seat, passenger in passengers {
       for change in passenger.changes {
@@ -166,13 +177,17 @@ test "a row plays as if each passenger had made the changes and pressed the butt
     }
   })
 
-  by_hand = play_by_hand(passengers, 13) catch refusal {
-    expect play(small, passengers, 13) fails given and given == refusal
+  expect_as_by_hand(passengers, 13)
+}
+
+fn expect_as_by_hand(passengers: [Passenger], frames: Size) {
+  by_hand = play_by_hand(passengers, frames) catch refusal {
+    expect play(small, passengers, frames) fails given and given == refusal
     return
   }
 
-  board = play(small, passengers, 13)
-  for seat in 0..seats.size {
+  board = play(small, passengers, frames)
+  for seat in 0..passengers.size {
     expect board.memory(seat) == by_hand.memory(seat) and board.report(seat) == by_hand.report(seat)
     expect board.allowance(seat) == by_hand.allowance(seat)
   }
@@ -366,4 +381,23 @@ test "a start that names no allowance keeps its seat's share, or takes 1 if its 
 test "a start that's made after the last sharer has gone doesn't lower the share" {
   board = play(Hardware {}, [idling(none, [start_at(1, idle(), 2039), start_at(1, idle(), 0)])], 2)
   expect board.report(0).cycles.guaranteed + board.report(0).cycles.carried == 2039 * 32
+}
+
+// Rows that are crowded with starts, many of which only just fit or only just don't.
+test "a row is refused only if no share would do, and gets the largest that does" (seed: u64) {
+  var rng = random.new(seed)
+  allowances: List<u32?> = [none, none, none, 0, 0, 1, 9, 25, 40, 60, 78, 85, 86]
+  for _ in 0..5 {
+    passengers = List.filled_by(1 + rng.below(4), _ => {
+      changes = List.filled_by(rng.below(4), _ => match rng.below(16) {
+        0 => start_at(rng.below(4), List.filled(16385, 0))
+        1 | 2 => quit_at(rng.below(4))
+        else => start_at(rng.below(4), idle(), allowances[rng.below(allowances.size)])
+      })
+
+      idling(allowances[rng.below(8)], changes)
+    })
+
+    expect_as_by_hand(passengers, 3)
+  }
 }
