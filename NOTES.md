@@ -67,6 +67,9 @@ None.
   and count toward no frame.
 - A passenger's changes may be listed in any order. A frame's changes come before its presses, seat by
   seat from 0, and in listed order within a seat. The first that's refused fails the play.
+- In `capacity.play` and `capacity.measure`, games that name no allowance at power-on get the largest
+  equal share with which the row and all of its starts are accepted. Ignored changes don't count. If no
+  share of 1 or more will do, the refusal is the one that a share of 1 meets first.
 - Changes at or beyond the number of frames that were asked for are ignored, also in the extra frames
   that `capacity.measure` plays.
 - `capacity.measure` stops at the first row that fails, even if a longer one might pass. It never plays

@@ -116,8 +116,9 @@ as drawn, and the frame is due at the next. A late frame is due at every turn un
 So a game whose frames each take at most `allowance * ticks_per_frame` cycles never misses one, and at
 half rate they may take twice that. At either rate, a row is accepted if its allowances, plus
 `catch_up_cycles` and `switch_cycles` for each seat, fit in a tick. Games that name no allowance share
-equally what's left at power-on. That leaves little or no room for a later start to ask for more, so
-name the allowances if a seat may need to.
+equally what's left at power-on. On a board that you make by hand, that leaves little or no room for a
+later start to ask for more, so name the allowances if a seat may need to. `capacity.play` and
+`capacity.measure` know the starts, and choose the largest share that leaves room for all of them.
 
 **A game that relies on spare cycles can miss frames beside a hung one.** The board can't tell a hung
 game from a slow one, so it keeps its place in the line for spare cycles. On the default board, 13
@@ -229,7 +230,7 @@ hours with the largest `cycles_per_tick`.
   they match the tables above rests on examples and on reading them.
 - No claim can see a copy that's made and then dropped, so that a switch makes none is only tested.
 - That `capacity.play` leaves out no press, release or change is only tested, as is the order of a
-  frame's changes and presses.
+  frame's changes and presses. So is its choice of the largest share that leaves room for every start.
 - What `capacity.measure` concludes from the rows that it plays is proved. That they're the right rows is
   only tested: your hardware, and your passengers repeated in order, with their games, presses and changes.
 

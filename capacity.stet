@@ -29,8 +29,9 @@ Crashed is Shown {
   fn text(self) -> Text { "passenger {@passenger}'s game crashed: {@fault}" }
 }
 
-// Seats the passengers on a new board, and returns it as it is after that many frames. It fails
-// if the row or one of its changes is refused.
+// Seats the passengers on a new board, and returns it as it is after that many frames. Games that
+// name no allowance get the largest share that leaves room for every start. It fails if the row or
+// one of its changes is refused even with a share of 1.
 pub fn play(hardware: Hardware, passengers: [Passenger], frames: Size) -> Board fails Refusal {
   claim if succeeds {
     result.seat_count() == passengers.size and result.frames == frames
@@ -52,9 +53,7 @@ pub fn play(hardware: Hardware, passengers: [Passenger], frames: Size) -> Board 
   }
 
   // The board has this hardware, and each seat has its own passenger's game, presses and changes.
-  claim before Board.new(chosen, games) {
-    chosen == hardware and games == passengers.map(passenger => passenger.game)
-  }
+  claim before Board.new(chosen, games) { chosen == hardware and are_own_games(games, passengers) }
 
   claim before Board.press(board, seat, button) { passengers[seat].holds(button, board.frames) }
   claim before Board.release(board, seat, button) {
@@ -69,9 +68,14 @@ pub fn play(hardware: Hardware, passengers: [Passenger], frames: Size) -> Board 
     passengers[seat].changes.has(Change { frame: board.frames, action: :quit })
   }
 
-  var board = Board(hardware, passengers.map(passenger => passenger.game))
+  cues = cues_of(passengers, frames)
+  share = share_for(hardware, passengers, cues)
+  games = passengers.map(passenger => {
+    Game { ..passenger.game, allowance: passenger.game.allowance else share }
+  })
+
+  var board = Board(hardware, games)
   var scripts = passengers.map(passenger => Script(passenger.presses))
-  cues = cues_of(passengers)
   var cues_done: Size = 0
   for frame in 0..frames {
     invariant is_under_way(board, passengers, frame)
@@ -110,20 +114,47 @@ pub fn play(hardware: Hardware, passengers: [Passenger], frames: Size) -> Board 
 // Where to find a change, so that sorting it doesn't copy its program.
 data Cue { frame: Size, seat: Size, position: Size }
 
-// A row's changes in the order in which they're made.
-fn cues_of(passengers: [Passenger]) -> List<Cue> {
+// A row's changes within these frames, in the order in which they're made.
+fn cues_of(passengers: [Passenger], frames: Size) -> List<Cue> {
   claim every cue in result { is_listed(cue, passengers) }
 
   var cues = List<Cue>()
   for seat, passenger in passengers {
     for position, change in passenger.changes {
-      cues.push(Cue { frame: change.frame, seat, position })
+      if change.frame < frames { cues.push(Cue { frame: change.frame, seat, position }) }
     }
   }
 
   // The sort is stable, so a frame's changes stay in order of seat, and then as they were listed.
   cues.sort_by_int(cue => cue.frame)
   cues
+}
+
+// The largest share with which the row fits in a tick, at power-on and after each start. If there's
+// none, it's 1, and the board gives the refusal.
+fn share_for(hardware: Hardware, passengers: [Passenger], cues: [Cue]) -> u32 {
+  proved require every cue in cues { is_listed(cue, passengers) }
+  claim result >= 1
+
+  // A seat has none here for as long as its allowance is the share.
+  var allowances = passengers.map(passenger => passenger.game.allowance)
+  var share = largest_share(hardware, allowances) else return 1
+  for cue in cues {
+    :start(game) = passengers[cue.seat].changes[cue.position].action else continue
+    allowances[cue.seat] = game.allowance else allowances[cue.seat].map(present => max(present, 1))
+    share = min(share, largest_share(hardware, allowances) else break)
+  }
+
+  share
+}
+
+// What each seat without an allowance can have beside the others, but at least 1. It's none if
+// every seat has its own.
+fn largest_share(hardware: Hardware, allowances: [u32?]) -> u32? {
+  sharers = allowances.count(allowance => allowance is none)
+  if sharers == 0 { return none }
+  reserved = allowances.sum(allowance => i128(hardware.reserved_for(allowance else 0)))
+  u32(max((hardware.cycles_per_tick - reserved) / sharers, 1))
 }
 
 // Plays longer and longer rows, repeating the passengers in order, and stops at the first that's
@@ -248,6 +279,16 @@ spec fn extra_frames(passengers: [Passenger], seats: Int, frames: Int) -> Int {
   }
 
   if has_half_rate { 2 } else { 1 }
+}
+
+// Each game is its passenger's, and those that name no allowance have the same one, of 1 or more.
+spec fn are_own_games(games: [Game], passengers: [Passenger]) -> Bool {
+  games.size == passengers.size and any share: u32 {
+    share >= 1 and every seat, game in games {
+      own = passengers[seat].game
+      game == Game { ..own, allowance: own.allowance else share }
+    }
+  }
 }
 
 spec fn is_listed(cue: Cue, passengers: [Passenger]) -> Bool {
