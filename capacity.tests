@@ -401,3 +401,25 @@ test "a row is refused only if no share would do, and gets the largest that does
     expect_as_by_hand(passengers, 3)
   }
 }
+
+// It crashes if any button is pressed.
+fn touchy() -> List<u8> {
+  assembled("buttons r1\njne r1, r0, 16\nshow\njump 0\ndiv r1, 0")
+}
+
+fn touchy_until_60(pressed_in: Size) -> Passenger {
+  Passenger {
+    game: Game { program: touchy() },
+    presses: [Press { button: :a, from: pressed_in, until: pressed_in + 1 }],
+    changes: [start_at(60, idle())],
+  }
+}
+
+test "a crash counts only if its frame began within those that were asked for" {
+  expect measure(Hardware {}, [touchy_until_60(60)], each(59, 60, 61))
+    == Capacity { seats: 32, limit: :too_many_screens }
+  expect measure(Hardware {}, [touchy_until_60(59)], 60) fails Crashed {
+    passenger: 0,
+    fault: :divided_by_zero,
+  }
+}

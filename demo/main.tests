@@ -99,3 +99,11 @@ test "the boards compare as README.md says" {
     "3.9  32 screens  32 screens  14  misses  32 screens",
   ]
 }
+
+test "a half-rate neighbor doesn't make life be judged on one more frame" {
+  half_rate = Passenger { game: Game { program: assemble("show\njump 0"), rate: :half } }
+  life = Passenger { game: Game { program: assemble(life_source) } }
+  row = [half_rate] + List.filled(31, life)
+  expect capacity.measure(Hardware {}, row, 5) == Capacity { seats: 32, limit: :too_many_screens }
+  expect capacity.measure(Hardware {}, row, 6) == Capacity { seats: 15, limit: :missed_frames }
+}
