@@ -1,6 +1,6 @@
 import random
 import ./programs { assembled, hog, idle, steady }
-import ./seatback { Rate }
+import ./seatback { Rate, Report }
 
 const small = Hardware {
   cycles_per_tick: 100,
@@ -123,39 +123,47 @@ fn logger(work: u8) -> List<u8> {
 }
 
 // Tries every share, from the largest down, on a board that's made by hand.
-fn play_by_hand(passengers: [Passenger], frames: Size) -> Board fails Refusal {
+fn share_by_hand(passengers: [Passenger], frames: Size) -> u32 fails Refusal {
   for share in reverse 2..=small.cycles_per_tick {
-    return play_with_share(passengers, frames, share) catch _ { continue }
+    _ = play_by_hand(passengers, frames, share) catch _ { continue }
+    return share
   }
 
-  play_with_share(passengers, frames, 1)
+  _ = play_by_hand(passengers, frames, 1)
+  1
 }
 
-fn play_with_share(passengers: [Passenger], frames: Size, share: u32) -> Board fails Refusal {
+fn play_by_hand(passengers: [Passenger], frames: Size, share: u32) -> Board fails Refusal {
   games = passengers.map(p => Game { ..p.game, allowance: p.game.allowance else share })
   var board = Board(small, games)
   for frame in 0..frames {
-    for seat, passenger in passengers {
-      for change in passenger.changes {
-        if change.frame != frame { continue }
-        if change.action is :start(game) { board.start(seat, game) } else { board.quit(seat) }
-      }
-    }
-
-    for seat, passenger in passengers {
-      for button in Button.all {
-        if passenger.presses.any(p => p.button == button and p.from <= frame < p.until) {
-          board.press(seat, button)
-        } else {
-          board.release(seat, button)
-        }
-      }
-    }
-
+    change_by_hand(edit board, passengers, frame)
+    press_by_hand(edit board, passengers, frame)
     board.run_frame()
   }
 
   board
+}
+
+fn change_by_hand(edit board: Board, passengers: [Passenger], frame: Size) fails Refusal {
+  for seat, passenger in passengers {
+    for change in passenger.changes {
+      if change.frame != frame { continue }
+      if change.action is :start(game) { board.start(seat, game) } else { board.quit(seat) }
+    }
+  }
+}
+
+fn press_by_hand(edit board: Board, passengers: [Passenger], frame: Size) {
+  for seat, passenger in passengers {
+    for button in Button.all {
+      if passenger.presses.any(p => p.button == button and p.from <= frame < p.until) {
+        board.press(seat, button)
+      } else {
+        board.release(seat, button)
+      }
+    }
+  }
 }
 
 test "a row plays as if each passenger had made the changes and pressed the buttons by hand" (
@@ -181,11 +189,12 @@ test "a row plays as if each passenger had made the changes and pressed the butt
 }
 
 fn expect_as_by_hand(passengers: [Passenger], frames: Size) {
-  by_hand = play_by_hand(passengers, frames) catch refusal {
+  share = share_by_hand(passengers, frames) catch refusal {
     expect play(small, passengers, frames) fails given and given == refusal
     return
   }
 
+  by_hand = play_by_hand(passengers, frames, share)
   board = play(small, passengers, frames)
   for seat in 0..passengers.size {
     expect board.memory(seat) == by_hand.memory(seat) and board.report(seat) == by_hand.report(seat)
@@ -421,5 +430,116 @@ test "a crash counts only if its frame began within those that were asked for" {
   expect measure(Hardware {}, [touchy_until_60(59)], 60) fails Crashed {
     passenger: 0,
     fault: :divided_by_zero,
+  }
+}
+
+// A seat that's watched tick by tick, written from README.md. Each miss or crash is put down to the
+// frame that its game was in.
+type Watched {
+  rate: Rate,
+  will_rest: Bool = false,
+  began_in: Size = 0,
+  misses_began_in: List<Size> = [],
+  crashes: List<(Size, Fault)> = [],
+}
+
+fn Watched.see_tick(edit self, before: Report, after: Report, frame: Size) {
+  if before.crash is none and after.crash is some(fault) { @crashes.push((@began_in, fault)) }
+  if after.frames_missed > before.frames_missed { @misses_began_in.push(@began_in) }
+  if after.frames_drawn > before.frames_drawn {
+    if not @will_rest { @began_in = frame }
+    @will_rest = not @will_rest and @rate == :half
+  }
+}
+
+fn watch_by_hand(row: [Passenger], frames: Size) -> List<Watched> fails Refusal {
+  var board = play_by_hand(row, 0, share_by_hand(row, frames))
+  var seats = row.map(passenger => Watched { rate: passenger.game.rate })
+  var has_had_half_rate = seats.any(seat => seat.rate == :half)
+  for frame in 0..frames + 2 {
+    if frame == frames + 1 and not has_had_half_rate { break }
+    if frame < frames {
+      change_by_hand(edit board, row, frame)
+      for seat, passenger in row {
+        for change in passenger.changes.filter(change => change.frame == frame) {
+          seats[seat].will_rest = false
+          if change.action is :start(game) { seats[seat].rate = game.rate }
+          if seats[seat].rate == :half { has_had_half_rate = true }
+        }
+      }
+    }
+
+    press_by_hand(edit board, row, frame)
+    for _ in 0..small.ticks_per_frame {
+      before = List.filled_by(row.size, seat => board.report(seat))
+      board.tick()
+      for seat in 0..row.size {
+        seats[seat].see_tick(before[seat], board.report(seat), frame)
+      }
+    }
+  }
+
+  seats
+}
+
+type Measured = answer(Capacity) | crashed(Crashed)
+
+fn measure_by_hand(passengers: [Passenger], frames: Size) -> Measured {
+  for seats in 0..6 {
+    row = List.filled_by(seats + 1, seat => copy passengers[seat % passengers.size])
+    watched = watch_by_hand(row, frames) catch refusal {
+      expect refusal == :too_few_cycles
+      return :answer(Capacity { seats, limit: :too_few_cycles })
+    }
+
+    for seat, seen in watched {
+      for (began_in, fault) in seen.crashes {
+        if began_in >= frames { continue }
+        return :crashed(Crashed { passenger: seat % passengers.size, fault })
+      }
+    }
+
+    misses = watched.map(seen => seen.misses_began_in.count(began_in => began_in < frames))
+    if misses.sum() > 0 { return :answer(Capacity { seats, limit: :missed_frames }) }
+  }
+
+  :answer(Capacity { seats: 6, limit: :too_many_screens })
+}
+
+// It shows a few frames, and then may be slow, hang or crash. A press can crash it too.
+fn drawn_game(edit rng: random.Rng) -> Game {
+  look = "buttons r1\nload r2, r1 + 0x3ff0\n"
+  work = "div r3, 1\n".repeat([0, 0, 10, 30, 50, 90, 160][rng.below(7)])
+  ending = ["show\njump last", "show\njump last", "jump last", "div r1, 0", ".byte 0"][rng.below(5)]
+  Game {
+    program: assembled("{look}show\n".repeat(rng.below(7)) + "last: {look}{work}{ending}"),
+    allowance: if rng.below(4) == 0 { u32(rng.below(20)) } else { none },
+    rate: if rng.below(3) == 0 { :half } else { :full },
+  }
+}
+
+fn drawn_passenger(edit rng: random.Rng) -> Passenger {
+  Passenger {
+    game: drawn_game(edit rng),
+    presses: List.filled_by(rng.below(2), _ => Press { button: :a, from: rng.below(9), until: 9 }),
+    changes: List.filled_by(rng.below(3), _ => Change {
+      frame: rng.below(6),
+      action: if rng.below(4) == 0 { :quit } else { :start(drawn_game(edit rng)) },
+    }),
+  }
+}
+
+test "measuring counts every miss and crash of a frame that began within those asked for, and no other" (
+  seed: u64,
+) {
+  set_time_limit(120s)
+  var rng = random.new(seed)
+  passengers = List.filled_by(1 + rng.below(3), _ => drawn_passenger(edit rng))
+  for frames in 1..=5 {
+    match measure_by_hand(passengers, frames) {
+      :answer(capacity) => expect measure(small, passengers, frames) == capacity
+      :crashed(crash) =>
+        expect measure(small, passengers, frames) fails Crashed(given) and given == crash
+    }
   }
 }
