@@ -18,6 +18,8 @@ None.
     get my guaranteed cycles.
 11. My half-rate game never misses a frame if each of its frames fits in two frames' worth of its
     allowance.
+12. Measuring counts every miss and crash of a frame that began within the frames that I asked for, and
+    no other. A late frame belongs where it began.
 
 ## Other rules that a user would notice
 - Seats are numbered from 0, and their turns are spread evenly over the frame in that order.
@@ -76,10 +78,10 @@ None.
   the passengers beyond that row. Empty turns aren't misses.
 - `capacity.measure` treats a refused change like a row that's refused at power-on, whatever crashed or
   was missed before it. Too few cycles is a limit, and a program that's too large is a failure.
-- In a row that isn't refused, any crash fails `capacity.measure`, even if that game was later
-  replaced. It gives the first crash of the lowest seat that had one.
+- In a row that isn't refused, any counted crash fails `capacity.measure`, even if that game was later
+  replaced. It gives the first crash of the lowest seat that had a counted one.
 - `capacity.measure` plays one frame more than it's asked for, so that each game's last frame falls
   due, or two more for a row in which a half-rate game is ever loaded. A game that's replaced at once
   was loaded, and one whose start is ignored wasn't.
-- A miss or a crash in an extra frame counts like any other, in every seat. So a full-rate game is
-  judged on one more frame in a row that has a half-rate game.
+- In the extra frames, buttons are pressed as scripted and every game runs on. A frame that begins in
+  them isn't judged, though it takes its cycles. One that began before them is judged through all of them.

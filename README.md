@@ -90,7 +90,7 @@ fn main() {
 | `report(seat)` | Frames drawn, missed and empty, cycles spent and carried, the present game's crash, and the seat's first. |
 | `memory(seat)`, `allowance(seat)`, `switching_cycles()` | The seat's memory and guarantee, and what switches have cost the board. |
 | `capacity.play(hardware, passengers, frames)` | Plays scripted presses, starts and quits on a new board, and returns it. |
-| `capacity.measure(hardware, passengers, frames)` | Adds seats until one more would be refused, have a start refused for too few cycles, or miss a frame. Play enough frames to reach each game's busiest. |
+| `capacity.measure(hardware, passengers, frames)` | Adds seats until one more would be refused, have a start refused for too few cycles, or miss a frame. It judges just the games' frames that begin within `frames`, so play enough to reach each game's busiest. |
 
 ## How the board works
 | `Hardware` | Default | Meaning |

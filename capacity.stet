@@ -5,7 +5,7 @@ pub module
 must only panic explicitly
 
 import ./script { Script }
-import ./seatback { Board, Button, Fault, Game, Hardware, Refusal }
+import ./seatback { Board, Button, Fault, Game, Hardware, Refusal, Report }
 
 pub type Press = script.Press
 
@@ -68,47 +68,57 @@ pub fn play(hardware: Hardware, passengers: [Passenger], frames: Size) -> Board 
     passengers[seat].changes.has(Change { frame: board.frames, action: :quit })
   }
 
+  fly(hardware, passengers, frames).board
+}
+
+// A board, and how far it has got through its passengers' scripts.
+type Flight { board: Board, scripts: List<Script>, cues: List<Cue>, cues_done: Size = 0 }
+
+// Plays that many frames. The flight can then go on, with its presses but with no more changes.
+fn fly(hardware: Hardware, passengers: [Passenger], frames: Size) -> Flight fails Refusal {
   cues = cues_of(passengers, frames)
   share = share_for(hardware, passengers, cues)
   games = passengers.map(passenger => {
     Game { ..passenger.game, allowance: passenger.game.allowance else share }
   })
 
-  var board = Board(hardware, games)
-  var scripts = passengers.map(passenger => Script(passenger.presses))
-  var cues_done: Size = 0
-  for frame in 0..frames {
-    invariant is_under_way(board, passengers, frame)
-
-    while cues.get(cues_done) is some(cue) and cue.frame == frame {
-      invariant is_under_way(board, passengers, frame)
-
-      match passengers[cue.seat].changes[cue.position].action {
-        :start(game) => board.start(cue.seat, game)
-        :quit => board.quit(cue.seat)
-      }
-
-      cues_done += 1
-    }
-
-    for seat in 0..passengers.size {
-      invariant is_under_way(board, passengers, frame)
-
-      for button in Button.all {
-        invariant is_under_way(board, passengers, frame)
-
-        if scripts[seat].holds(button, frame) {
-          board.press(seat, button)
-        } else {
-          board.release(seat, button)
-        }
-      }
-    }
-
-    board.run_frame()
+  var flight = Flight {
+    board: Board(hardware, games),
+    scripts: passengers.map(passenger => Script(passenger.presses)),
+    cues,
   }
 
-  board
+  for _ in 0..frames {
+    flight.make_changes(passengers)
+    flight.play_frame()
+  }
+
+  flight
+}
+
+fn Flight.make_changes(edit self, passengers: [Passenger]) fails Refusal {
+  while @cues.get(@cues_done) is some(cue) and cue.frame == @board.frames {
+    match passengers[cue.seat].changes[cue.position].action {
+      :start(game) => @board.start(cue.seat, game)
+      :quit => @board.quit(cue.seat)
+    }
+
+    @cues_done += 1
+  }
+}
+
+fn Flight.play_frame(edit self) {
+  for seat in 0..@scripts.size {
+    for button in Button.all {
+      if @scripts[seat].holds(button, @board.frames) {
+        @board.press(seat, button)
+      } else {
+        @board.release(seat, button)
+      }
+    }
+  }
+
+  @board.run_frame()
 }
 
 // Where to find a change, so that sorting it doesn't copy its program.
@@ -159,26 +169,27 @@ fn largest_share(hardware: Hardware, allowances: [u32?]) -> u32? {
 
 // Plays longer and longer rows, repeating the passengers in order, and stops at the first that's
 // refused or misses a frame. A longer row might happen to do better, but nobody could rely on it.
+// A miss or a crash counts only if its game's frame began within the frames that are asked for.
 pub fn measure(hardware: Hardware, passengers: [Passenger], frames: Size) -> Capacity
     fails Refusal | Crashed {
   // With no frame to judge, any game would pass.
   require frames > 0
 
-  // No row up to the answer misses a single frame, or has had a game that crashed.
+  // In no row up to the answer is a single one of those frames missed, or does one crash.
   claim if succeeds {
     every seats in 1..=result.seats {
-      play_row(hardware, passengers, seats, frames) returns board
-        and not has_missed(board)
-        and not has_crashed(board)
+      play_row(hardware, passengers, seats, frames) returns row
+        and not has_missed(row)
+        and not has_crashed(row)
     }
   }
 
-  // Nor is any frame left unjudged: each seat has had all of its frames drawn, apart from the
+  // Nor is any of them left unjudged: each seat has had all of its frames drawn, apart from the
   // turns for which its passenger left it empty.
   claim if succeeds {
     every seats in 1..=result.seats {
-      play_row(hardware, passengers, seats, frames) returns board
-        and has_shown(board, passengers, frames)
+      play_row(hardware, passengers, seats, frames) returns row
+        and has_shown(row, passengers, frames)
     }
   }
 
@@ -188,9 +199,9 @@ pub fn measure(hardware: Hardware, passengers: [Passenger], frames: Size) -> Cap
       :too_many_screens => result.seats == hardware.ticks_per_frame
       :too_few_cycles =>
         play_row(hardware, passengers, result.seats + 1, frames) fails :too_few_cycles
-      :missed_frames => play_row(hardware, passengers, result.seats + 1, frames) returns board
-        and has_missed(board)
-        and not has_crashed(board)
+      :missed_frames => play_row(hardware, passengers, result.seats + 1, frames) returns row
+        and has_missed(row)
+        and not has_crashed(row)
     }
   }
 
@@ -198,10 +209,10 @@ pub fn measure(hardware: Hardware, passengers: [Passenger], frames: Size) -> Cap
   claim if fails Refusal(refusal) { refusal is :program_too_large(_) or passengers.is_empty() }
   claim if fails Crashed { passenger, fault } {
     any seats in 1..=hardware.ticks_per_frame {
-      play_row(hardware, passengers, seats, frames) returns board and any seat in 0..seats {
+      play_row(hardware, passengers, seats, frames) returns row and any seat in 0..seats {
         seat % passengers.size == passenger
-          and board.report(seat).first_crash == fault
-          and every lower in 0..seat { board.report(lower).first_crash is none }
+          and row.counted[seat].first_crash == fault
+          and every lower in 0..seat { row.counted[lower].first_crash is none }
       }
     }
   }
@@ -209,19 +220,18 @@ pub fn measure(hardware: Hardware, passengers: [Passenger], frames: Size) -> Cap
   if passengers.is_empty() { fail Refusal.no_seats }
 
   for seats in 0..Int(hardware.ticks_per_frame) {
-    board = play_row(hardware, passengers, seats + 1, frames) catch refusal {
+    row = play_row(hardware, passengers, seats + 1, frames) catch refusal {
       if refusal is :too_few_cycles { return Capacity { seats, limit: :too_few_cycles } }
       fail refusal
     }
 
-    reports = List.filled_by(board.seat_count(), seat => board.report(seat))
-    for seat, report in reports {
+    for seat, report in row.counted {
       if report.first_crash is some(fault) {
         fail Crashed { passenger: seat % passengers.size, fault }
       }
     }
 
-    if reports.any(report => report.frames_missed > 0) {
+    if row.counted.any(report => report.frames_missed > 0) {
       return Capacity { seats, limit: :missed_frames }
     }
   }
@@ -229,33 +239,40 @@ pub fn measure(hardware: Hardware, passengers: [Passenger], frames: Size) -> Cap
   Capacity { seats: hardware.ticks_per_frame, limit: :too_many_screens }
 }
 
+// The board after the extra frames, and each seat's report on the frames that began before them.
+type Row { board: Board, counted: List<Report> }
+
 // Plays until each game's last frame has been due. That takes one frame more, since a frame that
 // starts at one turn is due at the next, or two more at half rate. No change is made in those.
-fn play_row(hardware: Hardware, passengers: [Passenger], seats: Size, frames: Size) -> Board
+fn play_row(hardware: Hardware, passengers: [Passenger], seats: Size, frames: Size) -> Row
     fails Refusal {
   require not passengers.is_empty()
   claim before Board.start(board, _, _) { board.frames < frames }
   claim before Board.quit(board, _) { board.frames < frames }
   claim if succeeds {
-    result.frames == frames + extra_frames(passengers, seats, frames)
+    result.board.frames == frames + extra_frames(passengers, seats, frames)
   }
 
-  row = List.filled_by(seats, seat => passengers[seat % passengers.size].changing_before(frames))
-  extra = if row.any(passenger => passenger.has_half_rate_game()) { 2 } else { 1 }
-  play(hardware, row, Size.of(frames + extra) else panic("a total of frames stays under 2^56"))
-}
+  row = List.filled_by(seats, seat => copy passengers[seat % passengers.size])
+  extra = if row.any(passenger => passenger.has_half_rate_game(frames)) { 2 } else { 1 }
+  var flight = fly(hardware, row, frames)
+  var counted = List.filled_by(seats, seat => flight.board.report(seat))
+  for _ in 0..extra {
+    flight.play_frame()
 
-fn Passenger.changing_before(self, end: Size) -> Passenger {
-  Passenger {
-    game: @game,
-    presses: @presses,
-    changes: @changes.filter(change => change.frame < end),
+    // A game that has begun another frame was ready at this turn, so its last report is complete.
+    for seat in 0..seats {
+      if flight.board.frame_began_in(seat) < frames { counted[seat] = flight.board.report(seat) }
+    }
   }
+
+  Row { board: flight.board, counted }
 }
 
-fn Passenger.has_half_rate_game(self) -> Bool {
-  @game.rate is :half
-    or @changes.any(change => change.action is :start(game) and game.rate is :half)
+fn Passenger.has_half_rate_game(self, frames: Size) -> Bool {
+  @game.rate is :half or @changes.any(change => {
+    change.frame < frames and change.action is :start(game) and game.rate is :half
+  })
 }
 
 // The claims above are written in terms of these definitions.
@@ -297,29 +314,19 @@ spec fn is_listed(cue: Cue, passengers: [Passenger]) -> Bool {
     and passengers[cue.seat].changes[cue.position].frame == cue.frame
 }
 
-// A row that's being played has reached this frame, and only those who quit have had an empty seat.
-spec fn is_under_way(board: Board, passengers: [Passenger], frame: Int) -> Bool {
-  board.seat_count() == passengers.size
-    and board.frames == frame
-    and not board.is_frozen
-    and every seat, passenger in passengers { passenger.quits() or board.is_never_empty(seat) }
+spec fn has_missed(row: Row) -> Bool {
+  any report in row.counted { report.frames_missed != 0 }
 }
 
-spec fn has_missed(board: Board) -> Bool {
-  any seat in 0..board.seat_count() { board.report(seat).frames_missed != 0 }
-}
-
-// A seat's first picture is its memory as loaded, which isn't one of its game's frames, and nor is
-// the rest that may follow it.
-spec fn has_shown(board: Board, passengers: [Passenger], frames: Int) -> Bool {
-  every seat in 0..board.seat_count() {
-    report = board.report(seat)
-    report.frames_drawn + report.frames_empty - extra_frames(passengers, board.seat_count(), frames)
-        >= frames
+// A game's last frame has been drawn once it has begun another.
+spec fn has_shown(row: Row, passengers: [Passenger], frames: Int) -> Bool {
+  every seat, report in row.counted {
+    report.frames_drawn + report.frames_empty >= frames
+      and (row.board.frame_began_in(seat) >= frames or report.frames_empty > 0)
       and (report.frames_empty == 0 or passengers[seat % passengers.size].quits())
   }
 }
 
-spec fn has_crashed(board: Board) -> Bool {
-  any seat in 0..board.seat_count() { board.report(seat).first_crash is not none }
+spec fn has_crashed(row: Row) -> Bool {
+  any report in row.counted { report.first_crash is not none }
 }

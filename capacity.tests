@@ -313,18 +313,39 @@ test "a board serves more seats of a game at half rate" {
 }
 
 test "only a row in which a half-rate game is loaded plays a second extra frame" {
-  // Over two frames, it misses only in a second extra one.
-  stalls = playing(assembled("show\nshow\nagain: jump again"))
-  expect measure(small, [stalls, stalls, at_half_rate(idle())], 2)
-    == Capacity { seats: 2, limit: :missed_frames }
+  // Its first frame is late, and crashes only in a second extra one.
+  late = playing(assembled("div r1, 1\n".repeat(150) + "div r1, 0"))
+  expect measure(small, [late, at_half_rate(idle())], 1)
+    == Capacity { seats: 0, limit: :missed_frames }
 
-  ignored = Passenger { ..playing(idle()), changes: [start_at(each(2, 3), idle(), rate: :half)] }
-  expect measure(small, [stalls, ignored], 2) == Capacity { seats: 6, limit: :too_many_screens }
+  ignored = Passenger { ..playing(idle()), changes: [start_at(each(1, 2), idle(), rate: :half)] }
+  expect measure(small, [ignored, late], 1) == Capacity { seats: 1, limit: :missed_frames }
 
   replaced = Passenger { ..at_half_rate(idle()), changes: [start_at(0, idle())] }
-  quit = Passenger { ..playing(idle()), changes: [start_at(1, idle(), rate: :half), quit_at(1)] }
-  expect measure(small, [stalls, replaced], 2) == Capacity { seats: 1, limit: :missed_frames }
-  expect measure(small, [stalls, quit], 2) == Capacity { seats: 1, limit: :missed_frames }
+  quit = Passenger { ..playing(idle()), changes: [start_at(0, idle(), rate: :half), quit_at(0)] }
+  expect measure(small, [each(at_half_rate(idle()), replaced, quit), late], 1) fails Crashed {
+    passenger: 1,
+    fault: :divided_by_zero,
+  }
+}
+
+test "a frame that begins in an extra one isn't judged, at either rate" {
+  stalls = playing(assembled("show\nshow\nagain: jump again"))
+  crashes = at_half_rate(assembled("show\ndiv r1, 0"))
+  expect measure(small, [stalls, stalls, at_half_rate(idle())], 2)
+    == Capacity { seats: 6, limit: :too_many_screens }
+  expect measure(small, [crashes], each(1, 2)) == Capacity { seats: 6, limit: :too_many_screens }
+  expect measure(small, [crashes], 3) fails Crashed { passenger: 0, fault: :divided_by_zero }
+}
+
+test "a frame that begins in an extra one still takes cycles from those that are judged" {
+  // Seat 1's frame is due after the rest. It needs most of the spare cycles until then.
+  needy = Passenger { game: Game { program: steady(900), allowance: 0, rate: :half } }
+  calm = Passenger { game: Game { program: idle(), allowance: 80 } }
+  hangs = Passenger { game: Game { program: assembled("show\nagain: jump again"), allowance: 80 } }
+
+  expect measure(small, [calm, needy], 1) == Capacity { seats: 2, limit: :too_few_cycles }
+  expect measure(small, [hangs, needy], 1) == Capacity { seats: 1, limit: :missed_frames }
 }
 
 test "changes are ignored in both extra frames" {
@@ -333,13 +354,6 @@ test "changes are ignored in both extra frames" {
   greedy = Passenger { ..at_half_rate(idle()), changes: [start_at(frame, idle(), 999)] }
   expect measure(small, [hides], 1) == Capacity { seats: 0, limit: :missed_frames }
   expect measure(small, [greedy], 1) == Capacity { seats: 6, limit: :too_many_screens }
-}
-
-test "a crash in the second extra frame fails the measuring" {
-  expect measure(small, [at_half_rate(assembled("show\ndiv r1, 0"))], 1) fails Crashed {
-    passenger: 0,
-    fault: :divided_by_zero,
-  }
 }
 
 fn idling(allowance: u32?, changes: [Change] = []) -> Passenger {

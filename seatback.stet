@@ -74,6 +74,9 @@ type Screen {
   frames_drawn: Size = 0,
   frames_missed: Size = 0,
   frames_empty: Size = 0,
+
+  // The board's frame in which a game last started a frame of its own here.
+  began_in: Size = 0,
 }
 
 pub type Board {
@@ -308,6 +311,7 @@ pub fn Board.tick(edit self) {
       @will_rest[seat] = false
     } else {
       has_started = take_turn(edit @banks[seat], edit @screens[seat], edit @pads[seat])
+      if has_started { @screens[seat].began_in = @frames }
       @will_rest[seat] = has_started and @rates[seat] is :half
     }
 
@@ -541,6 +545,13 @@ pub fn Board.report(self, seat: Size) -> Report {
   }
 }
 
+// The board's frame in which a seat's latest frame began. A rest or a miss begins none.
+internal fn Board.frame_began_in(self, seat: Size) -> Size {
+  require seat < @seat_count()
+
+  @screens[seat].began_in
+}
+
 fn Board.first_crash(self, seat: Size) -> Fault? {
   require seat < @seat_count()
 
@@ -619,6 +630,7 @@ spec fn Board.has_played(self, before: Board, seat: Int) -> Bool {
     and @screens[seat].frames_missed
       == screen.frames_missed + Int(has_turn and not is_drawn and not is_rest and not is_blanked)
     and @screens[seat].frames_empty == screen.frames_empty + Int(is_blanked)
+    and @screens[seat].began_in == (if is_drawn { before.frames } else { screen.began_in })
     and (@banks[seat].state is :empty) == (before.banks[seat].state is :empty)
     and if is_drawn {
       identical(@banks[seat], Bank {
