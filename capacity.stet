@@ -19,7 +19,16 @@ pub data Passenger { game: Game, presses: List<Press> = [], changes: List<Change
 // Why the board couldn't serve one more seat.
 pub type Limit = missed_frames | too_many_screens | too_few_cycles
 
-pub data Capacity { seats: Size, limit: Limit }
+// One seat's counted misses, and its passenger's position in the list.
+pub data Missed { passenger: Size, misses: Size }
+
+pub data Capacity {
+  seats: Size,
+  limit: Limit,
+
+  // If the limit is missed frames, the lowest seat that missed most in the row that failed.
+  missed_most: Missed? = none,
+}
 
 // A game that crashes misses frames on any board, so it would say nothing about this one's
 // capacity.

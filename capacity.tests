@@ -23,10 +23,10 @@ fn capacity_for(cycles_per_frame: Int) -> Capacity {
 
 // A frame has 600 cycles.
 test capacity_for {
-  10  => Capacity { seats: 6, limit: :too_many_screens }
-  130 => Capacity { seats: 4, limit: :missed_frames }
-  250 => Capacity { seats: 2, limit: :missed_frames }
-  601 => Capacity { seats: 0, limit: :missed_frames }
+  10  => Capacity { seats: 6, limit: :too_many_screens, missed_most: none }
+  130 => Capacity { seats: 4, limit: :missed_frames, missed_most: _ }
+  250 => Capacity { seats: 2, limit: :missed_frames, missed_most: _ }
+  601 => Capacity { seats: 0, limit: :missed_frames, missed_most: _ }
 }
 
 test "a single missed frame is one too many" {

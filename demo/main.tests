@@ -1,6 +1,6 @@
 import random
 import seatback { Button }
-import ../capacity { Capacity, Change }
+import ../capacity { Capacity, Change, Missed }
 
 fn alone(source: Str) -> Board {
   Board(Hardware { ticks_per_frame: 8 }, [Game { program: assemble(source) }])
@@ -106,4 +106,24 @@ test "a half-rate neighbor doesn't make life be judged on one more frame" {
   row = [half_rate] + List.filled(31, life)
   expect capacity.measure(Hardware {}, row, 5) == Capacity { seats: 32, limit: :too_many_screens }
   expect capacity.measure(Hardware {}, row, 6) == Capacity { seats: 15, limit: :missed_frames }
+}
+
+fn stopped_by_misses(seats: Size, passenger: Size, misses: Size) -> Capacity {
+  Capacity { seats, limit: :missed_frames, missed_most: Missed { passenger, misses } }
+}
+
+test "a hung game is named, so that it doesn't read as the board's limit" {
+  skyway = Passenger { game: Game { program: assemble(skyway_source) } }
+  hung = Passenger { game: Game { program: assemble("jump 0") } }
+  expect capacity.measure(Hardware {}, List.filled(20, skyway) + [hung], 60)
+    == stopped_by_misses(20, passenger: 20, misses: 60)
+}
+
+test "of the seats that tie for most misses, the lowest one's passenger is named" {
+  set_time_limit(120s)
+  life = Passenger { game: Game { program: assemble(life_source) } }
+  expect capacity.measure(Hardware {}, List.filled(15, life), 120)
+    == stopped_by_misses(14, passenger: 11, misses: 1)
+  expect capacity.measure(Hardware {}, [life], 120)
+    == stopped_by_misses(14, passenger: 0, misses: 1)
 }
