@@ -214,6 +214,20 @@ pub fn measure(hardware: Hardware, passengers: [Passenger], frames: Size) -> Cap
     }
   }
 
+  // Only that reason names anybody, and it's whoever missed most in the row that failed.
+  claim if succeeds {
+    (result.missed_most is not none) == (result.limit is :missed_frames)
+  }
+
+  claim if succeeds and result.missed_most is some(named) {
+    play_row(hardware, passengers, result.seats + 1, frames) returns row
+      and any seat in 0..row.counted.size {
+        seat % passengers.size == named.passenger
+          and row.counted[seat].frames_missed == named.misses
+          and has_missed_most(row, seat)
+      }
+  }
+
   // It gives no answer only if there's no game, or one is too large or has crashed.
   claim if fails Refusal(refusal) { refusal is :program_too_large(_) or passengers.is_empty() }
   claim if fails Crashed { passenger, fault } {
@@ -325,6 +339,14 @@ spec fn is_listed(cue: Cue, passengers: [Passenger]) -> Bool {
 
 spec fn has_missed(row: Row) -> Bool {
   any report in row.counted { report.frames_missed != 0 }
+}
+
+// No seat has missed more than this one, and no lower seat as many.
+spec fn has_missed_most(row: Row, seat: Int) -> Bool {
+  misses = row.counted[seat].frames_missed
+  every other, report in row.counted {
+    report.frames_missed < misses or (report.frames_missed == misses and other >= seat)
+  }
 }
 
 // A game's last frame has been drawn once it has begun another.

@@ -17,6 +17,10 @@ fn start_at(frame: Size, program: [u8], allowance: u32? = none, rate: Rate = :fu
 
 fn quit_at(frame: Size) -> Change { Change { frame, action: :quit } }
 
+fn stopped_by_misses(seats: Size, passenger: Size, misses: Size) -> Capacity {
+  Capacity { seats, limit: :missed_frames, missed_most: Missed { passenger, misses } }
+}
+
 fn capacity_for(cycles_per_frame: Int) -> Capacity {
   measure(small, [playing(steady(cycles_per_frame))], 60) catch e { panic("{e}") }
 }
@@ -514,7 +518,11 @@ fn measure_by_hand(passengers: [Passenger], frames: Size) -> Measured {
     }
 
     misses = watched.map(seen => seen.misses_began_in.count(began_in => began_in < frames))
-    if misses.sum() > 0 { return :answer(Capacity { seats, limit: :missed_frames }) }
+    for seat, count in misses {
+      if count > 0 and misses.all(other => other <= count) {
+        return :answer(stopped_by_misses(seats, seat % passengers.size, count))
+      }
+    }
   }
 
   :answer(Capacity { seats: 6, limit: :too_many_screens })
