@@ -92,6 +92,11 @@ fn main() {
 | `capacity.play(hardware, passengers, frames)` | Plays scripted presses, starts and quits on a new board, and returns it. |
 | `capacity.measure(hardware, passengers, frames)` | Adds seats until one more would be refused, have a start refused for too few cycles, or miss a frame. It judges just the games' frames that begin within `frames`, so play enough to reach each game's busiest. |
 
+`capacity.measure`'s answer has the `seats`, and the `limit` that stops one more. If that's missed frames,
+`missed_most` names the seat that missed most in the row that failed, or the lowest of those that tie. It
+gives that seat's `passenger`, as a position in your list, and its `misses`. One that misses nearly every
+frame may be a hung game, which no faster board would help.
+
 ## How the board works
 | `Hardware` | Default | Meaning |
 |-|-|-|

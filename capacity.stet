@@ -254,8 +254,11 @@ pub fn measure(hardware: Hardware, passengers: [Passenger], frames: Size) -> Cap
       }
     }
 
-    if row.counted.any(report => report.frames_missed > 0) {
-      return Capacity { seats, limit: :missed_frames }
+    if row.counted.find_max_by(report => report.frames_missed) is some(seat) {
+      most = Missed { passenger: seat % passengers.size, misses: row.counted[seat].frames_missed }
+      if most.misses > 0 {
+        return Capacity { seats, limit: :missed_frames, missed_most: most }
+      }
     }
   }
 

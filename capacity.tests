@@ -26,27 +26,27 @@ fn capacity_for(cycles_per_frame: Int) -> Capacity {
 }
 
 // A frame has 600 cycles.
-test capacity_for {
-  10  => Capacity { seats: 6, limit: :too_many_screens, missed_most: none }
-  130 => Capacity { seats: 4, limit: :missed_frames, missed_most: _ }
-  250 => Capacity { seats: 2, limit: :missed_frames, missed_most: _ }
-  601 => Capacity { seats: 0, limit: :missed_frames, missed_most: _ }
+test "a board serves fewer seats of a game that does more in each frame" {
+  expect capacity_for(10) == Capacity { seats: 6, limit: :too_many_screens }
+  expect capacity_for(130) == stopped_by_misses(4, passenger: 0, misses: 18)
+  expect capacity_for(250) == stopped_by_misses(2, passenger: 0, misses: 15)
+  expect capacity_for(601) == stopped_by_misses(0, passenger: 0, misses: 30)
 }
 
 test "a single missed frame is one too many" {
   slow_start = playing(assembled("div r1, 1\n".repeat(80) + "frame: show\njump frame"))
   expect play(small, [slow_start], 10).report(0).frames_missed == 1
-  expect measure(small, [slow_start], 10) == Capacity { seats: 0, limit: :missed_frames }
+  expect measure(small, [slow_start], 10) == stopped_by_misses(0, passenger: 0, misses: 1)
 }
 
 test "each row is judged on just the frames that were asked for" {
   stalls = playing(assembled("show\nshow\nagain: jump again"))
   expect measure(small, [stalls], 2) == Capacity { seats: 6, limit: :too_many_screens }
-  expect measure(small, [stalls], 3) == Capacity { seats: 0, limit: :missed_frames }
+  expect measure(small, [stalls], 3) == stopped_by_misses(0, passenger: 0, misses: 1)
 }
 
 test "the last frame that's asked for has to be on time too" {
-  expect measure(small, [playing(hog())], 1) == Capacity { seats: 0, limit: :missed_frames }
+  expect measure(small, [playing(hog())], 1) == stopped_by_misses(0, passenger: 0, misses: 1)
 
   hangs_on_a_press = Passenger {
     game: Game {
@@ -55,7 +55,7 @@ test "the last frame that's asked for has to be on time too" {
     presses: [Press { button: :a, from: 9, until: 10 }],
   }
 
-  expect measure(small, [hangs_on_a_press], 10) == Capacity { seats: 0, limit: :missed_frames }
+  expect measure(small, [hangs_on_a_press], 10) == stopped_by_misses(0, passenger: 0, misses: 1)
 }
 
 type FewFrames = Int where 1 <= it <= 12
@@ -88,7 +88,7 @@ test "more room for catching up than the default can cost seats" {
 
 test "a row takes the passengers in order" {
   passengers = [playing(steady(10)), playing(steady(10)), playing(hog())]
-  expect measure(small, passengers, 10) == Capacity { seats: 2, limit: :missed_frames }
+  expect measure(small, passengers, 10) == stopped_by_misses(2, passenger: 2, misses: 10)
 }
 
 test "a broken game is a failure, and not a limit of the board" {
@@ -258,7 +258,7 @@ test "a start with too few cycles is a limit, unless it's beyond the frames that
 
 test "a quit in the extra frame doesn't hide a last frame that's late" {
   passenger = Passenger { ..playing(hog()), changes: [quit_at(1)] }
-  expect measure(small, [passenger], 1) == Capacity { seats: 0, limit: :missed_frames }
+  expect measure(small, [passenger], 1) == stopped_by_misses(0, passenger: 0, misses: 1)
   expect measure(small, [passenger], 2) == Capacity { seats: 6, limit: :too_many_screens }
 }
 
@@ -294,10 +294,10 @@ fn at_half_rate(program: [u8]) -> Passenger { Passenger { game: Game { program, 
 
 test "a half-rate game's last frame has to be on time too" {
   expect measure(Hardware {}, [at_half_rate(hog())], 1)
-    == Capacity { seats: 0, limit: :missed_frames }
+    == stopped_by_misses(0, passenger: 0, misses: 1)
 
   later = Passenger { ..playing(idle()), changes: [start_at(4, hog(), rate: :half)] }
-  expect measure(Hardware {}, [later], 5) == Capacity { seats: 0, limit: :missed_frames }
+  expect measure(Hardware {}, [later], 5) == stopped_by_misses(0, passenger: 0, misses: 1)
   expect measure(Hardware {}, [later], 4) == Capacity { seats: 32, limit: :too_many_screens }
 }
 
@@ -311,19 +311,19 @@ test "a half-rate game is served only if it finishes every frame that it starts 
 
 test "a board serves more seats of a game at half rate" {
   expect measure(small, [at_half_rate(steady(250))], 60)
-    == Capacity { seats: 4, limit: :missed_frames }
+    == stopped_by_misses(4, passenger: 0, misses: 4)
   expect measure(small, [at_half_rate(steady(601))], 60)
-    == Capacity { seats: 1, limit: :missed_frames }
+    == stopped_by_misses(1, passenger: 0, misses: 4)
 }
 
 test "only a row in which a half-rate game is loaded plays a second extra frame" {
   // Its first frame is late, and crashes only in a second extra one.
   late = playing(assembled("div r1, 1\n".repeat(150) + "div r1, 0"))
   expect measure(small, [late, at_half_rate(idle())], 1)
-    == Capacity { seats: 0, limit: :missed_frames }
+    == stopped_by_misses(0, passenger: 0, misses: 1)
 
   ignored = Passenger { ..playing(idle()), changes: [start_at(each(1, 2), idle(), rate: :half)] }
-  expect measure(small, [ignored, late], 1) == Capacity { seats: 1, limit: :missed_frames }
+  expect measure(small, [ignored, late], 1) == stopped_by_misses(1, passenger: 1, misses: 1)
 
   replaced = Passenger { ..at_half_rate(idle()), changes: [start_at(0, idle())] }
   quit = Passenger { ..playing(idle()), changes: [start_at(0, idle(), rate: :half), quit_at(0)] }
@@ -331,6 +331,13 @@ test "only a row in which a half-rate game is loaded plays a second extra frame"
     passenger: 1,
     fault: :divided_by_zero,
   }
+}
+
+test "a late frame's misses are counted through both extra frames" {
+  expect measure(small, [playing(idle()), playing(hog())], 5)
+    == stopped_by_misses(1, passenger: 1, misses: 5)
+  expect measure(small, [at_half_rate(idle()), playing(hog())], 5)
+    == stopped_by_misses(1, passenger: 1, misses: 6)
 }
 
 test "a frame that begins in an extra one isn't judged, at either rate" {
@@ -349,14 +356,14 @@ test "a frame that begins in an extra one still takes cycles from those that are
   hangs = Passenger { game: Game { program: assembled("show\nagain: jump again"), allowance: 80 } }
 
   expect measure(small, [calm, needy], 1) == Capacity { seats: 2, limit: :too_few_cycles }
-  expect measure(small, [hangs, needy], 1) == Capacity { seats: 1, limit: :missed_frames }
+  expect measure(small, [hangs, needy], 1) == stopped_by_misses(1, passenger: 1, misses: 1)
 }
 
 test "changes are ignored in both extra frames" {
   frame = each(1, 2)
   hides = Passenger { ..at_half_rate(hog()), changes: [quit_at(frame)] }
   greedy = Passenger { ..at_half_rate(idle()), changes: [start_at(frame, idle(), 999)] }
-  expect measure(small, [hides], 1) == Capacity { seats: 0, limit: :missed_frames }
+  expect measure(small, [hides], 1) == stopped_by_misses(0, passenger: 0, misses: 1)
   expect measure(small, [greedy], 1) == Capacity { seats: 6, limit: :too_many_screens }
 }
 

@@ -6,6 +6,10 @@ fn alone(source: Str) -> Board {
   Board(Hardware { ticks_per_frame: 8 }, [Game { program: assemble(source) }])
 }
 
+fn stopped_by_misses(seats: Size, passenger: Size, misses: Size) -> Capacity {
+  Capacity { seats, limit: :missed_frames, missed_most: Missed { passenger, misses } }
+}
+
 fn living_cells(board: Board) -> List<Bool> {
   List.filled_by(16 * 12, at => board.memory(0)[0x1c00 + at / 16 * 32 + at % 16] != 0)
 }
@@ -69,7 +73,7 @@ test "a board serves more seats of life when they begin a frame apart" {
   slow = Hardware { cycles_per_tick: 512 }
   expect capacity.measure(Hardware {}, apart, 120)
     == Capacity { seats: 32, limit: :too_many_screens }
-  expect capacity.measure(slow, apart, 120) == Capacity { seats: 11, limit: :missed_frames }
+  expect capacity.measure(slow, apart, 120) == stopped_by_misses(11, passenger: 0, misses: 12)
   expect capacity.measure(Hardware {}, together, 120).seats == 14
   expect capacity.measure(slow, together, 120).seats == 3
 }
@@ -105,11 +109,7 @@ test "a half-rate neighbor doesn't make life be judged on one more frame" {
   life = Passenger { game: Game { program: assemble(life_source) } }
   row = [half_rate] + List.filled(31, life)
   expect capacity.measure(Hardware {}, row, 5) == Capacity { seats: 32, limit: :too_many_screens }
-  expect capacity.measure(Hardware {}, row, 6) == Capacity { seats: 15, limit: :missed_frames }
-}
-
-fn stopped_by_misses(seats: Size, passenger: Size, misses: Size) -> Capacity {
-  Capacity { seats, limit: :missed_frames, missed_most: Missed { passenger, misses } }
+  expect capacity.measure(Hardware {}, row, 6) == stopped_by_misses(15, passenger: 11, misses: 1)
 }
 
 test "a hung game is named, so that it doesn't read as the board's limit" {
