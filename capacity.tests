@@ -572,3 +572,12 @@ test "measuring counts every miss and crash of a frame that began within those a
     }
   }
 }
+
+test "a board that's too fast fails playing and measuring, before any start is refused" {
+  too_fast = Hardware { cycles_per_tick: 312_500_001 }
+  passenger = idling(none, each([], [start_at(0, idle(), 400_000_000)]))
+  expect play(too_fast, [passenger], 2) fails :too_fast
+  expect measure(too_fast, [passenger], 2) fails Refusal.too_fast
+  expect measure(Hardware { cycles_per_tick: 312_500_000 }, [idling(none)], 2)
+    == Capacity { seats: 32, limit: :too_many_screens }
+}

@@ -27,6 +27,9 @@ pub type Picture = tile_unit.Picture
 pub const screen_width = tile_unit.screen_width
 pub const screen_height = tile_unit.screen_height
 
+// This leaves room in every total for 24 hours of flight, at 60 frames a second.
+const max_cycles_per_frame = 10_000_000_000
+
 // At half rate, the turn after one that starts a frame is a rest, so each frame has twice as long.
 pub type Rate = full | half
 
@@ -46,6 +49,7 @@ pub type Refusal =
   | too_few_cycles
   | program_too_large(Size)
   | announcement_on
+  | too_fast
 
 Refusal is Shown {
   fn text(self) -> Text {
@@ -55,6 +59,8 @@ Refusal is Shown {
       :too_few_cycles => "the processor can't guarantee every seat its cycles"
       :program_too_large(seat) => "seat {seat}'s program is over {memory_size} bytes"
       :announcement_on => "no game can start or quit during an announcement"
+      :too_fast =>
+        "the board is too fast, with over {max_cycles_per_frame.with_commas()} cycles in a frame"
     }
   }
 }

@@ -751,3 +751,23 @@ test "each game begins a frame at every turn or every other, counting from its o
     expect report.frames_drawn == plain[seat].drawn and report.frames_empty == plain[seat].empty
   }
 }
+
+fn idle_row(cycles_per_tick: u32, ticks_per_frame: u16, seats: Size) -> Board fails Refusal {
+  Board(Hardware { cycles_per_tick, ticks_per_frame }, List.filled(seats, Game { program: idle() }))
+}
+
+test "a board with over 10,000,000,000 cycles in a frame is refused as too fast" {
+  expect idle_row(312_500_000, 32, seats: 1) succeeds
+  expect idle_row(312_500_001, 32, seats: 1) fails :too_fast
+  expect idle_row(4_294_967_295, 2, seats: 1) succeeds
+  expect idle_row(4_294_967_295, each(3, 32, 65_535), seats: 1) fails :too_fast
+  expect "{Refusal.too_fast}".contains("10,000,000,000")
+}
+
+test "any other reason for refusing a row comes before its board's speed" {
+  fast = Hardware { cycles_per_tick: 4_294_967_295, ticks_per_frame: 3 }
+  expect Board(fast, []) fails :no_seats
+  expect Board(fast, List.filled(4, Game { program: idle() })) fails :too_many_screens
+  expect Board(fast, [Game { program: List.filled(16385, 0) }]) fails :program_too_large(0)
+  expect Board(fast, [Game { program: idle(), allowance: 4_294_967_295 }]) fails :too_few_cycles
+}
