@@ -90,6 +90,14 @@ pub fn Scheduler.run_tick(edit self, edit banks: [Bank], first_due: Size, will_r
       and has_had_its_due(old self, self, seat, (old banks)[seat])
   }
 
+  claim every seat, account in @accounts {
+    account.carried <= (old @accounts)[seat].carried + @hardware.cycles_per_tick
+  }
+
+  claim before add_cycles(total, cycles) {
+    if (old self).has_room_to_count() { total + cycles <= Size.largest() }
+  }
+
   claim never allocates
   claim terminates
 
@@ -125,10 +133,17 @@ fn Scheduler.run_allowances(edit self, edit banks: [Bank]) -> Size {
       and @accounts[seat].spare == (old @accounts)[seat].spare
   }
 
+  claim before add_cycles(total, cycles) {
+    if (old self).has_room_to_count() { total + cycles <= Size.largest() }
+  }
+
   var spent: Size = 0
   for seat in 0..banks.size {
     invariant spent <= @allowances[..seat].sum(allowance => @hardware.reserved_for(allowance))
+    invariant spent == @cycles_spent() - (old self).cycles_spent()
+    invariant every later in seat..banks.size { @accounts[later] == (old @accounts)[later] }
 
+    prove spent + @hardware.reserved_for(@allowances[seat]) <= @hardware.cycles_per_tick
     edit account = @accounts[seat]
     add_cycles(edit account.carried, @allowances[seat])
     if banks[seat].state is not :working { continue }
@@ -169,6 +184,8 @@ fn Scheduler.run_spare(
       and @accounts[seat].carried == (old @accounts)[seat].carried
       and (banks[seat].state is not :working or (old banks)[seat].state is :working)
   }
+
+  claim before add_cycles(total, cycles) { total + cycles <= (old self).cycles_spent() + spare }
 
   // The line goes around the row a second time if it has passed over a seat that will rest.
   var left = spare, has_passed_over = false
@@ -248,6 +265,21 @@ fn add_cycles(edit total: Size, cycles: Size) {
 // All the cycles that have been spent, on games and on switching between them.
 pub spec fn Scheduler.cycles_spent(self) -> Int {
   @accounts.sum(account => account.guaranteed + account.spare) + @switch.cycles
+}
+
+// No more cycles have been spent in all, or are carried by any seat, than that many ticks have.
+pub spec fn Scheduler.could_have_counted_in(self, ticks: Int) -> Bool {
+  opaque
+  @has_totals_within(ticks * @hardware.cycles_per_tick)
+}
+
+// Whether every total could grow by a whole tick's cycles, and still fit.
+pub spec fn Scheduler.has_room_to_count(self) -> Bool {
+  @has_totals_within(Size.largest() - @hardware.cycles_per_tick)
+}
+
+spec fn Scheduler.has_totals_within(self, cycles: Int) -> Bool {
+  @cycles_spent() <= cycles and every account in @accounts { account.carried <= cycles }
 }
 
 // Whether the row would fit in a tick if one seat had this allowance, and the others kept theirs.
@@ -350,4 +382,14 @@ spec fn is_line_at(
         and identical(banks[seat], banks_before[seat])
     }
   }
+}
+
+pub proof fn a_tick_adds_only_its_cycles(before: Scheduler, after: Scheduler, ticks: Int) {
+  require before.could_have_counted_in(ticks), after.hardware == before.hardware
+  require after.cycles_spent() - before.cycles_spent() <= after.hardware.cycles_per_tick
+  require after.accounts.size == before.accounts.size, every seat, account in after.accounts {
+    account.carried <= before.accounts[seat].carried + after.hardware.cycles_per_tick
+  }
+
+  claim after.could_have_counted_in(ticks + 1)
 }

@@ -30,6 +30,8 @@ pub const screen_height = tile_unit.screen_height
 // This leaves room in every total for 24 hours of flight, at 60 frames a second.
 const max_cycles_per_frame = 10_000_000_000
 
+const frames_in_a_day = 24 * 60 * 60 * 60
+
 // At half rate, the turn after one that starts a frame is a rest, so each frame has twice as long.
 pub type Rate = full | half
 
@@ -133,6 +135,10 @@ pub type Board {
     screen.frames_drawn + screen.frames_missed + screen.frames_empty
       == @frames + (if seat < @turns_done { 1 } else { 0 })
   }
+
+  // No total of cycles is more than the board has had, and a whole day's fit in one.
+  claim @scheduler.could_have_counted_in(@ticks())
+  claim can_count_a_day(@scheduler.hardware)
 
   // Only a half-rate game rests.
   claim every seat in 0..@banks.size {
@@ -244,6 +250,16 @@ pub fn Board.tick(edit self) {
   // and nothing else happens to its bank, its screen or its pad.
   claim every seat in 0..@banks.size { @has_played(before, seat) }
 
+  // A frame belongs where it began, however late it is.
+  claim every seat, screen in @screens {
+    screen.began_in
+      == if @has_started_frame(before, seat) {
+        before.frames
+      } else {
+        before.screens[seat].began_in
+      }
+  }
+
   // Every seat gets its guaranteed cycles, and the board spends no more than it has.
   claim @scheduler.allowances == before.scheduler.allowances
   claim @scheduler.hardware == before.scheduler.hardware
@@ -302,22 +318,33 @@ pub fn Board.tick(edit self) {
     frames: @frames,
   })
 
+  // Only a total that overflows can panic, and none does in 24 hours of flight.
   claim never panics except [count_frame, scheduler.add_cycles]
+  claim before count_frame(total) { total <= before.frames }
+  claim before scheduler.add_cycles(total, cycles) {
+    if before.frames < frames_in_a_day { total + cycles <= Size.largest() }
+  }
+
   claim never allocates
   claim terminates
 
   if @is_frozen { return }
 
+  proof a_day_leaves_room_to_count(before)
   @scheduler.run_tick(edit @banks, @turns_done, @will_rest)
+  proof scheduler.a_tick_adds_only_its_cycles(before.scheduler, @scheduler, before.ticks())
 
   seat = @turns_done
+  prove every each in 0..@banks.size {
+    (before.ticks_to_turn(each) == 0) == (each == seat and @turns[each] == @ticks_done)
+  }
+
   if @turns.get(seat) == @ticks_done {
     if @will_rest[seat] {
       count_frame(edit @screens[seat].frames_drawn)
       @will_rest[seat] = false
     } else {
-      has_started = take_turn(edit @banks[seat], edit @screens[seat], edit @pads[seat])
-      if has_started { @screens[seat].began_in = @frames }
+      has_started = take_turn(edit @banks[seat], edit @screens[seat], edit @pads[seat], @frames)
       @will_rest[seat] = has_started and @rates[seat] is :half
     }
 
@@ -331,6 +358,13 @@ pub fn Board.tick(edit self) {
     count_frame(edit @frames)
   }
 
+  prove @frames * @scheduler.hardware.ticks_per_frame + @ticks_done == before.ticks() + 1
+  prove every each in 0..@banks.size { if each != seat { @has_played(before, each) } }
+  prove if seat < @banks.size { @has_played(before, seat) }
+  prove every each in 0..@banks.size {
+    before.ticks_to_due(each) == 0 or @ticks_to_due(each) == before.ticks_to_due(each) - 1
+  }
+
   prove every each in 0..@banks.size { @is_kept_on_time(before, each) } by {
     being_served_keeps_a_seat_on_time(before, self, each)
   }
@@ -338,7 +372,7 @@ pub fn Board.tick(edit self) {
 
 // A game that isn't ready may be halfway through changing its tiles, so its last picture stays up.
 // Returns whether the game has started its next frame.
-fn take_turn(edit bank: Bank, edit screen: Screen, edit buttons: Pad) -> Bool {
+fn take_turn(edit bank: Bank, edit screen: Screen, edit buttons: Pad, frame: Size) -> Bool {
   claim (screen.frames_missed > old screen.frames_missed) == is_late(old bank)
   claim if is_late(old bank) { screen.picture == old screen.picture }
 
@@ -355,6 +389,7 @@ fn take_turn(edit bank: Bank, edit screen: Screen, edit buttons: Pad) -> Bool {
 
   tile_unit.draw(bank.memory, edit screen.picture)
   count_frame(edit screen.frames_drawn)
+  screen.began_in = frame
   bank.buttons = buttons.latch()
   bank.state = :working
   true
@@ -606,6 +641,15 @@ spec fn are_fair_allowances(hardware: Hardware, games: [Game], allowances: [u32]
   }
 }
 
+spec fn cycles_per_frame(hardware: Hardware) -> Int {
+  Int(hardware.cycles_per_tick) * hardware.ticks_per_frame
+}
+
+spec fn can_count_a_day(hardware: Hardware) -> Bool {
+  opaque
+  frames_in_a_day * cycles_per_frame(hardware) <= Size.largest()
+}
+
 // The ticks that have passed outside announcements.
 spec fn Board.ticks(self) -> Int { @frames * @scheduler.hardware.ticks_per_frame + @ticks_done }
 
@@ -636,7 +680,6 @@ spec fn Board.has_played(self, before: Board, seat: Int) -> Bool {
     and @screens[seat].frames_missed
       == screen.frames_missed + Int(has_turn and not is_drawn and not is_rest and not is_blanked)
     and @screens[seat].frames_empty == screen.frames_empty + Int(is_blanked)
-    and @screens[seat].began_in == (if is_drawn { before.frames } else { screen.began_in })
     and (@banks[seat].state is :empty) == (before.banks[seat].state is :empty)
     and if is_drawn {
       identical(@banks[seat], Bank {
@@ -742,6 +785,17 @@ proof fn shares_add_up(hardware: Hardware, games: [Game], share: u32) {
       .sum(allowance => hardware.reserved_for(allowance))
     == games.sum(game => hardware.reserved_for(game.allowance else 0))
       + share * games.count(game => game.allowance is none)
+}
+
+proof fn a_day_leaves_room_to_count(board: Board) {
+  claim if board.frames < frames_in_a_day { board.scheduler.has_room_to_count() }
+
+  spec hardware = board.scheduler.hardware
+  if board.frames < frames_in_a_day {
+    prove board.ticks() + 1 <= frames_in_a_day * hardware.ticks_per_frame
+    prove (board.ticks() + 1) * hardware.cycles_per_tick
+      <= frames_in_a_day * cycles_per_frame(hardware)
+  }
 }
 
 proof fn being_served_keeps_a_seat_on_time(before: Board, after: Board, seat: Int) {
