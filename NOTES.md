@@ -20,9 +20,13 @@ None.
     allowance.
 12. Measuring counts every miss and crash of a frame that began within the frames that I asked for, and
     no other. A late frame belongs where it began.
+13. On any board that's accepted, no total overflows in 24 hours of flight, at 60 frames a second.
 
 ## Other rules that a user would notice
 - Seats are numbered from 0, and their turns are spread evenly over the frame in that order.
+- A board with over 10,000,000,000 cycles in a frame is refused as too fast. Any other reason for refusing
+  the row at power-on comes first, and a refused start comes after. It fails `capacity.play` and
+  `capacity.measure`, and isn't a limit on seats.
 - A game begins at its seat's next turn after power-on or a start. That turn draws its memory as loaded
   and counts as a drawn frame. So it has a whole frame for its first picture, and saves its allowance
   until then.

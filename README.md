@@ -80,7 +80,7 @@ fn main() {
 
 | Call | What it does |
 |-|-|
-| `Board(hardware, games)` | Makes a board, or fails if it can't draw every screen or keep every guarantee. |
+| `Board(hardware, games)` | Makes a board, or fails if it can't draw every screen or keep every guarantee, or is too fast. |
 | `tick()`, `run_frame()` | Runs one tick, or a frame's worth. |
 | `press(seat, button)`, `release(seat, button)` | Holds or lets go of `:up`, `:down`, `:left`, `:right`, `:a` or `:b`. |
 | `start(seat, game)` | Replaces a seat's game, or fails if an announcement is on or the game doesn't fit. |
@@ -100,7 +100,7 @@ frame may be a hung game, which no faster board would help.
 ## How the board works
 | `Hardware` | Default | Meaning |
 |-|-|-|
-| `cycles_per_tick` | 2048 | The processor's speed. At 60 frames a second, the default is 3.9 MHz. |
+| `cycles_per_tick` | 2048 | The processor's speed. At 60 frames a second, the default is 3.9 MHz. Over 10,000,000,000 cycles in a frame is too fast. |
 | `ticks_per_frame` | 32 | The tile unit draws one screen in a tick, so this is also the most seats. |
 | `switch_cycles` | 2 | The cost of selecting another seat's bank. The board pays it. |
 | `catch_up_cycles` | 7 | The most carried cycles that a seat may spend in a tick. At least 7. Each cycle above 7 is kept free for every seat in every tick, and so can cost seats. |
@@ -205,13 +205,15 @@ only the pads. Beginning or ending one changes nothing else.
 bank, screen and pad, it changes only counters and the number of the selected seat.
 
 **No game can hang or crash the board.** A tick ends, and can panic only if a lifetime total of cycles
-or frames passes 2^56. That takes over 500 years of play on the default hardware, but under three
-hours with the largest `cycles_per_tick`.
+or frames passes 2^56. None does in 24 hours of flight at 60 frames a second, on any board that's
+accepted. No total is more than the cycles that the board has had, so the default one would take over
+500 years.
 
 **The figures are honest.**
 - A row is refused only if it's empty, has more seats than a frame has ticks, has a program that's too
-  large, or doesn't fit in a tick with one cycle for each game that names no allowance. The reason
-  that's given is true. Such games get the largest equal share that fits.
+  large, or doesn't fit in a tick with one cycle for each game that names no allowance, or else if its
+  board is too fast. The reason that's given is true. On a board that's made by hand, such games get the
+  largest equal share that fits.
 - Turns are spread evenly. Each seat has one in a frame, counted once: as empty if it has no game,
   as drawn if it was a rest or its game was ready, and otherwise as missed.
 - `capacity.play` uses the hardware that it's given, gives each seat its own passenger's game, and

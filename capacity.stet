@@ -56,7 +56,7 @@ pub fn play(hardware: Hardware, passengers: [Passenger], frames: Size) -> Board 
   // It fails just when the board refuses the row or a start, which is never for an announcement.
   claim fails == (Board.new failed _ or Board.start failed _)
   claim if fails refusal {
-    refusal is :too_few_cycles | :program_too_large(_)
+    refusal is :too_few_cycles | :program_too_large(_) | :too_fast
       or passengers.is_empty()
       or passengers.size > hardware.ticks_per_frame
   }
@@ -228,8 +228,12 @@ pub fn measure(hardware: Hardware, passengers: [Passenger], frames: Size) -> Cap
       }
   }
 
-  // It gives no answer only if there's no game, or one is too large or has crashed.
-  claim if fails Refusal(refusal) { refusal is :program_too_large(_) or passengers.is_empty() }
+  // It gives no answer only if the board is too fast, there's no game, or one is too large or has
+  // crashed.
+  claim if fails Refusal(refusal) {
+    refusal is :program_too_large(_) | :too_fast or passengers.is_empty()
+  }
+
   claim if fails Crashed { passenger, fault } {
     any seats in 1..=hardware.ticks_per_frame {
       play_row(hardware, passengers, seats, frames) returns row and any seat in 0..seats {

@@ -255,7 +255,7 @@ fn Switch.select(edit self, seat: Size, switch_cycles: u32) -> Size {
   switch_cycles
 }
 
-// On the default hardware, a total would take over 500 years to overflow.
+// A total would take over a day to overflow on the fastest board, and 500 years on the default one.
 fn add_cycles(edit total: Size, cycles: Size) {
   total = Size.of(total + cycles) else panic("a total of cycles stays under 2^56")
 }
@@ -387,9 +387,10 @@ spec fn is_line_at(
 pub proof fn a_tick_adds_only_its_cycles(before: Scheduler, after: Scheduler, ticks: Int) {
   require before.could_have_counted_in(ticks), after.hardware == before.hardware
   require after.cycles_spent() - before.cycles_spent() <= after.hardware.cycles_per_tick
-  require after.accounts.size == before.accounts.size, every seat, account in after.accounts {
-    account.carried <= before.accounts[seat].carried + after.hardware.cycles_per_tick
-  }
+  require after.accounts.size == before.accounts.size,
+    every seat, account in after.accounts {
+      account.carried <= before.accounts[seat].carried + after.hardware.cycles_per_tick
+    }
 
   claim after.could_have_counted_in(ticks + 1)
 }

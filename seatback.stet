@@ -159,11 +159,12 @@ pub type Board {
 pub fn Board.new(hardware: Hardware, games: [Game]) -> Board fails Refusal {
   // A row is refused only for a true reason, and every other row is accepted.
   spec has_too_many_screens = games.size > hardware.ticks_per_frame
-  claim fails
-    == (games.is_empty()
-      or has_too_many_screens
-      or games.any(game => game.program.size > memory_size)
-      or not is_affordable(hardware, games, 1))
+  spec is_bad_row = games.is_empty()
+    or has_too_many_screens
+    or games.any(game => game.program.size > memory_size)
+    or not is_affordable(hardware, games, 1)
+  claim fails == (is_bad_row or cycles_per_frame(hardware) > 10_000_000_000)
+  claim if fails :too_fast { not is_bad_row }
   claim if fails :no_seats { games.is_empty() }
   claim if fails :too_many_screens { has_too_many_screens }
   claim if fails :program_too_large(seat) { games[seat].program.size > memory_size }
@@ -198,8 +199,13 @@ pub fn Board.new(hardware: Hardware, games: [Game]) -> Board fails Refusal {
     fail :program_too_large(seat)
   }
 
+  allowances = allowances_of(hardware, games)
+  if Int(hardware.cycles_per_tick) * hardware.ticks_per_frame > max_cycles_per_frame {
+    fail :too_fast
+  }
+
   Board {
-    scheduler: Scheduler.new(hardware, allowances_of(hardware, games)) else fail :too_few_cycles,
+    scheduler: Scheduler.new(hardware, allowances) else fail :too_few_cycles,
     banks: games.map(game => loaded(game.program)),
     screens: List.filled(games.size, Screen { picture: Picture.blank() }),
     pads: List.filled(games.size, Pad {}),
@@ -359,7 +365,10 @@ pub fn Board.tick(edit self) {
   }
 
   prove @frames * @scheduler.hardware.ticks_per_frame + @ticks_done == before.ticks() + 1
-  prove every each in 0..@banks.size { if each != seat { @has_played(before, each) } }
+  prove every each in 0..@banks.size {
+    if each != seat { @has_played(before, each) }
+  }
+
   prove if seat < @banks.size { @has_played(before, seat) }
   prove every each in 0..@banks.size {
     before.ticks_to_due(each) == 0 or @ticks_to_due(each) == before.ticks_to_due(each) - 1
