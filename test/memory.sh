@@ -3,4 +3,6 @@
 # the built program takes.
 set -e
 stet build bench/memory.stet -o tmp/memory
-tmp/memory
+for shape in one_in_each_frame unsorted_in_few_frames three_passengers mostly_ignored; do
+  tmp/memory $shape
+done
