@@ -80,6 +80,7 @@ None.
   that `capacity.measure` plays.
 - `capacity.measure` stops at the first row that fails, even if a longer one might pass. It never plays
   the passengers beyond that row. Empty turns aren't misses.
+- The memory that scripted programs take doesn't multiply with the number of seats.
 - `capacity.measure` treats a refused change like a row that's refused at power-on, whatever crashed or
   was missed before it. Too few cycles is a limit, and a program that's too large is a failure.
 - In a row that isn't refused, any counted crash fails `capacity.measure`, even if that game was later

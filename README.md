@@ -245,6 +245,7 @@ accepted. No total is more than the cycles that the board has had, so the defaul
 - That a switch copies no memory even for a moment. test/switching.sh fails if a switch takes a
   quarter of the time of copying 16 KiB. It would miss a much smaller copy, such as the registers.
 - That playing, measuring a seat, assembling and encoding take time in proportion to their input (test/growth.sh).
+- That the memory which scripted programs take doesn't grow with the number of seats (test/memory.sh).
 - The exact number of switches and spare cycles, against a plain scheduler.
 - That `memory`, `allowance` and `switching_cycles` return the right part of the board.
 - The assembler, including that its answer doesn't depend on line ends, and where each label points.
@@ -260,6 +261,6 @@ bench/main.stet times it. On one x86-64 core, an emulated cycle takes about 2 ns
 every seat, so a frame's time also grows with seats times ticks. `capacity.measure` plays every row up
 to its answer, so over 60 frames, an answer of 32 seats takes under 0.1 seconds and one of 512 about 30.
 
-A start takes about 0.5 µs on a row of 32, and grows with the number of seats. `capacity.measure` keeps
-a copy of a passenger's script for each seat, programs included. So starting a 16 KiB program in each of
-3,600 frames takes 13 seconds and 1.9 GB to reach 32 seats.
+A start takes about 0.5 µs on a row of 32, and grows with the number of seats. Seats share their passenger's
+scripted programs, so measuring a 16 KiB start in each of 3,600 frames, which is 59 MB of programs, takes
+about 4 seconds and 65 MB to reach 32 seats.

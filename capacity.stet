@@ -77,37 +77,48 @@ pub fn play(hardware: Hardware, passengers: [Passenger], frames: Size) -> Board 
     passengers[seat].changes.has(Change { frame: board.frames, action: :quit })
   }
 
-  fly(hardware, passengers, frames).board
+  fly(hardware, Row { passengers, seats: passengers.size }, frames).board
+}
+
+// Seats that are filled by repeating the passengers in order. They're borrowed, so that a longer
+// row takes no more copies of their programs.
+type Row { passengers: [Passenger], seats: Size } where seats == 0 or not passengers.is_empty()
+
+fn Row.passenger(self, seat: Size) -> read Passenger {
+  require seat < @seats
+
+  @passengers[seat % @passengers.size]
 }
 
 // A board, and how far it has got through its passengers' scripts.
 type Flight { board: Board, scripts: List<Script>, cues: List<Cue>, cues_done: Size = 0 }
 
 // Plays that many frames. The flight can then go on, with its presses but with no more changes.
-fn fly(hardware: Hardware, passengers: [Passenger], frames: Size) -> Flight fails Refusal {
-  cues = cues_of(passengers, frames)
-  share = share_for(hardware, passengers, cues)
-  games = passengers.map(passenger => {
-    Game { ..passenger.game, allowance: passenger.game.allowance else share }
+fn fly(hardware: Hardware, row: Row, frames: Size) -> Flight fails Refusal {
+  cues = cues_of(row, frames)
+  share = share_for(hardware, row, cues)
+  games = List.filled_by(row.seats, seat => {
+    game = row.passenger(seat).game
+    Game { ..game, allowance: game.allowance else share }
   })
 
   var flight = Flight {
     board: Board(hardware, games),
-    scripts: passengers.map(passenger => Script(passenger.presses)),
+    scripts: List.filled_by(row.seats, seat => Script(row.passenger(seat).presses)),
     cues,
   }
 
   for _ in 0..frames {
-    flight.make_changes(passengers)
+    flight.make_changes(row)
     flight.play_frame()
   }
 
   flight
 }
 
-fn Flight.make_changes(edit self, passengers: [Passenger]) fails Refusal {
+fn Flight.make_changes(edit self, row: Row) fails Refusal {
   while @cues.get(@cues_done) is some(cue) and cue.frame == @board.frames {
-    match passengers[cue.seat].changes[cue.position].action {
+    match row.passenger(cue.seat).changes[cue.position].action {
       :start(game) => @board.start(cue.seat, game)
       :quit => @board.quit(cue.seat)
     }
@@ -134,12 +145,12 @@ fn Flight.play_frame(edit self) {
 data Cue { frame: Size, seat: Size, position: Size }
 
 // A row's changes within these frames, in the order in which they're made.
-fn cues_of(passengers: [Passenger], frames: Size) -> List<Cue> {
-  claim every cue in result { is_listed(cue, passengers) }
+fn cues_of(row: Row, frames: Size) -> List<Cue> {
+  claim every cue in result { is_listed(cue, row) }
 
   var cues = List<Cue>()
-  for seat, passenger in passengers {
-    for position, change in passenger.changes {
+  for seat in 0..row.seats {
+    for position, change in row.passenger(seat).changes {
       if change.frame < frames { cues.push(Cue { frame: change.frame, seat, position }) }
     }
   }
@@ -151,15 +162,15 @@ fn cues_of(passengers: [Passenger], frames: Size) -> List<Cue> {
 
 // The largest share with which the row fits in a tick, at power-on and after each start. If there's
 // none, it's 1, and the board gives the refusal.
-fn share_for(hardware: Hardware, passengers: [Passenger], cues: [Cue]) -> u32 {
-  proved require every cue in cues { is_listed(cue, passengers) }
+fn share_for(hardware: Hardware, row: Row, cues: [Cue]) -> u32 {
+  proved require every cue in cues { is_listed(cue, row) }
   claim result >= 1
 
   // A seat has none here for as long as its allowance is the share.
-  var allowances = passengers.map(passenger => passenger.game.allowance)
+  var allowances = List.filled_by(row.seats, seat => row.passenger(seat).game.allowance)
   var share = largest_share(hardware, allowances) else return 1
   for cue in cues {
-    :start(game) = passengers[cue.seat].changes[cue.position].action else continue
+    :start(game) = row.passenger(cue.seat).changes[cue.position].action else continue
     allowances[cue.seat] = game.allowance else allowances[cue.seat].map(present => max(present, 1))
     share = min(share, largest_share(hardware, allowances) else break)
   }
@@ -187,9 +198,9 @@ pub fn measure(hardware: Hardware, passengers: [Passenger], frames: Size) -> Cap
   // In no row up to the answer is a single one of those frames missed, or does one crash.
   claim if succeeds {
     every seats in 1..=result.seats {
-      play_row(hardware, passengers, seats, frames) returns row
-        and not has_missed(row)
-        and not has_crashed(row)
+      play_row(hardware, passengers, seats, frames) returns trial
+        and not has_missed(trial)
+        and not has_crashed(trial)
     }
   }
 
@@ -197,8 +208,8 @@ pub fn measure(hardware: Hardware, passengers: [Passenger], frames: Size) -> Cap
   // turns for which its passenger left it empty.
   claim if succeeds {
     every seats in 1..=result.seats {
-      play_row(hardware, passengers, seats, frames) returns row
-        and has_shown(row, passengers, frames)
+      play_row(hardware, passengers, seats, frames) returns trial
+        and has_shown(trial, passengers, frames)
     }
   }
 
@@ -208,9 +219,9 @@ pub fn measure(hardware: Hardware, passengers: [Passenger], frames: Size) -> Cap
       :too_many_screens => result.seats == hardware.ticks_per_frame
       :too_few_cycles =>
         play_row(hardware, passengers, result.seats + 1, frames) fails :too_few_cycles
-      :missed_frames => play_row(hardware, passengers, result.seats + 1, frames) returns row
-        and has_missed(row)
-        and not has_crashed(row)
+      :missed_frames => play_row(hardware, passengers, result.seats + 1, frames) returns trial
+        and has_missed(trial)
+        and not has_crashed(trial)
     }
   }
 
@@ -220,11 +231,11 @@ pub fn measure(hardware: Hardware, passengers: [Passenger], frames: Size) -> Cap
   }
 
   claim if succeeds and result.missed_most is some(named) {
-    play_row(hardware, passengers, result.seats + 1, frames) returns row
-      and any seat in 0..row.counted.size {
+    play_row(hardware, passengers, result.seats + 1, frames) returns trial
+      and any seat in 0..trial.counted.size {
         seat % passengers.size == named.passenger
-          and row.counted[seat].frames_missed == named.misses
-          and has_missed_most(row, seat)
+          and trial.counted[seat].frames_missed == named.misses
+          and has_missed_most(trial, seat)
       }
   }
 
@@ -236,10 +247,10 @@ pub fn measure(hardware: Hardware, passengers: [Passenger], frames: Size) -> Cap
 
   claim if fails Crashed { passenger, fault } {
     any seats in 1..=hardware.ticks_per_frame {
-      play_row(hardware, passengers, seats, frames) returns row and any seat in 0..seats {
+      play_row(hardware, passengers, seats, frames) returns trial and any seat in 0..seats {
         seat % passengers.size == passenger
-          and row.counted[seat].first_crash == fault
-          and every lower in 0..seat { row.counted[lower].first_crash is none }
+          and trial.counted[seat].first_crash == fault
+          and every lower in 0..seat { trial.counted[lower].first_crash is none }
       }
     }
   }
@@ -247,19 +258,19 @@ pub fn measure(hardware: Hardware, passengers: [Passenger], frames: Size) -> Cap
   if passengers.is_empty() { fail Refusal.no_seats }
 
   for seats in 0..Int(hardware.ticks_per_frame) {
-    row = play_row(hardware, passengers, seats + 1, frames) catch refusal {
+    trial = play_row(hardware, passengers, seats + 1, frames) catch refusal {
       if refusal is :too_few_cycles { return Capacity { seats, limit: :too_few_cycles } }
       fail refusal
     }
 
-    for seat, report in row.counted {
+    for seat, report in trial.counted {
       if report.first_crash is some(fault) {
         fail Crashed { passenger: seat % passengers.size, fault }
       }
     }
 
-    if row.counted.find_max_by(report => report.frames_missed) is some(seat) {
-      most = Missed { passenger: seat % passengers.size, misses: row.counted[seat].frames_missed }
+    if trial.counted.find_max_by(report => report.frames_missed) is some(seat) {
+      most = Missed { passenger: seat % passengers.size, misses: trial.counted[seat].frames_missed }
       if most.misses > 0 {
         return Capacity { seats, limit: :missed_frames, missed_most: most }
       }
@@ -270,11 +281,11 @@ pub fn measure(hardware: Hardware, passengers: [Passenger], frames: Size) -> Cap
 }
 
 // The board after the extra frames, and each seat's report on the frames that began before them.
-type Row { board: Board, counted: List<Report> }
+type Trial { board: Board, counted: List<Report> }
 
 // Plays until each game's last frame has been due. That takes one frame more, since a frame that
 // starts at one turn is due at the next, or two more at half rate. No change is made in those.
-fn play_row(hardware: Hardware, passengers: [Passenger], seats: Size, frames: Size) -> Row
+fn play_row(hardware: Hardware, passengers: [Passenger], seats: Size, frames: Size) -> Trial
     fails Refusal {
   require not passengers.is_empty()
   claim before Board.start(board, _, _) { board.frames < frames }
@@ -283,9 +294,9 @@ fn play_row(hardware: Hardware, passengers: [Passenger], seats: Size, frames: Si
     result.board.frames == frames + extra_frames(passengers, seats, frames)
   }
 
-  row = List.filled_by(seats, seat => copy passengers[seat % passengers.size])
-  extra = if row.any(passenger => passenger.has_half_rate_game(frames)) { 2 } else { 1 }
-  var flight = fly(hardware, row, frames)
+  has_half_rate = passengers.first_items(seats).any(each => each.has_half_rate_game(frames))
+  extra = if has_half_rate { 2 } else { 1 }
+  var flight = fly(hardware, Row { passengers, seats }, frames)
   var counted = List.filled_by(seats, seat => flight.board.report(seat))
   for _ in 0..extra {
     flight.play_frame()
@@ -296,7 +307,7 @@ fn play_row(hardware: Hardware, passengers: [Passenger], seats: Size, frames: Si
     }
   }
 
-  Row { board: flight.board, counted }
+  Trial { board: flight.board, counted }
 }
 
 fn Passenger.has_half_rate_game(self, frames: Size) -> Bool {
@@ -338,33 +349,33 @@ spec fn are_own_games(games: [Game], passengers: [Passenger]) -> Bool {
   }
 }
 
-spec fn is_listed(cue: Cue, passengers: [Passenger]) -> Bool {
-  cue.seat < passengers.size
-    and cue.position < passengers[cue.seat].changes.size
-    and passengers[cue.seat].changes[cue.position].frame == cue.frame
+spec fn is_listed(cue: Cue, row: Row) -> Bool {
+  cue.seat < row.seats
+    and cue.position < row.passenger(cue.seat).changes.size
+    and row.passenger(cue.seat).changes[cue.position].frame == cue.frame
 }
 
-spec fn has_missed(row: Row) -> Bool {
-  any report in row.counted { report.frames_missed != 0 }
+spec fn has_missed(trial: Trial) -> Bool {
+  any report in trial.counted { report.frames_missed != 0 }
 }
 
 // No seat has missed more than this one, and no lower seat as many.
-spec fn has_missed_most(row: Row, seat: Int) -> Bool {
-  misses = row.counted[seat].frames_missed
-  every other, report in row.counted {
+spec fn has_missed_most(trial: Trial, seat: Int) -> Bool {
+  misses = trial.counted[seat].frames_missed
+  every other, report in trial.counted {
     report.frames_missed < misses or (report.frames_missed == misses and other >= seat)
   }
 }
 
 // A game's last frame has been drawn once it has begun another.
-spec fn has_shown(row: Row, passengers: [Passenger], frames: Int) -> Bool {
-  every seat, report in row.counted {
+spec fn has_shown(trial: Trial, passengers: [Passenger], frames: Int) -> Bool {
+  every seat, report in trial.counted {
     report.frames_drawn + report.frames_empty >= frames
-      and (row.board.frame_began_in(seat) >= frames or report.frames_empty > 0)
+      and (trial.board.frame_began_in(seat) >= frames or report.frames_empty > 0)
       and (report.frames_empty == 0 or passengers[seat % passengers.size].quits())
   }
 }
 
-spec fn has_crashed(row: Row) -> Bool {
-  any report in row.counted { report.first_crash is not none }
+spec fn has_crashed(trial: Trial) -> Bool {
+  any report in trial.counted { report.first_crash is not none }
 }
