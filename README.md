@@ -217,14 +217,16 @@ accepted. No total is more than the cycles that the board has had, so the defaul
 - Turns are spread evenly. Each seat has one in a frame, counted once: as empty if it has no game,
   as drawn if it was a rest or its game was ready, and otherwise as missed.
 - `capacity.play` uses the hardware that it's given, gives each seat its own passenger's game, and
-  presses, releases, starts or quits only as that passenger's script says. It fails just when the
-  board refuses the row or a start.
-- In every row up to `capacity.measure`'s answer, no seat misses a frame or has ever crashed. Each turn
-  counts as drawn, or as empty for a passenger who lists a quit. A row with one more seat fails for the
-  reason that's given.
+  presses, releases, starts or quits only as that passenger's script says. Games that name no allowance
+  at power-on all get the same one, of at least 1. It fails just when the board refuses the row or a start.
+- In every row up to `capacity.measure`'s answer, no seat has a counted miss or crash, and each game's
+  last frame has been drawn. Each turn in the frames that were asked for counts as drawn, or as empty for a
+  passenger who lists a quit. A row with one more seat fails for the reason that's given.
+- An answer names somebody just when it's stopped by missed frames. It's the passenger of the lowest seat
+  with the most counted misses in the row that failed, and the misses are that seat's.
 - `capacity.measure` plays the frames that were asked for and one more, or two more for a row that loads
   a half-rate game. Nobody starts or quits in the extra frames.
-- If `capacity.measure` fails with a crash, it's the first crash of the lowest seat that had one.
+- If `capacity.measure` fails with a crash, it's the first crash of the lowest seat with a counted one.
 
 ### Where the proofs stop
 - No misses doesn't mean that every frame was finished. A rest counts as drawn, and a frame that a start
@@ -240,6 +242,8 @@ accepted. No total is more than the cycles that the board has had, so the defaul
   frame's changes and presses. So is its choice of the largest share that leaves room for every start.
 - What `capacity.measure` concludes from the rows that it plays is proved. That they're the right rows is
   only tested: your hardware, and your passengers repeated in order, with their games, presses and changes.
+- That it counts every miss and crash of a frame that began within those asked for, and no other, is
+  only tested, against rows that are watched tick by tick.
 
 ## What's only tested
 - That a switch copies no memory even for a moment. test/switching.sh fails if a switch takes a

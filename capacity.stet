@@ -91,10 +91,28 @@ fn Row.passenger(self, seat: Size) -> read Passenger {
 }
 
 // A board, and how far it has got through its passengers' scripts.
-type Flight { board: Board, scripts: List<Script>, cues: List<Cue>, cues_done: Size = 0 }
+type Flight { row: Row, board: Board, scripts: List<Script>, cues: List<Cue>, cues_done: Size = 0 }
+  claim @board.seat_count() == @row.seats and @scripts.size == @row.seats and not @board.is_frozen
+  claim every cue in @cues { is_listed(cue, @row) }
+  claim every seat, script in @scripts {
+    script.frame <= @board.frames and is_permutation(script.presses, @row.passenger(seat).presses)
+  }
+
+  // Only those who quit have had an empty seat.
+  claim every seat in 0..@row.seats { @row.passenger(seat).quits() or @board.is_never_empty(seat) }
 
 // Plays that many frames. The flight can then go on, with its presses but with no more changes.
 fn fly(hardware: Hardware, row: Row, frames: Size) -> Flight fails Refusal {
+  claim if succeeds {
+    identical(result.row, row) and result.board.frames == frames and result.has_own_rates(frames)
+  }
+
+  claim if fails refusal {
+    refusal is :too_few_cycles | :program_too_large(_) | :too_fast
+      or row.seats == 0
+      or row.seats > hardware.ticks_per_frame
+  }
+
   cues = cues_of(row, frames)
   share = share_for(hardware, row, cues)
   games = List.filled_by(row.seats, seat => {
@@ -103,22 +121,34 @@ fn fly(hardware: Hardware, row: Row, frames: Size) -> Flight fails Refusal {
   })
 
   var flight = Flight {
+    row,
     board: Board(hardware, games),
     scripts: List.filled_by(row.seats, seat => Script(row.passenger(seat).presses)),
     cues,
   }
 
-  for _ in 0..frames {
-    flight.make_changes(row)
+  for frame in 0..frames {
+    invariant identical(flight.row, row)
+      and flight.board.frames == frame
+      and flight.has_own_rates(frames)
+
+    flight.make_changes()
     flight.play_frame()
   }
 
   flight
 }
 
-fn Flight.make_changes(edit self, row: Row) fails Refusal {
+fn Flight.make_changes(edit self) fails Refusal {
+  claim identical(@row, old @row) and @board.frames == old @board.frames
+  claim every end: Int {
+    if end > @board.frames and (old self).has_own_rates(end) { @has_own_rates(end) }
+  }
+
+  claim if fails refusal { refusal is :too_few_cycles | :program_too_large(_) }
+
   while @cues.get(@cues_done) is some(cue) and cue.frame == @board.frames {
-    match row.passenger(cue.seat).changes[cue.position].action {
+    match @row.passenger(cue.seat).changes[cue.position].action {
       :start(game) => @board.start(cue.seat, game)
       :quit => @board.quit(cue.seat)
     }
@@ -128,6 +158,12 @@ fn Flight.make_changes(edit self, row: Row) fails Refusal {
 }
 
 fn Flight.play_frame(edit self) {
+  claim identical(@row, old @row) and @board.frames == old @board.frames + 1
+  claim every seat in 0..@row.seats {
+    @board.is_half_rate(seat) == (old @board).is_half_rate(seat)
+      and @board.has_had_turn(old @board, seat)
+  }
+
   for seat in 0..@scripts.size {
     for button in Button.all {
       if @scripts[seat].holds(button, @board.frames) {
@@ -195,7 +231,7 @@ pub fn measure(hardware: Hardware, passengers: [Passenger], frames: Size) -> Cap
   // With no frame to judge, any game would pass.
   require frames > 0
 
-  // In no row up to the answer is a single one of those frames missed, or does one crash.
+  // No row up to the answer has a single counted miss or crash.
   claim if succeeds {
     every seats in 1..=result.seats {
       play_row(hardware, passengers, seats, frames) returns trial
@@ -204,7 +240,7 @@ pub fn measure(hardware: Hardware, passengers: [Passenger], frames: Size) -> Cap
     }
   }
 
-  // Nor is any of them left unjudged: each seat has had all of its frames drawn, apart from the
+  // Nor is any frame left unjudged: each seat has had all of its frames drawn, apart from the
   // turns for which its passenger left it empty.
   claim if succeeds {
     every seats in 1..=result.seats {
@@ -281,7 +317,7 @@ pub fn measure(hardware: Hardware, passengers: [Passenger], frames: Size) -> Cap
 }
 
 // The board after the extra frames, and each seat's report on the frames that began before them.
-type Trial { board: Board, counted: List<Report> }
+type Trial { board: Board, counted: List<Report> } where counted.size == board.seat_count()
 
 // Plays until each game's last frame has been due. That takes one frame more, since a frame that
 // starts at one turn is due at the next, or two more at half rate. No change is made in those.
@@ -292,19 +328,51 @@ fn play_row(hardware: Hardware, passengers: [Passenger], seats: Size, frames: Si
   claim before Board.quit(board, _) { board.frames < frames }
   claim if succeeds {
     result.board.frames == frames + extra_frames(passengers, seats, frames)
+      and result.counted.size == seats
+  }
+
+  claim if succeeds and not has_missed(result) { has_shown(result, passengers, frames) }
+  claim if fails refusal {
+    refusal is :too_few_cycles | :program_too_large(_) | :too_fast
+      or seats == 0
+      or seats > hardware.ticks_per_frame
   }
 
   has_half_rate = passengers.first_items(seats).any(each => each.has_half_rate_game(frames))
   extra = if has_half_rate { 2 } else { 1 }
   var flight = fly(hardware, Row { passengers, seats }, frames)
   var counted = List.filled_by(seats, seat => flight.board.report(seat))
-  for _ in 0..extra {
+  for done in 0..extra {
+    invariant identical(flight.row, Row { passengers, seats })
+      and flight.board.frames == frames + done
+    invariant counted.size == seats
+    invariant every seat, report in counted {
+      report.frames_drawn + report.frames_missed + report.frames_empty >= frames
+        and (report.frames_empty == 0 or passengers[seat % passengers.size].quits())
+    }
+
+    invariant every seat, report in counted {
+      if flight.board.frame_began_in(seat) < frames { report == flight.board.report(seat) }
+    }
+
+    // Each seat's last frame has been drawn or missed, or will be due in the frames that are left.
+    invariant every seat in 0..seats {
+      flight.board.frame_began_in(seat) >= frames
+        or flight.board.is_empty(seat)
+        or flight.board.report(seat).frames_missed > 0
+        or done + Int(flight.board.is_about_to_rest(seat)) < extra
+    }
+
     flight.play_frame()
 
     // A game that has begun another frame was ready at this turn, so its last report is complete.
-    for seat in 0..seats {
-      if flight.board.frame_began_in(seat) < frames { counted[seat] = flight.board.report(seat) }
-    }
+    counted = List.filled_by(seats, seat => {
+      if flight.board.frame_began_in(seat) < frames {
+        flight.board.report(seat)
+      } else {
+        counted[seat]
+      }
+    })
   }
 
   Trial { board: flight.board, counted }
@@ -349,6 +417,13 @@ spec fn are_own_games(games: [Game], passengers: [Passenger]) -> Bool {
   }
 }
 
+// A seat's game is at half rate only if its passenger loads one before this frame.
+spec fn Flight.has_own_rates(self, end: Int) -> Bool {
+  every seat in 0..@row.seats {
+    if @board.is_half_rate(seat) { @row.passenger(seat).loads_half_rate_before(end) }
+  }
+}
+
 spec fn is_listed(cue: Cue, row: Row) -> Bool {
   cue.seat < row.seats
     and cue.position < row.passenger(cue.seat).changes.size
@@ -371,7 +446,7 @@ spec fn has_missed_most(trial: Trial, seat: Int) -> Bool {
 spec fn has_shown(trial: Trial, passengers: [Passenger], frames: Int) -> Bool {
   every seat, report in trial.counted {
     report.frames_drawn + report.frames_empty >= frames
-      and (trial.board.frame_began_in(seat) >= frames or report.frames_empty > 0)
+      and (trial.board.frame_began_in(seat) >= frames or trial.board.is_empty(seat))
       and (report.frames_empty == 0 or passengers[seat % passengers.size].quits())
   }
 }

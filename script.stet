@@ -8,7 +8,7 @@ pub data Press { button: Button, from: Size, until: Size }
 
 pub type Script {
   // In the order in which they begin, and how many of them have.
-  presses: List<Press>,
+  pub readonly presses: List<Press>,
   begun: Size = 0,
 
   // For each button, the frame in which the last of those presses lets go of it.

@@ -431,6 +431,13 @@ pub fn Board.run_frame(edit self) {
     if before.is_never_empty(seat) { @is_never_empty(seat) }
   }
 
+  // A game whose frame is due either misses it or begins another.
+  claim if not before.is_frozen {
+    every seat in 0..@banks.size { @has_had_turn(before, seat) }
+  }
+
+  claim @rates == before.rates
+
   prove every seat in 0..@banks.size {
     if can_finish(@banks[seat], @allowance(seat) * (@ticks_to_due(seat) + 1)) { @is_on_time(seat) }
   } by {
@@ -460,6 +467,17 @@ pub fn Board.run_frame(edit self) {
           or drawn > 0
           or (@is_on_time(seat)
             and @screens[seat].frames_missed == before.screens[seat].frames_missed))
+    }
+
+    invariant every seat in 0..@banks.size {
+      turns = @turns_had(seat) - before.turns_had(seat)
+      (@banks[seat].state is :empty) == (before.banks[seat].state is :empty)
+        and if turns == 0 {
+          @will_rest[seat] == before.will_rest[seat]
+            and @screens[seat].began_in == before.screens[seat].began_in
+        } else {
+          turns > 1 or @has_had_turn(before, seat)
+        }
     }
 
     @tick()
@@ -710,6 +728,30 @@ spec fn Board.has_played(self, before: Board, seat: Int) -> Bool {
         }
     }
 }
+
+spec fn Board.turns_had(self, seat: Int) -> Int {
+  @screens[seat].frames_drawn + @screens[seat].frames_missed + @screens[seat].frames_empty
+}
+
+// A seat's one turn was empty, a rest or a miss, or else its game began another frame there.
+internal spec fn Board.has_had_turn(self, before: Board, seat: Int) -> Bool {
+  misses = @screens[seat].frames_missed - before.screens[seat].frames_missed
+  is_in_same_frame = @screens[seat].began_in == before.screens[seat].began_in
+  misses >= 0
+    and if before.is_empty(seat) {
+      is_in_same_frame and @is_empty(seat)
+    } else if before.will_rest[seat] {
+      is_in_same_frame and not @will_rest[seat]
+    } else if misses > 0 {
+      is_in_same_frame
+    } else {
+      @screens[seat].began_in >= before.frames
+    }
+}
+
+internal spec fn Board.is_empty(self, seat: Int) -> Bool { @banks[seat].state is :empty }
+internal spec fn Board.is_about_to_rest(self, seat: Int) -> Bool { @will_rest[seat] }
+internal spec fn Board.is_half_rate(self, seat: Int) -> Bool { @rates[seat] is :half }
 
 // The seat has a game, and has had one at each of its turns.
 internal spec fn Board.is_never_empty(self, seat: Int) -> Bool {
