@@ -843,7 +843,6 @@ proof fn a_day_leaves_room_to_count(board: Board) {
 
   spec hardware = board.scheduler.hardware
   if board.frames < frames_in_a_day {
-    prove board.ticks() + 1 <= frames_in_a_day * hardware.ticks_per_frame
     prove (board.ticks() + 1) * hardware.cycles_per_tick
       <= frames_in_a_day * cycles_per_frame(hardware)
   }
