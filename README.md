@@ -206,7 +206,7 @@ bank, screen and pad, it changes only counters and the number of the selected se
 
 **No game can hang or crash the board.** A tick ends, and can panic only if a lifetime total of cycles
 or frames passes 2^56. None does in 24 hours of flight at 60 frames a second, on any board that's
-accepted. No total is more than the cycles that the board has had, so the default one would take over
+accepted. No total of cycles is more than the board has had, so the default one would take over
 500 years.
 
 **The figures are honest.**
@@ -219,9 +219,9 @@ accepted. No total is more than the cycles that the board has had, so the defaul
 - `capacity.play` uses the hardware that it's given, gives each seat its own passenger's game, and
   presses, releases, starts or quits only as that passenger's script says. Games that name no allowance
   at power-on all get the same one, of at least 1. It fails just when the board refuses the row or a start.
-- In every row up to `capacity.measure`'s answer, no seat has a counted miss or crash, and each game's
-  last frame has been drawn. Each turn in the frames that were asked for counts as drawn, or as empty for a
-  passenger who lists a quit. A row with one more seat fails for the reason that's given.
+- In every row up to `capacity.measure`'s answer, no seat has a counted miss or crash, and each seat
+  that still has a game has had its last frame drawn. Each counted turn is drawn, or empty for a passenger
+  who lists a quit. A row with one more seat fails for the reason that's given.
 - An answer names somebody just when it's stopped by missed frames. It's the passenger of the lowest seat
   with the most counted misses in the row that failed, and the misses are that seat's.
 - `capacity.measure` plays the frames that were asked for and one more, or two more for a row that loads
@@ -265,6 +265,6 @@ bench/main.stet times it. On one x86-64 core, an emulated cycle takes about 2 ns
 every seat, so a frame's time also grows with seats times ticks. `capacity.measure` plays every row up
 to its answer, so over 60 frames, an answer of 32 seats takes under 0.1 seconds and one of 512 about 30.
 
-A start takes about 0.5 µs on a row of 32, and grows with the number of seats. Seats share their passenger's
-scripted programs, so measuring a 16 KiB start in each of 3,600 frames, which is 59 MB of programs, takes
-about 4 seconds and 65 MB to reach 32 seats.
+A start takes about 0.5 µs on a row of 32, and grows with the number of seats. Seats share their
+passenger's scripted programs, so measuring a 16 KiB start in each of 3,600 frames, which is 59 MB of
+programs, takes about 4 seconds and 65 MB to reach 32 seats.
