@@ -581,3 +581,85 @@ test "a board that's too fast fails playing and measuring, before any start is r
   expect measure(Hardware { cycles_per_tick: 312_500_000 }, [idling(none)], 2)
     == Capacity { seats: 32, limit: :too_many_screens }
 }
+
+test "a half-rate game can see taps that are under four frames apart as one hold" {
+  counts_presses = assembled("""
+    buttons r1
+    jeq r1, r2, 24
+    jeq r1, r0, 20
+    add r3, 1
+    store r3, 0x100
+    set r2, r1
+    show
+    jump 0
+    """)
+
+  (apart, seen_at_half_rate) = each((4, 10), (3, 6), (2, 1))
+  rate = each(Rate.all)
+  passenger = Passenger {
+    game: Game { program: counts_presses, rate },
+    presses: List.filled_by(10, at => Press {
+      button: :a,
+      from: at * apart,
+      until: at * apart + 1,
+    }),
+  }
+
+  seen = play(Hardware {}, [passenger], 50).memory(0)[0x100]
+  expect seen == if rate == :half { seen_at_half_rate } else { 10 }
+}
+
+test "a passenger whose only start is ignored counts as served" {
+  passenger = idling(none, [quit_at(0), start_at(60, hog())])
+  expect measure(Hardware {}, [passenger], 60) == Capacity { seats: 32, limit: :too_many_screens }
+  expect measure(Hardware {}, [passenger], 61) == stopped_by_misses(0, passenger: 0, misses: 1)
+}
+
+test "a hung game misses nothing if it's always replaced before its frame is due" {
+  restarts = List.filled_by(28, at => start_at(2 + 2 * at, hog(), rate: :half))
+  stays = Passenger {
+    ..at_half_rate(hog()),
+    changes: restarts + [start_at(58, hog(), rate: :half)],
+  }
+
+  quits = Passenger { ..stays, changes: restarts + [quit_at(58)] }
+  report = play(Hardware {}, [stays], 60).report(0)
+  expect (report.frames_drawn, report.frames_missed, report.frames_empty) == (60, 0, 0)
+  expect measure(Hardware {}, [stays], 60) == stopped_by_misses(0, passenger: 0, misses: 2)
+  expect measure(Hardware {}, [quits], 60) == Capacity { seats: 32, limit: :too_many_screens }
+}
+
+test "playing no frames makes no start, and leaves no room for one" {
+  passengers = [idling(none), idling(10, [start_at(0, idle(), 1000)])]
+  unplayed = play(Hardware {}, passengers, 0)
+  expect unplayed.report(0).frames_drawn == 0 and unplayed.report(1).frames_drawn == 0
+  expect allowances_after(passengers, 0) == [2020, 10]
+  expect allowances_after(passengers, 1) == [1030, 1000]
+}
+
+test "a board with no ticks or no cycles serves nobody" {
+  no_ticks = Hardware { ticks_per_frame: 0 }
+  expect play(no_ticks, [idling(none)], 1) fails :too_many_screens
+  expect measure(no_ticks, [idling(none)], 1) == Capacity { seats: 0, limit: :too_many_screens }
+
+  no_cycles = Hardware { cycles_per_tick: 0 }
+  expect play(no_cycles, [idling(none)], 1) fails :too_few_cycles
+  expect measure(no_cycles, [idling(none)], 1) == Capacity { seats: 0, limit: :too_few_cycles }
+}
+
+test "too few cycles for the first seat is a limit, even on a board that's too fast" {
+  too_fast = Hardware { cycles_per_tick: 312_500_001 }
+  expect measure(too_fast, [idling(312_499_993)], 2)
+    == Capacity { seats: 0, limit: :too_few_cycles }
+  expect measure(too_fast, [idling(312_499_992)], 2) fails Refusal.too_fast
+}
+
+test "a failure says what went wrong" {
+  too_large = playing(List.filled(16385, 0))
+  crashes = playing(assembled("load r1, 0x4000"))
+  expect play(Hardware {}, [], 1) fails empty and "{empty}" == "a board needs at least one seat"
+  expect play(Hardware {}, [idling(none), too_large], 1) fails large
+    and "{large}" == "seat 1's program is over 16384 bytes"
+  expect measure(Hardware {}, [idling(none), crashes], 1) fails Crashed(crash)
+    and "{crash}" == "passenger 1's game crashed: bad_address"
+}

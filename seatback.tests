@@ -771,3 +771,10 @@ test "any other reason for refusing a row comes before its board's speed" {
   expect Board(fast, [Game { program: List.filled(16385, 0) }]) fails :program_too_large(0)
   expect Board(fast, [Game { program: idle(), allowance: 4_294_967_295 }]) fails :too_few_cycles
 }
+
+test "a quit during an announcement says why it's refused" {
+  var board = Board(Hardware {}, [Game { program: idle() }])
+  board.begin_announcement()
+  expect board.quit(0) fails refusal
+    and "{refusal}" == "no game can start or quit during an announcement"
+}

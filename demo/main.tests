@@ -127,3 +127,16 @@ test "of the seats that tie for most misses, the lowest one's passenger is named
   expect capacity.measure(Hardware {}, [life], 120)
     == stopped_by_misses(14, passenger: 0, misses: 1)
 }
+
+test "the passengers' order can change the answer" {
+  set_time_limit(120s)
+  life = Passenger { game: Game { program: assemble(life_source) } }
+  skyway = Passenger { game: Game { program: assemble(skyway_source) } }
+  by_turns = List.filled_by(32, at => if at % 2 == 0 { life } else { skyway })
+  expect capacity.measure(Hardware {}, List.filled(16, life) + List.filled(16, skyway), 12)
+    == stopped_by_misses(14, passenger: 11, misses: 1)
+  expect capacity.measure(Hardware {}, List.filled(16, skyway) + List.filled(16, life), 12)
+    == stopped_by_misses(26, passenger: 25, misses: 1)
+  expect capacity.measure(Hardware {}, by_turns, 12)
+    == stopped_by_misses(28, passenger: 26, misses: 1)
+}
