@@ -358,7 +358,7 @@ fn play_row(hardware: Hardware, passengers: [Passenger], seats: Size, frames: Si
     // Each seat's last frame has been drawn or missed, or will be due in the frames that are left.
     invariant every seat in 0..seats {
       flight.board.frame_began_in(seat) >= frames
-        or flight.board.is_empty(seat)
+        or flight.board.is_seat_empty(seat)
         or flight.board.report(seat).frames_missed > 0
         or done + Int(flight.board.is_about_to_rest(seat)) < extra
     }
@@ -446,7 +446,7 @@ spec fn has_missed_most(trial: Trial, seat: Int) -> Bool {
 spec fn has_shown(trial: Trial, passengers: [Passenger], frames: Int) -> Bool {
   every seat, report in trial.counted {
     report.frames_drawn + report.frames_empty >= frames
-      and (trial.board.frame_began_in(seat) >= frames or trial.board.is_empty(seat))
+      and (trial.board.frame_began_in(seat) >= frames or trial.board.is_seat_empty(seat))
       and (report.frames_empty == 0 or passengers[seat % passengers.size].quits())
   }
 }

@@ -9,8 +9,8 @@ pub table Button | bit: u8 {
   b              | 32
 }
 
-// Presses are remembered until the game is told of them, so a quick tap isn't lost.
-pub data Pad { held: u8 = 0, unseen_presses: u8 = 0 }
+// A press is kept as a tap until the game is told of it, so a quick one isn't lost.
+pub data Pad { held: u8 = 0, taps: u8 = 0 }
 
 pub fn Pad.press(edit self, button: Button) {
   // A button that's already down can't be tapped.
@@ -20,7 +20,7 @@ pub fn Pad.press(edit self, button: Button) {
         == ((old self).is_tapped(each) or (each == button and not (old self).is_held(each)))
   }
 
-  if @held & button.bit == 0 { @unseen_presses |= button.bit }
+  if @held & button.bit == 0 { @taps |= button.bit }
   @hold(button)
 }
 
@@ -30,7 +30,7 @@ pub fn Pad.hold(edit self, button: Button) {
     @is_held(each) == (each == button or (old self).is_held(each))
   }
 
-  claim @unseen_presses == old @unseen_presses
+  claim @taps == old @taps
 
   @held |= button.bit
 }
@@ -40,7 +40,7 @@ pub fn Pad.release(edit self, button: Button) {
     @is_held(each) == (each != button and (old self).is_held(each))
   }
 
-  claim @unseen_presses == old @unseen_presses
+  claim @taps == old @taps
 
   @held &= ~button.bit
 }
@@ -48,7 +48,7 @@ pub fn Pad.release(edit self, button: Button) {
 pub fn Pad.drop_taps(edit self) {
   claim self == Pad { held: old @held }
 
-  @unseen_presses = 0
+  @taps = 0
 }
 
 // Returns the buttons for the frame that's starting.
@@ -60,13 +60,13 @@ pub fn Pad.latch(edit self) -> u8 {
   // A tap shows for only one frame.
   claim self == Pad { held: old @held }
 
-  @held | replace(edit @unseen_presses, 0)
+  @held | replace(edit @taps, 0)
 }
 
 // The claims are written in terms of these definitions.
 
 pub spec fn Pad.is_held(self, button: Button) -> Bool { @held & button.bit != 0 }
-pub spec fn Pad.is_tapped(self, button: Button) -> Bool { @unseen_presses & button.bit != 0 }
+pub spec fn Pad.is_tapped(self, button: Button) -> Bool { @taps & button.bit != 0 }
 
 pub spec fn Pad.differs_only_in(self, button: Button, before: Pad) -> Bool {
   every other: Button {

@@ -72,10 +72,10 @@ pub fn Scheduler.set_allowance(edit self, seat: Size, allowance: u32) -> Bool {
   true
 }
 
-// Runs one tick. Frames are due in the order of the seats, beginning with first_due and wrapping
-// around. Those of seats that will rest are due a lap later, after all the others.
-pub fn Scheduler.run_tick(edit self, edit banks: [Bank], first_due: Size, will_rest: [Bool]) {
-  require banks.size == @accounts.size, first_due <= banks.size, will_rest.size == banks.size
+// Runs one tick. Turns come in the order of the seats, beginning with next_turn and wrapping
+// around. A frame is due at its seat's next turn, or a lap later if that's a rest.
+pub fn Scheduler.run_tick(edit self, edit banks: [Bank], next_turn: Size, will_rest: [Bool]) {
+  require banks.size == @accounts.size, next_turn <= banks.size, will_rest.size == banks.size
   claim @has_only_counted(old self)
   claim @cycles_spent() - (old self).cycles_spent() <= @hardware.cycles_per_tick
   claim every seat in 0..banks.size {
@@ -83,11 +83,11 @@ pub fn Scheduler.run_tick(edit self, edit banks: [Bank], first_due: Size, will_r
   }
 
   claim 0 <= @switch.cycles - old @switch.cycles <= 2 * banks.size * @hardware.switch_cycles
-  claim is_spare_in_order(old @accounts, @accounts, banks, first_due, will_rest)
+  claim is_spare_in_order(old @accounts, @accounts, banks, next_turn, will_rest)
   claim if any bank in banks { bank.state is :working } { is_tick_used_up(old self, self) }
   claim every seat in 0..banks.size {
     ran_for((old banks)[seat], banks[seat], charged(old self, self, seat))
-      and has_had_its_due(old self, self, seat, (old banks)[seat])
+      and has_had_its_guarantee(old self, self, seat, (old banks)[seat])
   }
 
   claim every seat, account in @accounts {
@@ -104,7 +104,7 @@ pub fn Scheduler.run_tick(edit self, edit banks: [Bank], first_due: Size, will_r
   spent = @run_allowances(edit banks)
   spec halfway = self
   spec banks_halfway = banks
-  @run_spare(edit banks, first_due, will_rest, @hardware.cycles_per_tick - spent)
+  @run_spare(edit banks, next_turn, will_rest, @hardware.cycles_per_tick - spent)
   prove every seat in 0..banks.size {
     ran_for((old banks)[seat], banks[seat], charged(old self, self, seat))
   } by {
@@ -125,7 +125,7 @@ fn Scheduler.run_allowances(edit self, edit banks: [Bank]) -> Size {
   claim 0 <= @switch.cycles - old @switch.cycles <= banks.size * @hardware.switch_cycles
   claim every seat in 0..banks.size {
     ran_for((old banks)[seat], banks[seat], charged(old self, self, seat))
-      and has_had_its_due(old self, self, seat, (old banks)[seat])
+      and has_had_its_guarantee(old self, self, seat, (old banks)[seat])
   }
 
   claim every seat in 0..banks.size {
@@ -149,8 +149,8 @@ fn Scheduler.run_allowances(edit self, edit banks: [Bank]) -> Size {
     if banks[seat].state is not :working { continue }
 
     spent += @switch.select(seat, @hardware.switch_cycles)
-    due = min(account.carried, Int(@allowances[seat]) + @hardware.catch_up_cycles)
-    used = run_game(edit banks[seat], due)
+    budget = min(account.carried, Int(@allowances[seat]) + @hardware.catch_up_cycles)
+    used = run_game(edit banks[seat], budget)
     account.carried -= used
     add_cycles(edit account.guaranteed, used)
     spent += used
@@ -162,11 +162,11 @@ fn Scheduler.run_allowances(edit self, edit banks: [Bank]) -> Size {
 fn Scheduler.run_spare(
   edit self,
   edit banks: [Bank],
-  first_due: Size,
+  next_turn: Size,
   will_rest: [Bool],
   spare: Size,
 ) {
-  require banks.size == @accounts.size, first_due <= banks.size, will_rest.size == banks.size
+  require banks.size == @accounts.size, next_turn <= banks.size, will_rest.size == banks.size
   claim @hardware == old @hardware and @allowances == old @allowances
   claim @cycles_spent() - (old self).cycles_spent() <= spare
   claim 0 <= @switch.cycles - old @switch.cycles <= banks.size * @hardware.switch_cycles
@@ -178,7 +178,7 @@ fn Scheduler.run_spare(
     ran_for((old banks)[seat], banks[seat], charged(old self, self, seat))
   }
 
-  claim is_spare_in_order(old @accounts, @accounts, banks, first_due, will_rest)
+  claim is_spare_in_order(old @accounts, @accounts, banks, next_turn, will_rest)
   claim every seat in 0..banks.size {
     @accounts[seat].guaranteed == (old @accounts)[seat].guaranteed
       and @accounts[seat].carried == (old @accounts)[seat].carried
@@ -197,7 +197,7 @@ fn Scheduler.run_spare(
       invariant 0 <= @switch.cycles - old @switch.cycles <= stopped(banks) * @hardware.switch_cycles
       invariant has_passed_over
         or (lap == 0 and every each in 0..banks.size {
-          if place_in_turns(each, first_due, banks.size) < place {
+          if place_in_turns(each, next_turn, banks.size) < place {
             banks[each].state is not :working
           }
         })
@@ -207,15 +207,15 @@ fn Scheduler.run_spare(
         self,
         old banks,
         banks,
-        first_due,
+        next_turn,
         will_rest,
         lap * banks.size + place,
       )
 
-      seat = if first_due + place < banks.size {
-        first_due + place
+      seat = if next_turn + place < banks.size {
+        next_turn + place
       } else {
-        first_due + place - banks.size
+        next_turn + place - banks.size
       }
 
       if banks[seat].state is not :working { continue }
@@ -302,25 +302,30 @@ pub spec fn charged(before: Scheduler, after: Scheduler, seat: Int) -> Int {
 }
 
 // The guaranteed cycles that a seat may spend in the next tick.
-pub spec fn Scheduler.due(self, seat: Int) -> Int {
+pub spec fn Scheduler.budget(self, seat: Int) -> Int {
   @allowances[seat] + min(@accounts[seat].carried, @hardware.catch_up_cycles)
 }
 
-// Over a tick, a seat's guaranteed cycles are just what its game could use of those that were due,
-// whatever the other seats do. Any spare cycles come on top.
-pub spec fn has_had_its_due(before: Scheduler, after: Scheduler, seat: Int, bank: Bank) -> Bool {
+// Over a tick, a seat's guaranteed cycles are just what its game could use of its budget, whatever
+// the other seats do. Any spare cycles come on top.
+pub spec fn has_had_its_guarantee(
+  before: Scheduler,
+  after: Scheduler,
+  seat: Int,
+  bank: Bank,
+) -> Bool {
   after.accounts[seat].guaranteed - before.accounts[seat].guaranteed
-      == cycles_run(bank, before.due(seat))
+      == cycles_run(bank, before.budget(seat))
     and after.accounts[seat].spare >= before.accounts[seat].spare
 }
 
 // Over a tick, a seat's allowance is either spent or carried. If its game still wants cycles, it
-// has had all that it was due, short of an instruction that didn't fit.
+// has had its whole budget, short of an instruction that didn't fit.
 pub spec fn is_served(before: Scheduler, after: Scheduler, seat: Int, wants_more: Bool) -> Bool {
   credit = before.accounts[seat].carried + before.allowances[seat]
   received = after.accounts[seat].guaranteed - before.accounts[seat].guaranteed
   after.accounts[seat].carried == credit - received
-    and (not wants_more or before.due(seat) - received < longest_instruction)
+    and (not wants_more or before.budget(seat) - received < longest_instruction)
 }
 
 // Over a tick, a seat has had spare cycles only if all those ahead of it have stopped working.
@@ -328,14 +333,14 @@ pub spec fn is_spare_in_order(
   before: [Account],
   after: [Account],
   banks: [Bank],
-  first_due: Int,
+  next_turn: Int,
   will_rest: [Bool],
 ) -> Bool {
   every ahead in 0..banks.size {
     every behind in 0..banks.size {
       if banks[ahead].state is :working
-          and place_in_line(ahead, first_due, will_rest)
-            < place_in_line(behind, first_due, will_rest) {
+          and place_in_line(ahead, next_turn, will_rest)
+            < place_in_line(behind, next_turn, will_rest) {
         after[behind].spare == before[behind].spare
       }
     }
@@ -351,13 +356,13 @@ spec fn is_too_few(cycles: Int, hardware: Hardware) -> Bool {
   cycles < longest_instruction or cycles <= hardware.switch_cycles
 }
 
-spec fn place_in_line(seat: Int, first_due: Int, will_rest: [Bool]) -> Int {
-  place = place_in_turns(seat, first_due, will_rest.size)
+spec fn place_in_line(seat: Int, next_turn: Int, will_rest: [Bool]) -> Int {
+  place = place_in_turns(seat, next_turn, will_rest.size)
   if will_rest[seat] { place + will_rest.size } else { place }
 }
 
-spec fn place_in_turns(seat: Int, first_due: Int, seats: Int) -> Int {
-  if seat >= first_due { seat - first_due } else { seat - first_due + seats }
+spec fn place_in_turns(seat: Int, next_turn: Int, seats: Int) -> Int {
+  if seat >= next_turn { seat - next_turn } else { seat - next_turn + seats }
 }
 
 // How many games aren't working. The line moves on from a seat only when its game has joined them.
@@ -369,12 +374,12 @@ spec fn is_line_at(
   after: Scheduler,
   banks_before: [Bank],
   banks: [Bank],
-  first_due: Int,
+  next_turn: Int,
   will_rest: [Bool],
   place: Int,
 ) -> Bool {
   every seat in 0..banks.size {
-    if place_in_line(seat, first_due, will_rest) < place {
+    if place_in_line(seat, next_turn, will_rest) < place {
       banks[seat].state is not :working
         and ran_for(banks_before[seat], banks[seat], charged(before, after, seat))
     } else {

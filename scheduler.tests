@@ -45,11 +45,11 @@ test "what an idle seat didn't use is kept, and paid back without touching its n
   }
 }
 
-fn spare_cycles(first_due: Size) -> List<Int> { spare_with_rests(first_due, [false, false, false]) }
+fn spare_cycles(next_turn: Size) -> List<Int> { spare_with_rests(next_turn, [false, false, false]) }
 
-fn spare_with_rests(first_due: Size, will_rest: [Bool]) -> List<Int> {
+fn spare_with_rests(next_turn: Size, will_rest: [Bool]) -> List<Int> {
   var scheduler = scheduler_of(200, [10, 10, 10]), banks = banks_of([hog(), hog(), steady(43)])
-  scheduler.run_tick(edit banks, first_due, will_rest)
+  scheduler.run_tick(edit banks, next_turn, will_rest)
   scheduler.accounts.map(account => account.spare)
 }
 
@@ -77,10 +77,10 @@ fn PlainScheduler.run_tick(
   hardware: Hardware,
   allowances: [u32],
   edit banks: [Bank],
-  first_due: Int,
+  next_turn: Int,
   will_rest: [Bool],
 ) {
-  by_turn = List.filled_by(banks.size, place => (first_due + place) % banks.size)
+  by_turn = List.filled_by(banks.size, place => (next_turn + place) % banks.size)
   line = by_turn.filter(seat => not will_rest[seat]) + by_turn.filter(seat => will_rest[seat])
   var left = Int(hardware.cycles_per_tick)
   for visit in 0..2 * banks.size {
@@ -148,19 +148,19 @@ test "every cycle goes where the plain scheduler sends it" (
       if fits { allowances = wanted }
     }
 
-    first_due = tick % (loads.size + 1)
+    next_turn = tick % (loads.size + 1)
     var plain_banks = copy banks
-    plain.run_tick(hardware, allowances, edit plain_banks, first_due, will_rest)
-    scheduler.run_tick(edit banks, first_due, will_rest)
+    plain.run_tick(hardware, allowances, edit plain_banks, next_turn, will_rest)
+    scheduler.run_tick(edit banks, next_turn, will_rest)
     expect scheduler.accounts == plain.accounts and banks == plain_banks
     expect scheduler.switch.cycles == plain.switches * switch_cycles
 
-    if first_due == loads.size { continue }
-    if will_rest[first_due] {
-      will_rest[first_due] = false
-    } else if banks[first_due].state == :ready {
-      banks[first_due].state = :working
-      will_rest[first_due] = loads[first_due].is_half_rate
+    if next_turn == loads.size { continue }
+    if will_rest[next_turn] {
+      will_rest[next_turn] = false
+    } else if banks[next_turn].state == :ready {
+      banks[next_turn].state = :working
+      will_rest[next_turn] = loads[next_turn].is_half_rate
     }
   }
 }

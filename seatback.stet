@@ -272,7 +272,7 @@ pub fn Board.tick(edit self) {
   claim if not before.is_frozen {
     every seat in 0..@banks.size {
       scheduler.is_served(before.scheduler, @scheduler, seat, @is_unfinished(before, seat))
-        and scheduler.has_had_its_due(before.scheduler, @scheduler, seat, before.banks[seat])
+        and scheduler.has_had_its_guarantee(before.scheduler, @scheduler, seat, before.banks[seat])
     }
   }
 
@@ -709,11 +709,7 @@ spec fn Board.has_played(self, before: Board, seat: Int) -> Bool {
     and @screens[seat].frames_empty == screen.frames_empty + Int(is_blanked)
     and (@banks[seat].state is :empty) == (before.banks[seat].state is :empty)
     and if is_drawn {
-      identical(@banks[seat], Bank {
-        ..ran,
-        state: :working,
-        buttons: buttons.held | buttons.unseen_presses,
-      })
+      identical(@banks[seat], Bank { ..ran, state: :working, buttons: buttons.held | buttons.taps })
         and @pads[seat] == Pad { held: buttons.held }
         and @screens[seat].picture.shows(ran.memory)
         and @will_rest[seat] == (before.rates[seat] is :half)
@@ -738,8 +734,8 @@ internal spec fn Board.has_had_turn(self, before: Board, seat: Int) -> Bool {
   misses = @screens[seat].frames_missed - before.screens[seat].frames_missed
   is_in_same_frame = @screens[seat].began_in == before.screens[seat].began_in
   misses >= 0
-    and if before.is_empty(seat) {
-      is_in_same_frame and @is_empty(seat)
+    and if before.is_seat_empty(seat) {
+      is_in_same_frame and @is_seat_empty(seat)
     } else if before.will_rest[seat] {
       is_in_same_frame and not @will_rest[seat]
     } else if misses > 0 {
@@ -749,7 +745,7 @@ internal spec fn Board.has_had_turn(self, before: Board, seat: Int) -> Bool {
     }
 }
 
-internal spec fn Board.is_empty(self, seat: Int) -> Bool { @banks[seat].state is :empty }
+internal spec fn Board.is_seat_empty(self, seat: Int) -> Bool { @banks[seat].state is :empty }
 internal spec fn Board.is_about_to_rest(self, seat: Int) -> Bool { @will_rest[seat] }
 internal spec fn Board.is_half_rate(self, seat: Int) -> Bool { @rates[seat] is :half }
 
@@ -802,7 +798,7 @@ spec fn Board.keeps_first_crashes(self, before: Board) -> Bool {
 
 // The guaranteed cycles that a seat can count on before its frame is due.
 spec fn Board.cycles_to_due(self, seat: Int) -> Int {
-  @scheduler.due(seat) + @scheduler.allowances[seat] * @ticks_to_due(seat)
+  @scheduler.budget(seat) + @scheduler.allowances[seat] * @ticks_to_due(seat)
 }
 
 // A frame's worth of a seat's allowance, or two frames' worth at half rate.
@@ -861,7 +857,12 @@ proof fn being_served_keeps_a_seat_on_time(before: Board, after: Board, seat: In
     seat,
     after.is_unfinished(before, seat),
   )
-  require scheduler.has_had_its_due(before.scheduler, after.scheduler, seat, before.banks[seat])
+  require scheduler.has_had_its_guarantee(
+    before.scheduler,
+    after.scheduler,
+    seat,
+    before.banks[seat],
+  )
   claim after.is_kept_on_time(before, seat)
 
   if before.is_on_time(seat) {
