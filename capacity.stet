@@ -99,7 +99,9 @@ type Flight { row: Row, board: Board, scripts: List<Script>, cues: List<Cue>, cu
   }
 
   // Only those who quit have had an empty seat.
-  claim every seat in 0..@row.seats { @row.passenger(seat).quits() or @board.is_never_empty(seat) }
+  claim every seat in 0..@row.seats {
+    @row.passenger(seat).quits() or @board.seats[seat].is_never_empty()
+  }
 
 // Plays that many frames. The flight can then go on, with its presses but with no more changes.
 fn fly(hardware: Hardware, row: Row, frames: Size) -> Flight fails Refusal {
@@ -160,8 +162,8 @@ fn Flight.make_changes(edit self) fails Refusal {
 fn Flight.play_frame(edit self) {
   claim identical(@row, old @row) and @board.frames == old @board.frames + 1
   claim every seat in 0..@row.seats {
-    @board.is_half_rate(seat) == (old @board).is_half_rate(seat)
-      and @board.has_had_turn(old @board, seat)
+    @board.seats[seat].rate == (old @board).seats[seat].rate
+      and @board.seats[seat].has_had_turn((old @board).seats[seat], old @board.frames)
   }
 
   for seat in 0..@scripts.size {
@@ -352,22 +354,22 @@ fn play_row(hardware: Hardware, passengers: [Passenger], seats: Size, frames: Si
     }
 
     invariant every seat, report in counted {
-      if flight.board.frame_began_in(seat) < frames { report == flight.board.report(seat) }
+      if flight.board.seats[seat].began_in < frames { report == flight.board.report(seat) }
     }
 
     // Each seat's last frame has been drawn or missed, or will be due in the frames that are left.
     invariant every seat in 0..seats {
-      flight.board.frame_began_in(seat) >= frames
-        or flight.board.is_seat_empty(seat)
+      flight.board.seats[seat].began_in >= frames
+        or flight.board.seats[seat].is_empty()
         or flight.board.report(seat).frames_missed > 0
-        or done + Int(flight.board.is_about_to_rest(seat)) < extra
+        or done + Int(flight.board.seats[seat].will_rest) < extra
     }
 
     flight.play_frame()
 
     // A game that has begun another frame was ready at this turn, so its last report is complete.
     counted = List.filled_by(seats, seat => {
-      if flight.board.frame_began_in(seat) < frames {
+      if flight.board.seats[seat].began_in < frames {
         flight.board.report(seat)
       } else {
         counted[seat]
@@ -420,7 +422,7 @@ spec fn are_own_games(games: [Game], passengers: [Passenger]) -> Bool {
 // A seat's game is at half rate only if its passenger loads one before this frame.
 spec fn Flight.has_own_rates(self, end: Int) -> Bool {
   every seat in 0..@row.seats {
-    if @board.is_half_rate(seat) { @row.passenger(seat).loads_half_rate_before(end) }
+    if @board.seats[seat].rate is :half { @row.passenger(seat).loads_half_rate_before(end) }
   }
 }
 
@@ -446,7 +448,7 @@ spec fn has_missed_most(trial: Trial, seat: Int) -> Bool {
 spec fn has_shown(trial: Trial, passengers: [Passenger], frames: Int) -> Bool {
   every seat, report in trial.counted {
     report.frames_drawn + report.frames_empty >= frames
-      and (trial.board.frame_began_in(seat) >= frames or trial.board.is_seat_empty(seat))
+      and (trial.board.seats[seat].began_in >= frames or trial.board.seats[seat].is_empty())
       and (report.frames_empty == 0 or passengers[seat % passengers.size].quits())
   }
 }

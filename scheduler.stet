@@ -4,8 +4,9 @@
 // and carries the rest forward. The second gives what's left of the tick to the seats that are
 // still working, starting with the one whose frame is due first, and charges them nothing for it.
 
-import ./plain_processor { cycles_run, ran_for }
+import ./plain_processor { cycles_run }
 import ./processor { Bank, longest_instruction }
+import ./seating { Seat }
 
 // With any less, a seat could have saved up for a long instruction and still not have room for it.
 pub type CatchUpCycles = u32 where it >= longest_instruction - 1
@@ -74,20 +75,18 @@ pub fn Scheduler.set_allowance(edit self, seat: Size, allowance: u32) -> Bool {
 
 // Runs one tick. Turns come in the order of the seats, beginning with next_turn and wrapping
 // around. A frame is due at its seat's next turn, or a lap later if that's a rest.
-pub fn Scheduler.run_tick(edit self, edit banks: [Bank], next_turn: Size, will_rest: [Bool]) {
-  require banks.size == @accounts.size, next_turn <= banks.size, will_rest.size == banks.size
+pub fn Scheduler.run_tick(edit self, edit seats: [Seat], next_turn: Size) {
+  require seats.size == @accounts.size, next_turn <= seats.size
   claim @has_only_counted(old self)
   claim @cycles_spent() - (old self).cycles_spent() <= @hardware.cycles_per_tick
-  claim every seat in 0..banks.size {
-    is_served(old self, self, seat, banks[seat].state is :working)
-  }
+  claim every seat in 0..seats.size { is_served(old self, self, seat, seats[seat].is_working()) }
 
-  claim 0 <= @switch.cycles - old @switch.cycles <= 2 * banks.size * @hardware.switch_cycles
-  claim is_spare_in_order(old @accounts, @accounts, banks, next_turn, will_rest)
-  claim if any bank in banks { bank.state is :working } { is_tick_used_up(old self, self) }
-  claim every seat in 0..banks.size {
-    ran_for((old banks)[seat], banks[seat], charged(old self, self, seat))
-      and has_had_its_guarantee(old self, self, seat, (old banks)[seat])
+  claim 0 <= @switch.cycles - old @switch.cycles <= 2 * seats.size * @hardware.switch_cycles
+  claim is_spare_in_order(old @accounts, @accounts, seats, next_turn)
+  claim if any seat in seats { seat.is_working() } { is_tick_used_up(old self, self) }
+  claim every seat in 0..seats.size {
+    seats[seat].has_run((old seats)[seat], charged(old self, self, seat))
+      and has_had_its_guarantee(old self, self, seat, (old seats)[seat].bank)
   }
 
   claim every seat, account in @accounts {
@@ -101,15 +100,14 @@ pub fn Scheduler.run_tick(edit self, edit banks: [Bank], next_turn: Size, will_r
   claim never allocates
   claim terminates
 
-  spent = @run_allowances(edit banks)
+  spent = @run_allowances(edit seats)
   spec halfway = self
-  spec banks_halfway = banks
-  @run_spare(edit banks, next_turn, will_rest, @hardware.cycles_per_tick - spent)
-  prove every seat in 0..banks.size {
-    ran_for((old banks)[seat], banks[seat], charged(old self, self, seat))
+  @run_spare(edit seats, next_turn, @hardware.cycles_per_tick - spent)
+  prove every seat in 0..seats.size {
+    seats[seat].has_run((old seats)[seat], charged(old self, self, seat))
   } by {
     plain_processor.runs_add_up(
-      (old banks)[seat],
+      (old seats)[seat].bank,
       charged(old self, halfway, seat),
       charged(halfway, self, seat),
     )
@@ -117,19 +115,19 @@ pub fn Scheduler.run_tick(edit self, edit banks: [Bank], next_turn: Size, will_r
 }
 
 // Returns the cycles that the round took.
-fn Scheduler.run_allowances(edit self, edit banks: [Bank]) -> Size {
-  require banks.size == @accounts.size
+fn Scheduler.run_allowances(edit self, edit seats: [Seat]) -> Size {
+  require seats.size == @accounts.size
   claim @hardware == old @hardware and @allowances == old @allowances
   claim result == @cycles_spent() - (old self).cycles_spent()
   claim result <= @hardware.cycles_per_tick
-  claim 0 <= @switch.cycles - old @switch.cycles <= banks.size * @hardware.switch_cycles
-  claim every seat in 0..banks.size {
-    ran_for((old banks)[seat], banks[seat], charged(old self, self, seat))
-      and has_had_its_guarantee(old self, self, seat, (old banks)[seat])
+  claim 0 <= @switch.cycles - old @switch.cycles <= seats.size * @hardware.switch_cycles
+  claim every seat in 0..seats.size {
+    seats[seat].has_run((old seats)[seat], charged(old self, self, seat))
+      and has_had_its_guarantee(old self, self, seat, (old seats)[seat].bank)
   }
 
-  claim every seat in 0..banks.size {
-    is_served(old self, self, seat, banks[seat].state is :working)
+  claim every seat in 0..seats.size {
+    is_served(old self, self, seat, seats[seat].is_working())
       and @accounts[seat].spare == (old @accounts)[seat].spare
   }
 
@@ -138,19 +136,19 @@ fn Scheduler.run_allowances(edit self, edit banks: [Bank]) -> Size {
   }
 
   var spent: Size = 0
-  for seat in 0..banks.size {
+  for seat in 0..seats.size {
     invariant spent <= @allowances[..seat].sum(allowance => @hardware.reserved_for(allowance))
     invariant spent == @cycles_spent() - (old self).cycles_spent()
-    invariant every later in seat..banks.size { @accounts[later] == (old @accounts)[later] }
+    invariant every later in seat..seats.size { @accounts[later] == (old @accounts)[later] }
 
     prove spent + @hardware.reserved_for(@allowances[seat]) <= @hardware.cycles_per_tick
     edit account = @accounts[seat]
     add_cycles(edit account.carried, @allowances[seat])
-    if banks[seat].state is not :working { continue }
+    if not seats[seat].is_working() { continue }
 
     spent += @switch.select(seat, @hardware.switch_cycles)
     budget = min(account.carried, Int(@allowances[seat]) + @hardware.catch_up_cycles)
-    used = run_game(edit banks[seat], budget)
+    used = seats[seat].run_game(budget)
     account.carried -= used
     add_cycles(edit account.guaranteed, used)
     spent += used
@@ -159,30 +157,24 @@ fn Scheduler.run_allowances(edit self, edit banks: [Bank]) -> Size {
   spent
 }
 
-fn Scheduler.run_spare(
-  edit self,
-  edit banks: [Bank],
-  next_turn: Size,
-  will_rest: [Bool],
-  spare: Size,
-) {
-  require banks.size == @accounts.size, next_turn <= banks.size, will_rest.size == banks.size
+fn Scheduler.run_spare(edit self, edit seats: [Seat], next_turn: Size, spare: Size) {
+  require seats.size == @accounts.size, next_turn <= seats.size
   claim @hardware == old @hardware and @allowances == old @allowances
   claim @cycles_spent() - (old self).cycles_spent() <= spare
-  claim 0 <= @switch.cycles - old @switch.cycles <= banks.size * @hardware.switch_cycles
-  claim if any bank in banks { bank.state is :working } {
+  claim 0 <= @switch.cycles - old @switch.cycles <= seats.size * @hardware.switch_cycles
+  claim if any seat in seats { seat.is_working() } {
     is_too_few(spare - (@cycles_spent() - (old self).cycles_spent()), @hardware)
   }
 
-  claim every seat in 0..banks.size {
-    ran_for((old banks)[seat], banks[seat], charged(old self, self, seat))
+  claim every seat in 0..seats.size {
+    seats[seat].has_run((old seats)[seat], charged(old self, self, seat))
   }
 
-  claim is_spare_in_order(old @accounts, @accounts, banks, next_turn, will_rest)
-  claim every seat in 0..banks.size {
+  claim is_spare_in_order(old @accounts, @accounts, seats, next_turn)
+  claim every seat in 0..seats.size {
     @accounts[seat].guaranteed == (old @accounts)[seat].guaranteed
       and @accounts[seat].carried == (old @accounts)[seat].carried
-      and (banks[seat].state is not :working or (old banks)[seat].state is :working)
+      and (not seats[seat].is_working() or (old seats)[seat].is_working())
   }
 
   claim before add_cycles(total, cycles) { total + cycles <= (old self).cycles_spent() + spare }
@@ -192,34 +184,24 @@ fn Scheduler.run_spare(
   for lap in 0..2 {
     invariant @cycles_spent() - (old self).cycles_spent() == spare - left
 
-    for place in 0..banks.size {
+    for place in 0..seats.size {
       invariant @cycles_spent() - (old self).cycles_spent() == spare - left
-      invariant 0 <= @switch.cycles - old @switch.cycles <= stopped(banks) * @hardware.switch_cycles
+      invariant 0 <= @switch.cycles - old @switch.cycles <= stopped(seats) * @hardware.switch_cycles
       invariant has_passed_over
-        or (lap == 0 and every each in 0..banks.size {
-          if place_in_turns(each, next_turn, banks.size) < place {
-            banks[each].state is not :working
-          }
+        or (lap == 0 and every each in 0..seats.size {
+          if place_in_turns(each, next_turn, seats.size) < place { not seats[each].is_working() }
         })
 
-      invariant is_line_at(
-        old self,
-        self,
-        old banks,
-        banks,
-        next_turn,
-        will_rest,
-        lap * banks.size + place,
-      )
+      invariant is_line_at(old self, self, old seats, seats, next_turn, lap * seats.size + place)
 
-      seat = if next_turn + place < banks.size {
+      seat = if next_turn + place < seats.size {
         next_turn + place
       } else {
-        next_turn + place - banks.size
+        next_turn + place - seats.size
       }
 
-      if banks[seat].state is not :working { continue }
-      if lap == 0 and will_rest[seat] {
+      if not seats[seat].is_working() { continue }
+      if lap == 0 and seats[seat].will_rest {
         has_passed_over = true
         continue
       }
@@ -227,24 +209,16 @@ fn Scheduler.run_spare(
       if @switch.seat != seat and left <= @hardware.switch_cycles { return }
 
       left -= @switch.select(seat, @hardware.switch_cycles)
-      used = run_game(edit banks[seat], left)
+      used = seats[seat].run_game(left)
       add_cycles(edit @accounts[seat].spare, used)
       left -= used
 
       // Too little is left for its next instruction, and no seat behind it may go first.
-      if banks[seat].state is :working { return }
+      if seats[seat].is_working() { return }
     }
 
     if not has_passed_over { return }
   }
-}
-
-// The processor is lent one bank, so it has no way to reach another.
-fn run_game(edit bank: Bank, budget: Size) -> Size {
-  claim ran_for(old bank, bank, result)
-
-  proof plain_processor.unused_budget_changes_nothing(bank, budget)
-  bank.run(budget)
 }
 
 // This is the whole of a switch, which is why it can't copy any of a bank. Returns its cost.
@@ -332,15 +306,13 @@ pub spec fn is_served(before: Scheduler, after: Scheduler, seat: Int, wants_more
 pub spec fn is_spare_in_order(
   before: [Account],
   after: [Account],
-  banks: [Bank],
+  seats: [Seat],
   next_turn: Int,
-  will_rest: [Bool],
 ) -> Bool {
-  every ahead in 0..banks.size {
-    every behind in 0..banks.size {
-      if banks[ahead].state is :working
-          and place_in_line(ahead, next_turn, will_rest)
-            < place_in_line(behind, next_turn, will_rest) {
+  every ahead in 0..seats.size {
+    every behind in 0..seats.size {
+      if seats[ahead].is_working()
+          and place_in_line(ahead, next_turn, seats) < place_in_line(behind, next_turn, seats) {
         after[behind].spare == before[behind].spare
       }
     }
@@ -356,9 +328,9 @@ spec fn is_too_few(cycles: Int, hardware: Hardware) -> Bool {
   cycles < longest_instruction or cycles <= hardware.switch_cycles
 }
 
-spec fn place_in_line(seat: Int, next_turn: Int, will_rest: [Bool]) -> Int {
-  place = place_in_turns(seat, next_turn, will_rest.size)
-  if will_rest[seat] { place + will_rest.size } else { place }
+spec fn place_in_line(seat: Int, next_turn: Int, seats: [Seat]) -> Int {
+  place = place_in_turns(seat, next_turn, seats.size)
+  if seats[seat].will_rest { place + seats.size } else { place }
 }
 
 spec fn place_in_turns(seat: Int, next_turn: Int, seats: Int) -> Int {
@@ -366,25 +338,24 @@ spec fn place_in_turns(seat: Int, next_turn: Int, seats: Int) -> Int {
 }
 
 // How many games aren't working. The line moves on from a seat only when its game has joined them.
-spec fn stopped(banks: [Bank]) -> Int { banks.count(bank => bank.state is not :working) }
+spec fn stopped(seats: [Seat]) -> Int { seats.count(seat => not seat.is_working()) }
 
 // The seats before this place in the line have stopped working, and the others have had nothing.
 spec fn is_line_at(
   before: Scheduler,
   after: Scheduler,
-  banks_before: [Bank],
-  banks: [Bank],
+  seats_before: [Seat],
+  seats: [Seat],
   next_turn: Int,
-  will_rest: [Bool],
   place: Int,
 ) -> Bool {
-  every seat in 0..banks.size {
-    if place_in_line(seat, next_turn, will_rest) < place {
-      banks[seat].state is not :working
-        and ran_for(banks_before[seat], banks[seat], charged(before, after, seat))
+  every seat in 0..seats.size {
+    if place_in_line(seat, next_turn, seats) < place {
+      not seats[seat].is_working()
+        and seats[seat].has_run(seats_before[seat], charged(before, after, seat))
     } else {
       after.accounts[seat].spare == before.accounts[seat].spare
-        and identical(banks[seat], banks_before[seat])
+        and identical(seats[seat], seats_before[seat])
     }
   }
 }

@@ -1,11 +1,17 @@
 import ./programs { hog, steady }
+import ./seating { Rate }
 
 fn scheduler_of(cycles_per_tick: u32, allowances: [u32]) -> Scheduler {
   hardware = Hardware { cycles_per_tick, switch_cycles: 2, catch_up_cycles: 10 }
   Scheduler.new(hardware, allowances) else panic("the test's allowances fit")
 }
 
-fn banks_of(programs: [List<u8>]) -> List<Bank> { programs.map(program => Bank(program)) }
+// A seat whose game has begun its first frame. At half rate, its next turn is a rest.
+fn working(program: [u8], rate: Rate = :full) -> Seat {
+  var seat = Seat(0, program, rate)
+  seat.take_turn(0)
+  seat
+}
 
 test "allowances are accepted only if they fit beside the switches and the catching up" {
   hardware = Hardware { cycles_per_tick: 100, switch_cycles: 2, catch_up_cycles: 10 }
@@ -21,10 +27,10 @@ test "a new allowance has to fit beside the other seats'" {
 }
 
 test "a seat saves up for an instruction that's longer than its allowance" {
-  var scheduler = scheduler_of(100, [50, 3]), banks = banks_of([hog(), steady(100)])
+  var scheduler = scheduler_of(100, [50, 3]), seats = [working(hog()), working(steady(100))]
   var spent = List<Int>()
   for _ in 0..6 {
-    scheduler.run_tick(edit banks, 0, [false, false])
+    scheduler.run_tick(edit seats, 0)
     spent.push(scheduler.accounts[1].guaranteed)
   }
 
@@ -32,14 +38,13 @@ test "a seat saves up for an instruction that's longer than its allowance" {
 }
 
 test "what an idle seat didn't use is kept, and paid back without touching its neighbor's" {
-  var scheduler = scheduler_of(64, [20, 20]), banks = banks_of([hog(), hog()])
-  banks[1].state = :ready
-  for _ in 0..5 { scheduler.run_tick(edit banks, 0, [false, false]) }
+  var scheduler = scheduler_of(64, [20, 20]), seats = [working(hog()), Seat(0, hog(), :full)]
+  for _ in 0..5 { scheduler.run_tick(edit seats, 0) }
   expect scheduler.accounts[1] == Account { carried: 100 }
 
-  banks[1].state = :working
+  seats[1].take_turn(0)
   for tick in 1..=12 {
-    scheduler.run_tick(edit banks, 0, [false, false])
+    scheduler.run_tick(edit seats, 0)
     expect scheduler.accounts[1].guaranteed == 20 * tick + min(10 * tick, 100)
     expect scheduler.accounts[0].guaranteed == 20 * (5 + tick)
   }
@@ -48,8 +53,12 @@ test "what an idle seat didn't use is kept, and paid back without touching its n
 fn spare_cycles(next_turn: Size) -> List<Int> { spare_with_rests(next_turn, [false, false, false]) }
 
 fn spare_with_rests(next_turn: Size, will_rest: [Bool]) -> List<Int> {
-  var scheduler = scheduler_of(200, [10, 10, 10]), banks = banks_of([hog(), hog(), steady(43)])
-  scheduler.run_tick(edit banks, next_turn, will_rest)
+  var scheduler = scheduler_of(200, [10, 10, 10])
+  var seats = List.filled_by(3, seat => {
+    working(if seat == 2 { steady(43) } else { hog() }, if will_rest[seat] { :half } else { :full })
+  })
+
+  scheduler.run_tick(edit seats, next_turn)
   scheduler.accounts.map(account => account.spare)
 }
 
@@ -111,7 +120,7 @@ fn PlainScheduler.run_tick(
 }
 
 type FewCycles = u32 where it <= 20
-data Load { allowance: FewCycles, frame_cycles: u8, is_half_rate: Bool }
+data Load { allowance: FewCycles, frame_cycles: u8, rate: Rate }
 type Loads = List<Load> where 1 <= it.size <= 5
 
 // A seat that asks for another allowance before a tick.
@@ -135,8 +144,7 @@ test "every cycle goes where the plain scheduler sends it" (
 
   var scheduler = Scheduler.new(hardware, allowances) else panic("the test's allowances fit")
   var plain = PlainScheduler { accounts: List.filled(loads.size, Account {}) }
-  var banks = banks_of(loads.map(load => steady(3 + Int(load.frame_cycles))))
-  var will_rest = List.filled(loads.size, false)
+  var seats = loads.map(load => working(steady(3 + Int(load.frame_cycles)), load.rate))
   for tick in 0..30 {
     for request in requests.filter(request => request.tick % 30 == tick) {
       seat = Int(request.seat) % loads.size
@@ -149,18 +157,13 @@ test "every cycle goes where the plain scheduler sends it" (
     }
 
     next_turn = tick % (loads.size + 1)
-    var plain_banks = copy banks
+    var plain_banks = seats.map(seat => seat.bank)
+    will_rest = seats.map(seat => seat.will_rest)
     plain.run_tick(hardware, allowances, edit plain_banks, next_turn, will_rest)
-    scheduler.run_tick(edit banks, next_turn, will_rest)
-    expect scheduler.accounts == plain.accounts and banks == plain_banks
+    scheduler.run_tick(edit seats, next_turn)
+    expect scheduler.accounts == plain.accounts and seats.map(seat => seat.bank) == plain_banks
     expect scheduler.switch.cycles == plain.switches * switch_cycles
 
-    if next_turn == loads.size { continue }
-    if will_rest[next_turn] {
-      will_rest[next_turn] = false
-    } else if banks[next_turn].state == :ready {
-      banks[next_turn].state = :working
-      will_rest[next_turn] = loads[next_turn].is_half_rate
-    }
+    if next_turn < seats.size { seats[next_turn].take_turn(0) }
   }
 }

@@ -9,9 +9,10 @@ pub module
 must only panic explicitly
 
 import ./pad { Pad }
-import ./plain_processor { after_running, can_finish, cycles_run }
-import ./processor { Bank, memory_size }
+import ./plain_processor { can_finish }
+import ./processor { memory_size }
 import ./scheduler { Scheduler }
+import ./seating { Seat, count_frame }
 import ./tile_unit
 
 pub type Color = tile_unit.Color
@@ -23,6 +24,7 @@ pub type Account = scheduler.Account
 pub type Button = pad.Button
 pub type Fault = processor.Fault
 pub type Picture = tile_unit.Picture
+pub type Rate = seating.Rate
 
 pub const screen_width = tile_unit.screen_width
 pub const screen_height = tile_unit.screen_height
@@ -31,9 +33,6 @@ pub const screen_height = tile_unit.screen_height
 const max_cycles_per_frame = 10_000_000_000
 
 const frames_in_a_day = 24 * 60 * 60 * 60
-
-// At half rate, the turn after one that starts a frame is a rest, so each frame has twice as long.
-pub type Rate = full | half
 
 pub data Game {
   program: List<u8>,
@@ -77,31 +76,9 @@ pub data Report {
   first_crash: Fault?,  // Of any game that it has had.
 }
 
-type Screen {
-  picture: Picture,
-  frames_drawn: Size = 0,
-  frames_missed: Size = 0,
-  frames_empty: Size = 0,
-
-  // The board's frame in which a game last started a frame of its own here.
-  began_in: Size = 0,
-}
-
 pub type Board {
   scheduler: Scheduler,
-  banks: List<Bank>,
-  screens: List<Screen>,
-  pads: List<Pad>,
-
-  // The rate of each seat's latest game, and whether the seat's next turn is a rest.
-  rates: List<Rate>,
-  will_rest: List<Bool>,
-
-  // Each seat's first crash among the games that it no longer has.
-  past_crashes: List<Fault?>,
-
-  // The tick of the frame at whose end each seat has its turn.
-  turns: List<Size>,
+  internal readonly seats: List<Seat>,
 
   // The ticks and the turns that are over in this frame.
   ticks_done: Size = 0,
@@ -109,41 +86,28 @@ pub type Board {
 
   pub readonly frames: Size = 0,
   pub readonly is_frozen: Bool = false,
-}
-  where screens.size == banks.size
-    and pads.size == banks.size
-    and rates.size == banks.size
-    and will_rest.size == banks.size
-    and past_crashes.size == banks.size
-    and turns.size == banks.size
-    and scheduler.accounts.size == banks.size
-    and turns_done <= banks.size
+} where scheduler.accounts.size == seats.size and turns_done <= seats.size
   claim @ticks_done < @scheduler.hardware.ticks_per_frame
-  claim every seat in 0..@turns.size {
-    @turns[seat] < @scheduler.hardware.ticks_per_frame
-      and (seat < @turns_done) == (@turns[seat] < @ticks_done)
-      and every earlier in 0..seat { @turns[earlier] < @turns[seat] }
+  claim every seat in 0..@seats.size {
+    @seats[seat].turn < @scheduler.hardware.ticks_per_frame
+      and (seat < @turns_done) == (@seats[seat].turn < @ticks_done)
+      and every earlier in 0..seat { @seats[earlier].turn < @seats[seat].turn }
   }
 
   // Turns are spread evenly: seat n's is in the tick that's n seats' worth into the frame.
-  claim every seat, turn in @turns {
-    turn * @turns.size <= seat * @scheduler.hardware.ticks_per_frame < (turn + 1) * @turns.size
+  claim every seat in 0..@seats.size {
+    turn = @seats[seat].turn
+    turn * @seats.size <= seat * @scheduler.hardware.ticks_per_frame < (turn + 1) * @seats.size
   }
 
   // Each seat has one turn in every frame, which is counted once, as drawn, missed or empty.
-  claim every seat, screen in @screens {
-    screen.frames_drawn + screen.frames_missed + screen.frames_empty
-      == @frames + (if seat < @turns_done { 1 } else { 0 })
+  claim every seat in 0..@seats.size {
+    @seats[seat].turns_had() == @frames + (if seat < @turns_done { 1 } else { 0 })
   }
 
   // No total of cycles is more than the board has had, and a whole day's fit in one.
   claim @scheduler.could_have_counted_in(@ticks())
   claim can_count_a_day(@scheduler.hardware)
-
-  // Only a half-rate game rests.
-  claim every seat in 0..@banks.size {
-    if @will_rest[seat] { @rates[seat] is :half and @banks[seat].state is not :empty }
-  }
 
   // Nothing clears or replaces a seat's first crash.
   claim every pub method { @keeps_first_crashes(old self) }
@@ -151,7 +115,8 @@ pub type Board {
   // During an announcement, no call changes anything but the pads, or whether it's still on.
   claim every pub method {
     if old @is_frozen {
-      identical(self, Board { ..old self, pads: @pads, is_frozen: @is_frozen })
+      identical(self, Board { ..old self, seats: @seats, is_frozen: @is_frozen })
+        and every seat in 0..@seats.size { @seats[seat].has_only_changed_pad((old @seats)[seat]) }
     }
   }
 
@@ -183,13 +148,11 @@ pub fn Board.new(hardware: Hardware, games: [Game]) -> Board fails Refusal {
   // crashed.
   claim if succeeds {
     every seat, game in games {
-      identical(result.banks[seat], Bank { ..Bank(game.program), state: :ready })
-        and result.rates[seat] == game.rate
-        and not result.will_rest[seat]
-        and result.pads[seat] == Pad {}
-        and result.screens[seat].picture == Picture.blank()
+      result.seats[seat].has_new_game(game.program, game.rate)
+        and result.seats[seat].pad == Pad {}
+        and result.seats[seat].screen.picture == Picture.blank()
         and result.scheduler.accounts[seat] == Account {}
-        and result.first_crash(seat) is none
+        and result.seats[seat].first_crash() is none
     }
   }
 
@@ -206,23 +169,12 @@ pub fn Board.new(hardware: Hardware, games: [Game]) -> Board fails Refusal {
 
   Board {
     scheduler: Scheduler.new(hardware, allowances) else fail :too_few_cycles,
-    banks: games.map(game => loaded(game.program)),
-    screens: List.filled(games.size, Screen { picture: Picture.blank() }),
-    pads: List.filled(games.size, Pad {}),
-    rates: games.map(game => game.rate),
-    will_rest: List.filled(games.size, false),
-    past_crashes: List.filled(games.size, none),
-
-    // Turns are spread evenly, so that the games' deadlines are too.
-    turns: List.filled_by(games.size, seat => seat * hardware.ticks_per_frame / games.size),
+    seats: List.filled_by(games.size, seat => {
+      // Turns are spread evenly, so that the games' deadlines are too.
+      turn = seat * hardware.ticks_per_frame / games.size
+      Seat(turn, games[seat].program, games[seat].rate)
+    }),
   }
-}
-
-// A game begins at its seat's next turn, so that it has a whole frame for its first picture too.
-fn loaded(program: [u8]) -> Bank {
-  require program.size <= memory_size
-
-  Bank { ..Bank(program), state: :ready }
 }
 
 fn allowances_of(hardware: Hardware, games: [Game]) -> List<u32> fails Refusal {
@@ -254,15 +206,15 @@ pub fn Board.tick(edit self) {
 
   // A game runs its own program for just the cycles that it's charged. Then it may take its turn,
   // and nothing else happens to its bank, its screen or its pad.
-  claim every seat in 0..@banks.size { @has_played(before, seat) }
+  claim every seat in 0..@seats.size { @has_played(before, seat) }
 
   // A frame belongs where it began, however late it is.
-  claim every seat, screen in @screens {
-    screen.began_in
-      == if @has_started_frame(before, seat) {
+  claim every seat in 0..@seats.size {
+    @seats[seat].began_in
+      == if @seats[seat].has_started_frame(before.seats[seat]) {
         before.frames
       } else {
-        before.screens[seat].began_in
+        before.seats[seat].began_in
       }
   }
 
@@ -270,9 +222,19 @@ pub fn Board.tick(edit self) {
   claim @scheduler.allowances == before.scheduler.allowances
   claim @scheduler.hardware == before.scheduler.hardware
   claim if not before.is_frozen {
-    every seat in 0..@banks.size {
-      scheduler.is_served(before.scheduler, @scheduler, seat, @is_unfinished(before, seat))
-        and scheduler.has_had_its_guarantee(before.scheduler, @scheduler, seat, before.banks[seat])
+    every seat in 0..@seats.size {
+      scheduler.is_served(
+        before.scheduler,
+        @scheduler,
+        seat,
+        @seats[seat].is_unfinished(before.seats[seat]),
+      )
+        and scheduler.has_had_its_guarantee(
+          before.scheduler,
+          @scheduler,
+          seat,
+          before.seats[seat].bank,
+        )
     }
   }
 
@@ -280,19 +242,20 @@ pub fn Board.tick(edit self) {
     <= @scheduler.hardware.cycles_per_tick
 
   // A game whose guaranteed cycles are enough to finish its frame doesn't miss it.
-  claim every seat in 0..@banks.size { @is_kept_on_time(before, seat) }
+  claim every seat in 0..@seats.size { @is_kept_on_time(before, seat) }
 
   // They're enough for a frame that fits in a frame's worth of allowances, or in two at half rate.
-  claim every seat in 0..@banks.size {
-    if @has_started_frame(before, seat) and can_finish(@banks[seat], @cycles_for_a_frame(seat)) {
+  claim every seat in 0..@seats.size {
+    if @seats[seat].has_started_frame(before.seats[seat])
+        and can_finish(@seats[seat].bank, @cycles_for_a_frame(seat)) {
       @is_on_time(seat)
     }
   }
 
   // No seat gets a spare cycle while one whose frame is due sooner is left unfinished.
-  claim every urgent in 0..@banks.size {
-    every other in 0..@banks.size {
-      if @is_unfinished(before, urgent)
+  claim every urgent in 0..@seats.size {
+    every other in 0..@seats.size {
+      if @seats[urgent].is_unfinished(before.seats[urgent])
           and before.ticks_to_due(urgent) < before.ticks_to_due(other) {
         @scheduler.accounts[other].spare == before.scheduler.accounts[other].spare
       }
@@ -300,14 +263,15 @@ pub fn Board.tick(edit self) {
   }
 
   // The processor doesn't idle while any frame is unfinished.
-  claim if not before.is_frozen and any seat in 0..@banks.size { @is_unfinished(before, seat) } {
+  claim if not before.is_frozen
+      and any seat in 0..@seats.size { @seats[seat].is_unfinished(before.seats[seat]) } {
     scheduler.is_tick_used_up(before.scheduler, @scheduler)
   }
 
   // Nor can it write cycles off as switching: a seat is selected at most once in each round.
   claim 0
     <= @switching_cycles() - before.switching_cycles()
-    <= 2 * @banks.size * @scheduler.hardware.switch_cycles
+    <= 2 * @seats.size * @scheduler.hardware.switch_cycles
 
   // There's nowhere for a switch to leave a copy of a seat's memory. test/switching.sh looks for a
   // copy that's made and then dropped.
@@ -315,10 +279,7 @@ pub fn Board.tick(edit self) {
   claim identical(self, Board {
     ..before,
     scheduler: @scheduler,
-    banks: @banks,
-    screens: @screens,
-    pads: @pads,
-    will_rest: @will_rest,
+    seats: @seats,
     ticks_done: @ticks_done,
     turns_done: @turns_done,
     frames: @frames,
@@ -337,23 +298,16 @@ pub fn Board.tick(edit self) {
   if @is_frozen { return }
 
   proof a_day_leaves_room_to_count(before)
-  @scheduler.run_tick(edit @banks, @turns_done, @will_rest)
+  @scheduler.run_tick(edit @seats, @turns_done)
   proof scheduler.a_tick_adds_only_its_cycles(before.scheduler, @scheduler, before.ticks())
 
   seat = @turns_done
-  prove every each in 0..@banks.size {
-    (before.ticks_to_turn(each) == 0) == (each == seat and @turns[each] == @ticks_done)
+  prove every each in 0..@seats.size {
+    (before.ticks_to_turn(each) == 0) == (each == seat and @seats[each].turn == @ticks_done)
   }
 
-  if @turns.get(seat) == @ticks_done {
-    if @will_rest[seat] {
-      count_frame(edit @screens[seat].frames_drawn)
-      @will_rest[seat] = false
-    } else {
-      has_started = take_turn(edit @banks[seat], edit @screens[seat], edit @pads[seat], @frames)
-      @will_rest[seat] = has_started and @rates[seat] is :half
-    }
-
+  if seat < @seats.size and @seats[seat].turn == @ticks_done {
+    @seats[seat].take_turn(@frames)
     @turns_done += 1
   }
 
@@ -365,47 +319,18 @@ pub fn Board.tick(edit self) {
   }
 
   prove @frames * @scheduler.hardware.ticks_per_frame + @ticks_done == before.ticks() + 1
-  prove every each in 0..@banks.size {
+  prove every each in 0..@seats.size {
     if each != seat { @has_played(before, each) }
   }
 
-  prove if seat < @banks.size { @has_played(before, seat) }
-  prove every each in 0..@banks.size {
+  prove if seat < @seats.size { @has_played(before, seat) }
+  prove every each in 0..@seats.size {
     before.ticks_to_due(each) == 0 or @ticks_to_due(each) == before.ticks_to_due(each) - 1
   }
 
-  prove every each in 0..@banks.size { @is_kept_on_time(before, each) } by {
+  prove every each in 0..@seats.size { @is_kept_on_time(before, each) } by {
     being_served_keeps_a_seat_on_time(before, self, each)
   }
-}
-
-// A game that isn't ready may be halfway through changing its tiles, so its last picture stays up.
-// Returns whether the game has started its next frame.
-fn take_turn(edit bank: Bank, edit screen: Screen, edit buttons: Pad, frame: Size) -> Bool {
-  claim (screen.frames_missed > old screen.frames_missed) == is_late(old bank)
-  claim if is_late(old bank) { screen.picture == old screen.picture }
-
-  if bank.state is :empty {
-    screen.picture = Picture.blank()
-    count_frame(edit screen.frames_empty)
-    return false
-  }
-
-  if bank.state is not :ready {
-    count_frame(edit screen.frames_missed)
-    return false
-  }
-
-  tile_unit.draw(bank.memory, edit screen.picture)
-  count_frame(edit screen.frames_drawn)
-  screen.began_in = frame
-  bank.buttons = buttons.latch()
-  bank.state = :working
-  true
-}
-
-fn count_frame(edit total: Size) {
-  total = Size.of(total + 1) else panic("a total of frames stays under 2^56")
 }
 
 // Runs a frame's worth of ticks, in which every seat has one turn unless the board is frozen.
@@ -419,30 +344,32 @@ pub fn Board.run_frame(edit self) {
 
   // Whatever its neighbors do, a game doesn't miss a frame that fits in its allowances until it's
   // due.
-  claim every seat in 0..@banks.size {
+  claim every seat in 0..@seats.size {
     allowances = before.allowance(seat) * (before.ticks_to_due(seat) + 1)
-    if not before.is_frozen and can_finish(before.banks[seat], allowances) {
+    if not before.is_frozen and can_finish(before.seats[seat].bank, allowances) {
       @report(seat).frames_drawn == before.report(seat).frames_drawn + 1
     }
   }
 
   // Only a quit empties a seat.
-  claim every seat in 0..@banks.size {
-    if before.is_never_empty(seat) { @is_never_empty(seat) }
+  claim every seat in 0..@seats.size {
+    if before.seats[seat].is_never_empty() { @seats[seat].is_never_empty() }
   }
 
   // A game whose frame is due either misses it or begins another.
   claim if not before.is_frozen {
-    every seat in 0..@banks.size { @has_had_turn(before, seat) }
+    every seat in 0..@seats.size { @seats[seat].has_had_turn(before.seats[seat], before.frames) }
   }
 
-  claim @rates == before.rates
+  claim every seat in 0..@seats.size { @seats[seat].rate == before.seats[seat].rate }
 
-  prove every seat in 0..@banks.size {
-    if can_finish(@banks[seat], @allowance(seat) * (@ticks_to_due(seat) + 1)) { @is_on_time(seat) }
+  prove every seat in 0..@seats.size {
+    if can_finish(@seats[seat].bank, @allowance(seat) * (@ticks_to_due(seat) + 1)) {
+      @is_on_time(seat)
+    }
   } by {
     plain_processor.enough_cycles_finish(
-      @banks[seat],
+      @seats[seat].bank,
       @allowance(seat) * (@ticks_to_due(seat) + 1),
       @cycles_to_due(seat),
     )
@@ -455,28 +382,28 @@ pub fn Board.run_frame(edit self) {
       not @is_frozen and @ticks() == before.ticks() + done
     }
 
-    invariant every seat in 0..@banks.size {
-      drawn = @screens[seat].frames_drawn - before.screens[seat].frames_drawn
+    invariant every seat in 0..@seats.size {
+      drawn = @seats[seat].screen.frames_drawn - before.seats[seat].screen.frames_drawn
       drawn >= 0
-        and @screens[seat].frames_missed >= before.screens[seat].frames_missed
-        and @screens[seat].frames_empty >= before.screens[seat].frames_empty
-        and (before.banks[seat].state is :empty
-          or (@banks[seat].state is not :empty
-            and @screens[seat].frames_empty == before.screens[seat].frames_empty))
+        and @seats[seat].screen.frames_missed >= before.seats[seat].screen.frames_missed
+        and @seats[seat].screen.frames_empty >= before.seats[seat].screen.frames_empty
+        and (before.seats[seat].is_empty()
+          or (not @seats[seat].is_empty()
+            and @seats[seat].screen.frames_empty == before.seats[seat].screen.frames_empty))
         and (not before.is_on_time(seat)
           or drawn > 0
           or (@is_on_time(seat)
-            and @screens[seat].frames_missed == before.screens[seat].frames_missed))
+            and @seats[seat].screen.frames_missed == before.seats[seat].screen.frames_missed))
     }
 
-    invariant every seat in 0..@banks.size {
-      turns = @turns_had(seat) - before.turns_had(seat)
-      (@banks[seat].state is :empty) == (before.banks[seat].state is :empty)
+    invariant every seat in 0..@seats.size {
+      turns = @seats[seat].turns_had() - before.seats[seat].turns_had()
+      @seats[seat].is_empty() == before.seats[seat].is_empty()
         and if turns == 0 {
-          @will_rest[seat] == before.will_rest[seat]
-            and @screens[seat].began_in == before.screens[seat].began_in
+          @seats[seat].will_rest == before.seats[seat].will_rest
+            and @seats[seat].began_in == before.seats[seat].began_in
         } else {
-          turns > 1 or @has_had_turn(before, seat)
+          turns > 1 or @seats[seat].has_had_turn(before.seats[seat], before.frames)
         }
     }
 
@@ -506,11 +433,9 @@ pub fn Board.start(edit self, seat: Size, game: Game) fails Refusal {
 
   // The new game finds nothing of the one before it, apart from the buttons that are still down.
   claim if succeeds {
-    identical(@banks[seat], Bank { ..Bank(game.program), state: :ready })
-      and @pads[seat] == Pad { held: before.pads[seat].held }
+    @seats[seat].has_new_game(game.program, game.rate)
+      and @seats[seat].pad == Pad { held: before.seats[seat].pad.held }
       and @scheduler.allowances[seat] == asked
-      and @rates[seat] == game.rate
-      and not @will_rest[seat]
   }
 
   claim @has_only_changed_game(before, seat)
@@ -519,11 +444,7 @@ pub fn Board.start(edit self, seat: Size, game: Game) fails Refusal {
   if game.program.size > memory_size { fail :program_too_large(seat) }
   allowance = game.allowance else max(@allowance(seat), 1)
   if not @scheduler.set_allowance(seat, allowance) { fail :too_few_cycles }
-  @past_crashes[seat] = @first_crash(seat)
-  @banks[seat] = loaded(game.program)
-  @rates[seat] = game.rate
-  @will_rest[seat] = false
-  @pads[seat].drop_taps()
+  @seats[seat].start(game.program, game.rate)
 }
 
 // Stops whatever is in a seat, which is then empty until its next start.
@@ -533,17 +454,16 @@ pub fn Board.quit(edit self, seat: Size) fails Refusal {
   claim if before.is_frozen { fails :announcement_on } else { succeeds }
   claim if fails { identical(self, before) }
   claim if succeeds {
-    @banks[seat].state is :empty and @banks[seat].memory.all(byte => byte == 0)
+    @seats[seat].is_empty() and @seats[seat].bank.memory.all(byte => byte == 0)
   }
 
   // The seat keeps its allowance and its buttons too.
   claim @has_only_changed_game(before, seat)
-  claim @scheduler.allowances == before.scheduler.allowances and @pads == before.pads
+  claim @scheduler.allowances == before.scheduler.allowances
+  claim @seats[seat].pad == before.seats[seat].pad
 
   if @is_frozen { fail :announcement_on }
-  @past_crashes[seat] = @first_crash(seat)
-  @banks[seat] = Bank { ..Bank([]), state: :empty }
-  @will_rest[seat] = false
+  @seats[seat].quit()
 }
 
 // Freezes every game, and the tile unit's turns with them, until the announcement ends.
@@ -562,72 +482,57 @@ pub fn Board.end_announcement(edit self) {
 // Holds a button down until it's released. The game sees it from the start of its next frame.
 pub fn Board.press(edit self, seat: Size, button: Button) {
   require seat < @seat_count()
-  claim identical(self, Board { ..old self, pads: (old @pads).with_item_at(seat, @pads[seat]) })
-  claim @pads[seat].is_held(button) and @pads[seat].differs_only_in(button, (old @pads)[seat])
-  claim @pads[seat].is_tapped(button)
-    == ((old @pads)[seat].is_tapped(button)
-      or not (@is_frozen or (old @pads)[seat].is_held(button)))
+  claim @has_only_changed_pad(old self, seat)
+  claim @seats[seat].pad.is_held(button)
+    and @seats[seat].pad.differs_only_in(button, (old @seats)[seat].pad)
+  claim @seats[seat].pad.is_tapped(button)
+    == ((old @seats)[seat].pad.is_tapped(button)
+      or not (@is_frozen or (old @seats)[seat].pad.is_held(button)))
 
   // A passenger who prods a frozen game shouldn't find that it has moved when it resumes.
-  if @is_frozen { @pads[seat].hold(button) } else { @pads[seat].press(button) }
+  if @is_frozen { @seats[seat].pad.hold(button) } else { @seats[seat].pad.press(button) }
 }
 
 pub fn Board.release(edit self, seat: Size, button: Button) {
   require seat < @seat_count()
-  claim identical(self, Board { ..old self, pads: (old @pads).with_item_at(seat, @pads[seat]) })
-  claim not @pads[seat].is_held(button) and @pads[seat].differs_only_in(button, (old @pads)[seat])
-  claim @pads[seat].is_tapped(button) == (old @pads)[seat].is_tapped(button)
+  claim @has_only_changed_pad(old self, seat)
+  claim not @seats[seat].pad.is_held(button)
+    and @seats[seat].pad.differs_only_in(button, (old @seats)[seat].pad)
+  claim @seats[seat].pad.is_tapped(button) == (old @seats)[seat].pad.is_tapped(button)
 
-  @pads[seat].release(button)
+  @seats[seat].pad.release(button)
 }
 
-pub fn Board.seat_count(self) -> Size { @banks.size }
+pub fn Board.seat_count(self) -> Size { @seats.size }
 
 pub fn Board.picture(self, seat: Size) -> read Picture {
   require seat < @seat_count()
-  claim result == @screens[seat].picture
+  claim result == @seats[seat].screen.picture
 
-  @screens[seat].picture
+  @seats[seat].screen.picture
 }
 
 pub fn Board.report(self, seat: Size) -> Report {
   require seat < @seat_count()
-  claim result.frames_drawn == @screens[seat].frames_drawn
-  claim result.frames_empty == @screens[seat].frames_empty
+  claim result.frames_drawn == @seats[seat].screen.frames_drawn
+  claim result.frames_empty == @seats[seat].screen.frames_empty
   claim result.frames_drawn + result.frames_missed + result.frames_empty
     == @frames + Int(seat < @turns_done)
   claim result.cycles == @scheduler.accounts[seat]
   claim every fault: Fault {
-    (result.crash == fault) == (@banks[seat].state == :crashed(fault))
+    (result.crash == fault) == (@seats[seat].bank.state == :crashed(fault))
   }
 
-  claim result.first_crash == (@past_crashes[seat] else result.crash)
+  claim result.first_crash == (@seats[seat].past_crash else result.crash)
 
   Report {
-    frames_drawn: @screens[seat].frames_drawn,
-    frames_missed: @screens[seat].frames_missed,
-    frames_empty: @screens[seat].frames_empty,
+    frames_drawn: @seats[seat].screen.frames_drawn,
+    frames_missed: @seats[seat].screen.frames_missed,
+    frames_empty: @seats[seat].screen.frames_empty,
     cycles: @scheduler.accounts[seat],
-    crash: crash_of(@banks[seat]),
-    first_crash: @first_crash(seat),
+    crash: @seats[seat].crash(),
+    first_crash: @seats[seat].first_crash(),
   }
-}
-
-// The board's frame in which a seat's latest frame began. A rest or a miss begins none.
-internal fn Board.frame_began_in(self, seat: Size) -> Size {
-  require seat < @seat_count()
-
-  @screens[seat].began_in
-}
-
-fn Board.first_crash(self, seat: Size) -> Fault? {
-  require seat < @seat_count()
-
-  @past_crashes[seat] else crash_of(@banks[seat])
-}
-
-fn crash_of(bank: Bank) -> Fault? {
-  if bank.state is :crashed(fault) { fault } else { none }
 }
 
 // The cycles that a seat is guaranteed for each tick.
@@ -640,7 +545,7 @@ pub fn Board.allowance(self, seat: Size) -> u32 {
 pub fn Board.memory(self, seat: Size) -> [u8] {
   require seat < @seat_count()
 
-  @banks[seat].memory
+  @seats[seat].bank.memory
 }
 
 // The cycles that have gone on switching banks, which no seat pays for.
@@ -681,118 +586,49 @@ spec fn can_count_a_day(hardware: Hardware) -> Bool {
 spec fn Board.ticks(self) -> Int { @frames * @scheduler.hardware.ticks_per_frame + @ticks_done }
 
 spec fn Board.ticks_to_turn(self, seat: Int) -> Int {
-  wait = @turns[seat] - @ticks_done
+  wait = @seats[seat].turn - @ticks_done
   if wait >= 0 { wait } else { wait + @scheduler.hardware.ticks_per_frame }
 }
 
 // The ticks until the turn at which a seat could next miss a frame.
 spec fn Board.ticks_to_due(self, seat: Int) -> Int {
-  @ticks_to_turn(seat) + if @will_rest[seat] { Int(@scheduler.hardware.ticks_per_frame) } else { 0 }
+  @ticks_to_turn(seat)
+    + if @seats[seat].will_rest { Int(@scheduler.hardware.ticks_per_frame) } else { 0 }
 }
 
 // All that a tick does to a seat. Of the other seats, it depends only on the cycles that they
 // leave.
 spec fn Board.has_played(self, before: Board, seat: Int) -> Bool {
   cycles = scheduler.charged(before.scheduler, @scheduler, seat)
-  ran = after_running(before.banks[seat], cycles)
   has_turn = not before.is_frozen and before.ticks_to_turn(seat) == 0
-  is_rest = has_turn and before.will_rest[seat]
-  is_drawn = has_turn and not is_rest and ran.state is :ready
-  is_blanked = has_turn and before.banks[seat].state is :empty
-  buttons = before.pads[seat]
-  screen = before.screens[seat]
-
-  cycles_run(before.banks[seat], cycles) == cycles
-    and @screens[seat].frames_drawn == screen.frames_drawn + Int(is_drawn or is_rest)
-    and @screens[seat].frames_missed
-      == screen.frames_missed + Int(has_turn and not is_drawn and not is_rest and not is_blanked)
-    and @screens[seat].frames_empty == screen.frames_empty + Int(is_blanked)
-    and (@banks[seat].state is :empty) == (before.banks[seat].state is :empty)
-    and if is_drawn {
-      identical(@banks[seat], Bank { ..ran, state: :working, buttons: buttons.held | buttons.taps })
-        and @pads[seat] == Pad { held: buttons.held }
-        and @screens[seat].picture.shows(ran.memory)
-        and @will_rest[seat] == (before.rates[seat] is :half)
-    } else {
-      identical(@banks[seat], ran)
-        and @pads[seat] == buttons
-        and @will_rest[seat] == (before.will_rest[seat] and not has_turn)
-        and if is_blanked {
-          is_blank(@screens[seat].picture)
-        } else {
-          @screens[seat].picture == screen.picture
-        }
-    }
-}
-
-spec fn Board.turns_had(self, seat: Int) -> Int {
-  @screens[seat].frames_drawn + @screens[seat].frames_missed + @screens[seat].frames_empty
-}
-
-// A seat's one turn was empty, a rest or a miss, or else its game began another frame there.
-internal spec fn Board.has_had_turn(self, before: Board, seat: Int) -> Bool {
-  misses = @screens[seat].frames_missed - before.screens[seat].frames_missed
-  is_in_same_frame = @screens[seat].began_in == before.screens[seat].began_in
-  misses >= 0
-    and if before.is_seat_empty(seat) {
-      is_in_same_frame and @is_seat_empty(seat)
-    } else if before.will_rest[seat] {
-      is_in_same_frame and not @will_rest[seat]
-    } else if misses > 0 {
-      is_in_same_frame
-    } else {
-      @screens[seat].began_in >= before.frames
-    }
-}
-
-internal spec fn Board.is_seat_empty(self, seat: Int) -> Bool { @banks[seat].state is :empty }
-internal spec fn Board.is_about_to_rest(self, seat: Int) -> Bool { @will_rest[seat] }
-internal spec fn Board.is_half_rate(self, seat: Int) -> Bool { @rates[seat] is :half }
-
-// The seat has a game, and has had one at each of its turns.
-internal spec fn Board.is_never_empty(self, seat: Int) -> Bool {
-  @banks[seat].state is not :empty and @screens[seat].frames_empty == 0
-}
-
-spec fn is_late(bank: Bank) -> Bool { bank.state is :working | :crashed(_) }
-
-spec fn is_blank(picture: Picture) -> Bool {
-  every x in 0..screen_width {
-    every y in 0..screen_height { picture.color_at(x, y) == 0 }
-  }
+  @seats[seat].has_played(before.seats[seat], cycles, has_turn)
 }
 
 // The other seats are untouched, and so are this one's picture, savings, totals, turn and first
 // crash.
 spec fn Board.has_only_changed_game(self, before: Board, seat: Int) -> Bool {
-  identical(self, Board {
-    ..before,
-    scheduler: @scheduler,
-    banks: @banks,
-    pads: @pads,
-    rates: @rates,
-    will_rest: @will_rest,
-    past_crashes: @past_crashes,
-  })
-    and @first_crash(seat) == before.first_crash(seat)
+  identical(self, Board { ..before, scheduler: @scheduler, seats: @seats })
+    and @seats[seat].has_only_changed_game(before.seats[seat])
     and @scheduler.hardware == before.scheduler.hardware
     and @scheduler.accounts == before.scheduler.accounts
     and @scheduler.switch == before.scheduler.switch
-    and every other in 0..@banks.size {
+    and every other in 0..@seats.size {
       if other != seat {
-        identical(@banks[other], before.banks[other])
-          and @pads[other] == before.pads[other]
-          and @rates[other] == before.rates[other]
-          and @will_rest[other] == before.will_rest[other]
-          and @past_crashes[other] == before.past_crashes[other]
+        identical(@seats[other], before.seats[other])
           and @scheduler.allowances[other] == before.scheduler.allowances[other]
       }
     }
 }
 
+spec fn Board.has_only_changed_pad(self, before: Board, seat: Int) -> Bool {
+  identical(self, Board { ..before, seats: before.seats.with_item_at(seat, @seats[seat]) })
+    and @seats[seat].has_only_changed_pad(before.seats[seat])
+}
+
 spec fn Board.keeps_first_crashes(self, before: Board) -> Bool {
-  @banks.size == before.banks.size and every seat in 0..@banks.size {
-    before.first_crash(seat) is none or @first_crash(seat) == before.first_crash(seat)
+  @seats.size == before.seats.size and every seat in 0..@seats.size {
+    before.seats[seat].first_crash() is none
+      or @seats[seat].first_crash() == before.seats[seat].first_crash()
   }
 }
 
@@ -803,27 +639,19 @@ spec fn Board.cycles_to_due(self, seat: Int) -> Int {
 
 // A frame's worth of a seat's allowance, or two frames' worth at half rate.
 spec fn Board.cycles_for_a_frame(self, seat: Int) -> Int {
-  frames = if @rates[seat] is :half { 2 } else { 1 }
+  frames = if @seats[seat].rate is :half { 2 } else { 1 }
   frames * @scheduler.hardware.ticks_per_frame * @scheduler.allowances[seat]
 }
 
-spec fn Board.is_on_time(self, seat: Int) -> Bool { can_finish(@banks[seat], @cycles_to_due(seat)) }
+spec fn Board.is_on_time(self, seat: Int) -> Bool {
+  can_finish(@seats[seat].bank, @cycles_to_due(seat))
+}
 
 // A game that was on time hasn't missed its frame, and is still on time unless that has been drawn.
 spec fn Board.is_kept_on_time(self, before: Board, seat: Int) -> Bool {
   if not before.is_on_time(seat) { return true }
-  @screens[seat].frames_missed == before.screens[seat].frames_missed
-    and (@has_started_frame(before, seat) or @is_on_time(seat))
-}
-
-// Over a tick, a game has had a frame drawn and started the next. A rest only counts as drawn.
-spec fn Board.has_started_frame(self, before: Board, seat: Int) -> Bool {
-  @screens[seat].frames_drawn > before.screens[seat].frames_drawn and not before.will_rest[seat]
-}
-
-// Whether a game is still working on the frame that it was working on before.
-spec fn Board.is_unfinished(self, before: Board, seat: Int) -> Bool {
-  @banks[seat].state is :working and not @has_started_frame(before, seat)
+  @seats[seat].screen.frames_missed == before.seats[seat].screen.frames_missed
+    and (@seats[seat].has_started_frame(before.seats[seat]) or @is_on_time(seat))
 }
 
 proof fn shares_add_up(hardware: Hardware, games: [Game], share: u32) {
@@ -845,7 +673,7 @@ proof fn a_day_leaves_room_to_count(board: Board) {
 }
 
 proof fn being_served_keeps_a_seat_on_time(before: Board, after: Board, seat: Int) {
-  require 0 <= seat < before.banks.size, after.banks.size == before.banks.size, not before.is_frozen
+  require 0 <= seat < before.seats.size, after.seats.size == before.seats.size, not before.is_frozen
   require after.scheduler.allowances == before.scheduler.allowances
   require after.scheduler.hardware == before.scheduler.hardware
   require before.ticks_to_due(seat) == 0
@@ -855,13 +683,13 @@ proof fn being_served_keeps_a_seat_on_time(before: Board, after: Board, seat: In
     before.scheduler,
     after.scheduler,
     seat,
-    after.is_unfinished(before, seat),
+    after.seats[seat].is_unfinished(before.seats[seat]),
   )
   require scheduler.has_had_its_guarantee(
     before.scheduler,
     after.scheduler,
     seat,
-    before.banks[seat],
+    before.seats[seat].bank,
   )
   claim after.is_kept_on_time(before, seat)
 
@@ -869,10 +697,10 @@ proof fn being_served_keeps_a_seat_on_time(before: Board, after: Board, seat: In
     cycles = scheduler.charged(before.scheduler, after.scheduler, seat)
     budget = before.cycles_to_due(seat)
     if before.ticks_to_due(seat) == 0 {
-      plain_processor.enough_cycles_finish(before.banks[seat], budget, cycles)
+      plain_processor.enough_cycles_finish(before.seats[seat].bank, budget, cycles)
     } else {
       plain_processor.the_rest_finishes(
-        before.banks[seat],
+        before.seats[seat].bank,
         budget,
         cycles,
         max(budget - cycles, after.cycles_to_due(seat)),

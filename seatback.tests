@@ -1,3 +1,4 @@
+import ./processor { Bank }
 import ./programs { assembled, hog, idle, steady }
 
 const small = Hardware {
@@ -10,6 +11,8 @@ const small = Hardware {
 fn board_of(programs: [List<u8>]) -> Board {
   Board(small, programs.map(program => Game { program }))
 }
+
+fn Board.banks(self) -> List<Bank> { @seats.map(seat => seat.bank) }
 
 fn Board.run_frames(edit self, count: Int) {
   for _ in 0..count { @run_frame() }
@@ -220,7 +223,11 @@ test "an announcement on any tick freezes every game, and each resumes in its pl
   for _ in 0..17 { board.tick() }
   board.press(1, :a)
   board.release(1, :a)
-  expect board.banks == undisturbed.banks and board.screens == undisturbed.screens
+  expect board.banks() == undisturbed.banks()
+  for seat in 0..3 {
+    expect board.seats[seat].screen == undisturbed.seats[seat].screen
+    expect board.seats[seat].began_in == undisturbed.seats[seat].began_in
+  }
 
   board.end_announcement()
   board.run_frames(4)
@@ -260,9 +267,9 @@ test "a seat is charged for just the cycles that it ran" (neighbors: Neighbors, 
   var board = board_of([assembled("again: add r1, 1\njump again")] + neighbors.map(program_of))
   for _ in 0..ticks { board.tick() }
   cycles = board.report(0).cycles
-  is_before_jump = board.banks[0].counter == 4
+  is_before_jump = board.seats[0].bank.counter == 4
   expect cycles.guaranteed + cycles.spare
-    == 3 * Int(board.banks[0].registers[1]) - 2 * Int(is_before_jump)
+    == 3 * Int(board.seats[0].bank.registers[1]) - 2 * Int(is_before_jump)
   expect cycles.guaranteed + cycles.carried == Int(ticks) * board.allowance(0)
 }
 
@@ -513,12 +520,12 @@ test "a new game is just as at power-on, whatever its seat has been through" (st
   for (_, step) in steps { board.take_step(0, step) }
   board.end_announcement()
   board.start(0, Game { program: recorder(1), allowance: 110 })
-  expect board.banks == fresh.banks
+  expect board.banks() == fresh.banks()
 
   while board.ticks_done != 0 { board.tick() }
   board.run_frames(3)
   fresh.run_frames(3)
-  expect board.banks == fresh.banks and board.picture(0) == fresh.picture(0)
+  expect board.banks() == fresh.banks() and board.picture(0) == fresh.picture(0)
 }
 
 fn at_half_rate(program: [u8]) -> Board {
