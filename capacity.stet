@@ -204,25 +204,27 @@ fn share_for(hardware: Hardware, row: Row, cues: [Cue]) -> u32 {
   proved require every cue in cues { is_listed(cue, row) }
   claim result >= 1
 
-  // A seat has none here for as long as its allowance is the share.
-  var allowances = List.filled_by(row.seats, seat => row.passenger(seat).game.allowance)
-  var share = largest_share(hardware, allowances) else return 1
+  if row.seats > hardware.ticks_per_frame { return 1 }
+
+  var named = List.filled_by(row.seats, seat => row.passenger(seat).game.allowance else 0)
+  var sharers = Set<Size>()
+  for seat in 0..row.seats {
+    if row.passenger(seat).game.allowance is none { sharers.add(seat) }
+  }
+
+  var share = hardware.largest_share(named, sharers.size)
   for cue in cues {
     :start(game) = row.passenger(cue.seat).changes[cue.position].action else continue
-    allowances[cue.seat] = game.allowance else allowances[cue.seat].map(present => max(present, 1))
-    share = min(share, largest_share(hardware, allowances) else break)
+    if game.allowance is none and sharers.has(cue.seat) { continue }
+    named[cue.seat] = game.allowance_after(named[cue.seat])
+    _ = sharers.swap_remove(cue.seat)
+
+    // A seat never goes back to the share, so once none has it, it can't help any start to fit.
+    if sharers.is_empty() { break }
+    share = min(share, hardware.largest_share(named, sharers.size))
   }
 
   share
-}
-
-// What each seat without an allowance can have beside the others, but at least 1. It's none if
-// every seat has its own.
-fn largest_share(hardware: Hardware, allowances: [u32?]) -> u32? {
-  sharers = allowances.count(allowance => allowance is none)
-  if sharers == 0 { return none }
-  reserved = allowances.sum(allowance => i128(hardware.reserved_for(allowance else 0)))
-  u32(max((hardware.cycles_per_tick - reserved) / sharers, 1))
 }
 
 // Plays longer and longer rows, repeating the passengers in order, and stops at the first that's

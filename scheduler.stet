@@ -31,6 +31,22 @@ pub fn Hardware.reserved_for(self, allowance: u32) -> Size {
   Int(allowance) + @catch_up_cycles + @switch_cycles
 }
 
+// The cycles that a tick has left beside seats with these allowances. It's negative if they don't
+// fit.
+fn Hardware.room_beside(self, allowances: [u32]) -> Int {
+  require allowances.size <= u16.max_value()
+
+  @cycles_per_tick - allowances.sum(allowance => @reserved_for(allowance))
+}
+
+// The most that each of this many sharers can have, in a row whose allowances list them as 0. It's
+// at least 1, even if that doesn't fit, so that such a row is refused.
+internal fn Hardware.largest_share(self, named: [u32], sharers: Size) -> u32 {
+  require named.size <= u16.max_value()
+
+  u32(max(@room_beside(named) / max(sharers, 1), 1))
+}
+
 // A seat's cycles since the board was turned on.
 pub data Account {
   guaranteed: Size = 0,  // Spent from its allowances.
@@ -46,7 +62,7 @@ pub type Scheduler {
   pub readonly allowances: List<u32>,
   pub readonly accounts: List<Account>,
   pub readonly switch: Switch = Switch {},
-} where accounts.size == allowances.size
+} where accounts.size == allowances.size <= u16.max_value()
   // Every seat can spend all that it may in the same tick.
   claim @allowances.sum(allowance => @hardware.reserved_for(allowance)) <= @hardware.cycles_per_tick
 
@@ -54,8 +70,7 @@ pub type Scheduler {
 pub fn Scheduler.new(hardware: Hardware, take allowances: List<u32>) -> Scheduler? {
   require allowances.size <= u16.max_value()
 
-  reserved = allowances.sum(allowance => hardware.reserved_for(allowance))
-  if reserved > hardware.cycles_per_tick { return none }
+  if hardware.room_beside(allowances) < 0 { return none }
   Scheduler { hardware, accounts: List.filled(allowances.size, Account {}), allowances }
 }
 
@@ -67,8 +82,7 @@ pub fn Scheduler.set_allowance(edit self, seat: Size, allowance: u32) -> Bool {
     == if result { (old @allowances).with_item_at(seat, allowance) } else { old @allowances }
   claim identical(self, Scheduler { ..old self, allowances: @allowances })
 
-  reserved = @allowances.sum(each => @hardware.reserved_for(each))
-  if reserved - @allowances[seat] + allowance > @hardware.cycles_per_tick { return false }
+  if allowance > @allowances[seat] + @hardware.room_beside(@allowances) { return false }
   @allowances[seat] = allowance
   true
 }

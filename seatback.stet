@@ -37,12 +37,16 @@ const frames_in_a_day = 24 * 60 * 60 * 60
 pub data Game {
   program: List<u8>,
 
-  // The cycles that it's guaranteed for each tick. At power-on, games without one share equally
-  // what's left. One that's started later asks for its seat's, or for 1 if that is 0.
+  // The cycles that it's guaranteed for each tick. At power-on, games without one get the largest
+  // equal share that fits, which in a scripted row also has to leave room for every start. One
+  // that's started later asks for its seat's, or for 1 if that is 0.
   allowance: u32? = none,
 
   rate: Rate = :full,
 }
+
+// What a game asks for when it's started in a seat that has this allowance.
+internal fn Game.allowance_after(self, present: u32) -> u32 { @allowance else max(present, 1) }
 
 pub type Refusal =
   | no_seats
@@ -162,13 +166,13 @@ pub fn Board.new(hardware: Hardware, games: [Game]) -> Board fails Refusal {
     fail :program_too_large(seat)
   }
 
-  allowances = allowances_of(hardware, games)
+  schedule = Scheduler.new(hardware, allowances_of(hardware, games)) else fail :too_few_cycles
   if Int(hardware.cycles_per_tick) * hardware.ticks_per_frame > max_cycles_per_frame {
     fail :too_fast
   }
 
   Board {
-    scheduler: Scheduler.new(hardware, allowances) else fail :too_few_cycles,
+    scheduler: schedule,
     seats: List.filled_by(games.size, seat => {
       // Turns are spread evenly, so that the games' deadlines are too.
       turn = seat * hardware.ticks_per_frame / games.size
@@ -177,23 +181,16 @@ pub fn Board.new(hardware: Hardware, games: [Game]) -> Board fails Refusal {
   }
 }
 
-fn allowances_of(hardware: Hardware, games: [Game]) -> List<u32> fails Refusal {
+// Games that name no allowance get the largest share, whether or not the row then fits.
+fn allowances_of(hardware: Hardware, games: [Game]) -> List<u32> {
   require games.size <= hardware.ticks_per_frame
-  claim if is_affordable(hardware, games, 1) { succeeds } else { fails :too_few_cycles }
-  claim if succeeds { are_fair_allowances(hardware, games, result) }
-  claim if succeeds {
-    result.sum(allowance => hardware.reserved_for(allowance)) <= hardware.cycles_per_tick
-  }
+  claim result.size == games.size
+  claim is_affordable(hardware, games, 1)
+    == (result.sum(allowance => hardware.reserved_for(allowance)) <= hardware.cycles_per_tick)
+  claim if is_affordable(hardware, games, 1) { are_fair_allowances(hardware, games, result) }
 
   sharers = games.count(game => game.allowance is none)
-  reserved = games.sum(game => hardware.reserved_for(game.allowance else 0))
-  unreserved = hardware.cycles_per_tick - reserved
-  prove reserved
-    == games.sum(game => Int(game.allowance else 0))
-      + games.size * (hardware.catch_up_cycles + hardware.switch_cycles)
-  if unreserved < sharers { fail :too_few_cycles }
-  share = u32(unreserved / max(sharers, 1))
-  prove share * sharers <= unreserved
+  share = hardware.largest_share(games.map(game => game.allowance else 0), sharers)
   proof shares_add_up(hardware, games, share)
   games.map(game => game.allowance else share)
 }
@@ -442,7 +439,7 @@ pub fn Board.start(edit self, seat: Size, game: Game) fails Refusal {
 
   if @is_frozen { fail :announcement_on }
   if game.program.size > memory_size { fail :program_too_large(seat) }
-  allowance = game.allowance else max(@allowance(seat), 1)
+  allowance = game.allowance_after(@allowance(seat))
   if not @scheduler.set_allowance(seat, allowance) { fail :too_few_cycles }
   @seats[seat].start(game.program, game.rate)
 }
