@@ -88,7 +88,7 @@ pub fn Scheduler.set_allowance(edit self, seat: Size, allowance: u32) -> Bool {
 }
 
 // Runs one tick. Turns come in the order of the seats, beginning with next_turn and wrapping
-// around. A frame is due at its seat's next turn, or a lap later if that's a rest.
+// around.
 pub fn Scheduler.run_tick(edit self, edit seats: [Seat], next_turn: Size) {
   require seats.size == @accounts.size, next_turn <= seats.size
   claim @has_only_counted(old self)
@@ -114,9 +114,9 @@ pub fn Scheduler.run_tick(edit self, edit seats: [Seat], next_turn: Size) {
   claim never allocates
   claim terminates
 
-  spent = @run_allowances(edit seats)
+  (spent, unfinished) = @run_allowances(edit seats)
   spec halfway = self
-  @run_spare(edit seats, next_turn, @hardware.cycles_per_tick - spent)
+  @run_spare(edit seats, next_turn, unfinished, @hardware.cycles_per_tick - spent)
   prove every seat in 0..seats.size {
     seats[seat].has_run((old seats)[seat], charged(old self, self, seat))
   } by {
@@ -128,12 +128,13 @@ pub fn Scheduler.run_tick(edit self, edit seats: [Seat], next_turn: Size) {
   }
 }
 
-// Returns the cycles that the round took.
-fn Scheduler.run_allowances(edit self, edit seats: [Seat]) -> Size {
+// The first round. Returns the cycles that it took, and how many games it left unfinished.
+fn Scheduler.run_allowances(edit self, edit seats: [Seat]) -> (Size, Size) {
   require seats.size == @accounts.size
   claim @hardware == old @hardware and @allowances == old @allowances
-  claim result == @cycles_spent() - (old self).cycles_spent()
-  claim result <= @hardware.cycles_per_tick
+  claim result.0 == @cycles_spent() - (old self).cycles_spent()
+  claim result.0 <= @hardware.cycles_per_tick
+  claim result.1 == count_working(seats)
   claim 0 <= @switch.cycles - old @switch.cycles <= seats.size * @hardware.switch_cycles
   claim every seat in 0..seats.size {
     seats[seat].has_run((old seats)[seat], charged(old self, self, seat))
@@ -149,10 +150,11 @@ fn Scheduler.run_allowances(edit self, edit seats: [Seat]) -> Size {
     if (old self).has_room_to_count() { total + cycles <= Size.largest() }
   }
 
-  var spent: Size = 0
+  var spent: Size = 0, unfinished: Size = 0
   for seat in 0..seats.size {
     invariant spent <= @allowances[..seat].sum(allowance => @hardware.reserved_for(allowance))
     invariant spent == @cycles_spent() - (old self).cycles_spent()
+    invariant unfinished == count_working(seats[..seat])
     invariant every later in seat..seats.size { @accounts[later] == (old @accounts)[later] }
 
     prove spent + @hardware.reserved_for(@allowances[seat]) <= @hardware.cycles_per_tick
@@ -166,13 +168,22 @@ fn Scheduler.run_allowances(edit self, edit seats: [Seat]) -> Size {
     account.carried -= used
     add_cycles(edit account.guaranteed, used)
     spent += used
+    if seats[seat].is_working() { unfinished += 1 }
   }
 
-  spent
+  (spent, unfinished)
 }
 
-fn Scheduler.run_spare(edit self, edit seats: [Seat], next_turn: Size, spare: Size) {
+// The second round. Knowing how many games are unfinished saves a search that would find none.
+fn Scheduler.run_spare(
+  edit self,
+  edit seats: [Seat],
+  next_turn: Size,
+  unfinished: Size,
+  spare: Size,
+) {
   require seats.size == @accounts.size, next_turn <= seats.size
+  proved require unfinished == count_working(seats)
   claim @hardware == old @hardware and @allowances == old @allowances
   claim @cycles_spent() - (old self).cycles_spent() <= spare
   claim 0 <= @switch.cycles - old @switch.cycles <= seats.size * @hardware.switch_cycles
@@ -193,46 +204,53 @@ fn Scheduler.run_spare(edit self, edit seats: [Seat], next_turn: Size, spare: Si
 
   claim before add_cycles(total, cycles) { total + cycles <= (old self).cycles_spent() + spare }
 
-  // The line goes around the row a second time if it has passed over a seat that will rest.
-  var left = spare, has_passed_over = false
-  for lap in 0..2 {
+  var left = spare
+  for finished in 0..unfinished {
+    invariant count_working(seats) == unfinished - finished
     invariant @cycles_spent() - (old self).cycles_spent() == spare - left
-
-    for place in 0..seats.size {
-      invariant @cycles_spent() - (old self).cycles_spent() == spare - left
-      invariant 0 <= @switch.cycles - old @switch.cycles <= stopped(seats) * @hardware.switch_cycles
-      invariant has_passed_over
-        or (lap == 0 and every each in 0..seats.size {
-          if place_in_turns(each, next_turn, seats.size) < place { not seats[each].is_working() }
-        })
-
-      invariant is_line_at(old self, self, old seats, seats, next_turn, lap * seats.size + place)
-
-      seat = if next_turn + place < seats.size {
-        next_turn + place
-      } else {
-        next_turn + place - seats.size
-      }
-
-      if not seats[seat].is_working() { continue }
-      if lap == 0 and seats[seat].will_rest {
-        has_passed_over = true
-        continue
-      }
-
-      if @switch.seat != seat and left <= @hardware.switch_cycles { return }
-
-      left -= @switch.select(seat, @hardware.switch_cycles)
-      used = seats[seat].run_game(left)
-      add_cycles(edit @accounts[seat].spare, used)
-      left -= used
-
-      // Too little is left for its next instruction, and no seat behind it may go first.
-      if seats[seat].is_working() { return }
+    invariant 0 <= @switch.cycles - old @switch.cycles <= finished * @hardware.switch_cycles
+    invariant is_spare_in_order(old @accounts, @accounts, seats, next_turn)
+    invariant every seat in 0..seats.size {
+      seats[seat].has_run((old seats)[seat], charged(old self, self, seat))
+        and (not seats[seat].is_working() or charged(old self, self, seat) == 0)
     }
 
-    if not has_passed_over { return }
+    seat = first_in_line(seats, next_turn) else return
+    if @switch.seat != seat and left <= @hardware.switch_cycles { return }
+
+    left -= @switch.select(seat, @hardware.switch_cycles)
+    used = seats[seat].run_game(left)
+    add_cycles(edit @accounts[seat].spare, used)
+    left -= used
+
+    // Too little is left for its next instruction, and no seat behind it may go first.
+    if seats[seat].is_working() { return }
   }
+}
+
+// The working seat whose frame is due soonest. A frame is due at its seat's next turn unless that's
+// a rest, so the seats that will rest come after all the others.
+fn first_in_line(seats: [Seat], next_turn: Size) -> Size? {
+  require next_turn <= seats.size
+  claim (result is not none) == any seat in seats { seat.is_working() }
+  claim if result is some(first) {
+    first < seats.size and seats[first].is_working() and every seat in 0..seats.size {
+      if seats[seat].is_working() {
+        place_in_line(first, next_turn, seats) <= place_in_line(seat, next_turn, seats)
+      }
+    }
+  }
+
+  first_by_turn(seats, next_turn, seat => seat.is_working() and not seat.will_rest)
+    else first_by_turn(seats, next_turn, seat => seat.is_working())
+}
+
+// Of the seats that pass this test, the one whose turn comes first.
+fn first_by_turn(seats: [Seat], next_turn: Size, passes: pure fn(Seat) -> Bool) -> Size? {
+  require next_turn <= seats.size
+
+  if seats[next_turn..].find_where(passes) is some(ahead) { return next_turn + ahead }
+  seats[..next_turn].find_where(passes)
 }
 
 // This is the whole of a switch, which is why it can't copy any of a bank. Returns its cost.
@@ -343,36 +361,11 @@ spec fn is_too_few(cycles: Int, hardware: Hardware) -> Bool {
 }
 
 spec fn place_in_line(seat: Int, next_turn: Int, seats: [Seat]) -> Int {
-  place = place_in_turns(seat, next_turn, seats.size)
+  place = if seat >= next_turn { seat - next_turn } else { seat - next_turn + seats.size }
   if seats[seat].will_rest { place + seats.size } else { place }
 }
 
-spec fn place_in_turns(seat: Int, next_turn: Int, seats: Int) -> Int {
-  if seat >= next_turn { seat - next_turn } else { seat - next_turn + seats }
-}
-
-// How many games aren't working. The line moves on from a seat only when its game has joined them.
-spec fn stopped(seats: [Seat]) -> Int { seats.count(seat => not seat.is_working()) }
-
-// The seats before this place in the line have stopped working, and the others have had nothing.
-spec fn is_line_at(
-  before: Scheduler,
-  after: Scheduler,
-  seats_before: [Seat],
-  seats: [Seat],
-  next_turn: Int,
-  place: Int,
-) -> Bool {
-  every seat in 0..seats.size {
-    if place_in_line(seat, next_turn, seats) < place {
-      not seats[seat].is_working()
-        and seats[seat].has_run(seats_before[seat], charged(before, after, seat))
-    } else {
-      after.accounts[seat].spare == before.accounts[seat].spare
-        and identical(seats[seat], seats_before[seat])
-    }
-  }
-}
+spec fn count_working(seats: [Seat]) -> Int { seats.count(seat => seat.is_working()) }
 
 pub proof fn a_tick_adds_only_its_cycles(before: Scheduler, after: Scheduler, ticks: Int) {
   require before.could_have_counted_in(ticks), after.hardware == before.hardware
