@@ -8,13 +8,9 @@ import ./script { Script }
 import ./seatback { Board, Button, Fault, Game, Hardware, Refusal, Report }
 
 pub type Press = script.Press
-
-pub type Action = start(Game) | quit
-
-// It's made before that frame's presses. A seat's changes in one frame are made in listed order.
-pub data Change { frame: Size, action: Action }
-
-pub data Passenger { game: Game, presses: List<Press> = [], changes: List<Change> = [] }
+pub type Action = script.Action
+pub type Change = script.Change
+pub type Passenger = script.Passenger
 
 // Why the board couldn't serve one more seat.
 pub type Limit = missed_frames | too_many_screens | too_few_cycles
@@ -91,11 +87,10 @@ fn Row.passenger(self, seat: Size) -> read Passenger {
 }
 
 // A board, and how far it has got through its passengers' scripts.
-type Flight { row: Row, board: Board, scripts: List<Script>, cues: List<Cue>, cues_done: Size = 0 }
+type Flight { row: Row, board: Board, scripts: List<Script> }
   claim @board.seat_count() == @row.seats and @scripts.size == @row.seats and not @board.is_frozen
-  claim every cue in @cues { is_listed(cue, @row) }
   claim every seat, script in @scripts {
-    script.frame <= @board.frames and is_permutation(script.presses, @row.passenger(seat).presses)
+    script.frame <= @board.frames and identical(script.passenger, @row.passenger(seat))
   }
 
   // Only those who quit have had an empty seat.
@@ -115,20 +110,14 @@ fn fly(hardware: Hardware, row: Row, frames: Size) -> Flight fails Refusal {
       or row.seats > hardware.ticks_per_frame
   }
 
-  cues = cues_of(row, frames)
-  share = share_for(hardware, row, cues)
+  scripts = List.filled_by(row.seats, seat => Script(row.passenger(seat), frames))
+  share = share_for(hardware, scripts)
   games = List.filled_by(row.seats, seat => {
     game = row.passenger(seat).game
     Game { ..game, allowance: game.allowance else share }
   })
 
-  var flight = Flight {
-    row,
-    board: Board(hardware, games),
-    scripts: List.filled_by(row.seats, seat => Script(row.passenger(seat).presses)),
-    cues,
-  }
-
+  var flight = Flight { row, board: Board(hardware, games), scripts }
   for frame in 0..frames {
     invariant identical(flight.row, row)
       and flight.board.frames == frame
@@ -149,13 +138,13 @@ fn Flight.make_changes(edit self) fails Refusal {
 
   claim if fails refusal { refusal is :too_few_cycles | :program_too_large(_) }
 
-  while @cues.get(@cues_done) is some(cue) and cue.frame == @board.frames {
-    match @row.passenger(cue.seat).changes[cue.position].action {
-      :start(game) => @board.start(cue.seat, game)
-      :quit => @board.quit(cue.seat)
+  for seat in 0..@scripts.size {
+    while @scripts[seat].next_change(@board.frames) is some(change) {
+      match change.action {
+        :start(game) => @board.start(seat, game)
+        :quit => @board.quit(seat)
+      }
     }
-
-    @cues_done += 1
   }
 }
 
@@ -179,45 +168,25 @@ fn Flight.play_frame(edit self) {
   @board.run_frame()
 }
 
-// Where to find a change, so that sorting it doesn't copy its program.
-data Cue { frame: Size, seat: Size, position: Size }
-
-// A row's changes within these frames, in the order in which they're made.
-fn cues_of(row: Row, frames: Size) -> List<Cue> {
-  claim every cue in result { is_listed(cue, row) }
-
-  var cues = List<Cue>()
-  for seat in 0..row.seats {
-    for position, change in row.passenger(seat).changes {
-      if change.frame < frames { cues.push(Cue { frame: change.frame, seat, position }) }
-    }
-  }
-
-  // The sort is stable, so a frame's changes stay in order of seat, and then as they were listed.
-  cues.sort_by_int(cue => cue.frame)
-  cues
-}
-
 // The largest share with which the row fits in a tick, at power-on and after each start. If there's
-// none, it's 1, and the board gives the refusal.
-fn share_for(hardware: Hardware, row: Row, cues: [Cue]) -> u32 {
-  proved require every cue in cues { is_listed(cue, row) }
+// none, or the row has too many screens for any to help, it's 1, and the board gives the refusal.
+fn share_for(hardware: Hardware, scripts: [Script]) -> u32 {
   claim result >= 1
 
-  if row.seats > hardware.ticks_per_frame { return 1 }
+  if scripts.size > hardware.ticks_per_frame { return 1 }
 
-  var named = List.filled_by(row.seats, seat => row.passenger(seat).game.allowance else 0)
+  var named = scripts.map(script => script.passenger.game.allowance else 0)
   var sharers = Set<Size>()
-  for seat in 0..row.seats {
-    if row.passenger(seat).game.allowance is none { sharers.add(seat) }
+  for seat, script in scripts {
+    if script.passenger.game.allowance is none { sharers.add(seat) }
   }
 
   var share = hardware.largest_share(named, sharers.size)
-  for cue in cues {
-    :start(game) = row.passenger(cue.seat).changes[cue.position].action else continue
-    if game.allowance is none and sharers.has(cue.seat) { continue }
-    named[cue.seat] = game.allowance_after(named[cue.seat])
-    _ = sharers.swap_remove(cue.seat)
+  for start in starts_of(scripts) {
+    // Such a start keeps the share.
+    if start.game.allowance is none and sharers.has(start.seat) { continue }
+    named[start.seat] = start.game.allowance_after(named[start.seat])
+    _ = sharers.swap_remove(start.seat)
 
     // A seat never goes back to the share, so once none has it, it can't help any start to fit.
     if sharers.is_empty() { break }
@@ -225,6 +194,24 @@ fn share_for(hardware: Hardware, row: Row, cues: [Cue]) -> u32 {
   }
 
   share
+}
+
+type Start { frame: Size, seat: Size, game: read Game }
+
+// A row's starts, in the order in which a flight makes them.
+fn starts_of(scripts: [Script]) -> List<Start> {
+  claim every start in result { start.seat < scripts.size }
+
+  var starts = List<Start>()
+  for seat, script in scripts {
+    for change in script.changes {
+      if change.action is :start(game) { starts.push(Start { frame: change.frame, seat, game }) }
+    }
+  }
+
+  // The sort is stable, so a frame's starts stay in order of seat, and then as they were listed.
+  starts.sort_by_int(start => start.frame)
+  starts
 }
 
 // Plays longer and longer rows, repeating the passengers in order, and stops at the first that's
@@ -342,7 +329,7 @@ fn play_row(hardware: Hardware, passengers: [Passenger], seats: Size, frames: Si
       or seats > hardware.ticks_per_frame
   }
 
-  has_half_rate = passengers.first_items(seats).any(each => each.has_half_rate_game(frames))
+  has_half_rate = passengers.first_items(seats).any(each => has_half_rate_game(each, frames))
   extra = if has_half_rate { 2 } else { 1 }
   var flight = fly(hardware, Row { passengers, seats }, frames)
   var counted = List.filled_by(seats, seat => flight.board.report(seat))
@@ -382,25 +369,13 @@ fn play_row(hardware: Hardware, passengers: [Passenger], seats: Size, frames: Si
   Trial { board: flight.board, counted }
 }
 
-fn Passenger.has_half_rate_game(self, frames: Size) -> Bool {
-  @game.rate is :half or @changes.any(change => {
+fn has_half_rate_game(passenger: Passenger, frames: Size) -> Bool {
+  passenger.game.rate is :half or passenger.changes.any(change => {
     change.frame < frames and change.action is :start(game) and game.rate is :half
   })
 }
 
 // The claims above are written in terms of these definitions.
-
-spec fn Passenger.quits(self) -> Bool { @changes.any(change => change.action is :quit) }
-
-spec fn Passenger.holds(self, button: Button, frame: Int) -> Bool {
-  @presses.any(press => press.button == button and press.from <= frame < press.until)
-}
-
-spec fn Passenger.loads_half_rate_before(self, end: Int) -> Bool {
-  @game.rate == :half or any change in @changes {
-    change.frame < end and change.action is :start(game) and game.rate == :half
-  }
-}
 
 // How many more frames it takes for the last frame of a row's slowest game to fall due.
 spec fn extra_frames(passengers: [Passenger], seats: Int, frames: Int) -> Int {
@@ -426,12 +401,6 @@ spec fn Flight.has_own_rates(self, end: Int) -> Bool {
   every seat in 0..@row.seats {
     if @board.seats[seat].rate is :half { @row.passenger(seat).loads_half_rate_before(end) }
   }
-}
-
-spec fn is_listed(cue: Cue, row: Row) -> Bool {
-  cue.seat < row.seats
-    and cue.position < row.passenger(cue.seat).changes.size
-    and row.passenger(cue.seat).changes[cue.position].frame == cue.frame
 }
 
 spec fn has_missed(trial: Trial) -> Bool {

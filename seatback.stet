@@ -166,13 +166,13 @@ pub fn Board.new(hardware: Hardware, games: [Game]) -> Board fails Refusal {
     fail :program_too_large(seat)
   }
 
-  schedule = Scheduler.new(hardware, allowances_of(hardware, games)) else fail :too_few_cycles
+  scheduler = Scheduler.new(hardware, allowances_of(hardware, games)) else fail :too_few_cycles
   if Int(hardware.cycles_per_tick) * hardware.ticks_per_frame > max_cycles_per_frame {
     fail :too_fast
   }
 
   Board {
-    scheduler: schedule,
+    scheduler,
     seats: List.filled_by(games.size, seat => {
       // Turns are spread evenly, so that the games' deadlines are too.
       turn = seat * hardware.ticks_per_frame / games.size
