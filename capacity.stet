@@ -4,8 +4,9 @@ pub module
 
 must only panic explicitly
 
-import ./script { Script }
-import ./seatback { Board, Button, Fault, Game, Hardware, Refusal, Report }
+import ./flight { Row, can_be_refused_for, play_scripts }
+import ./script
+import ./seatback { Board, Fault, Game, Hardware, Refusal, Report }
 
 pub type Press = script.Press
 pub type Action = script.Action
@@ -51,11 +52,7 @@ pub fn play(hardware: Hardware, passengers: [Passenger], frames: Size) -> Board 
 
   // It fails just when the board refuses the row or a start, which is never for an announcement.
   claim fails == (Board.new failed _ or Board.start failed _)
-  claim if fails refusal {
-    refusal is :too_few_cycles | :program_too_large(_) | :too_fast
-      or passengers.is_empty()
-      or passengers.size > hardware.ticks_per_frame
-  }
+  claim if fails refusal { can_be_refused_for(refusal, hardware, passengers.size) }
 
   // The board has this hardware, and each seat has its own passenger's game, presses and changes.
   claim before Board.new(chosen, games) { chosen == hardware and are_own_games(games, passengers) }
@@ -73,145 +70,7 @@ pub fn play(hardware: Hardware, passengers: [Passenger], frames: Size) -> Board 
     passengers[seat].changes.has(Change { frame: board.frames, action: :quit })
   }
 
-  fly(hardware, Row { passengers, seats: passengers.size }, frames).board
-}
-
-// Seats that are filled by repeating the passengers in order. They're borrowed, so that a longer
-// row takes no more copies of their programs.
-type Row { passengers: [Passenger], seats: Size } where seats == 0 or not passengers.is_empty()
-
-fn Row.passenger(self, seat: Size) -> read Passenger {
-  require seat < @seats
-
-  @passengers[seat % @passengers.size]
-}
-
-// A board, and how far it has got through its passengers' scripts.
-type Flight { row: Row, board: Board, scripts: List<Script> }
-  claim @board.seat_count() == @row.seats and @scripts.size == @row.seats and not @board.is_frozen
-  claim every seat, script in @scripts {
-    script.frame <= @board.frames and identical(script.passenger, @row.passenger(seat))
-  }
-
-  // Only those who quit have had an empty seat.
-  claim every seat in 0..@row.seats {
-    @row.passenger(seat).quits() or @board.seats[seat].is_never_empty()
-  }
-
-// Plays that many frames. The flight can then go on, with its presses but with no more changes.
-fn fly(hardware: Hardware, row: Row, frames: Size) -> Flight fails Refusal {
-  claim if succeeds {
-    identical(result.row, row) and result.board.frames == frames and result.has_own_rates(frames)
-  }
-
-  claim if fails refusal {
-    refusal is :too_few_cycles | :program_too_large(_) | :too_fast
-      or row.seats == 0
-      or row.seats > hardware.ticks_per_frame
-  }
-
-  scripts = List.filled_by(row.seats, seat => Script(row.passenger(seat), frames))
-  share = share_for(hardware, scripts)
-  games = List.filled_by(row.seats, seat => {
-    game = row.passenger(seat).game
-    Game { ..game, allowance: game.allowance else share }
-  })
-
-  var flight = Flight { row, board: Board(hardware, games), scripts }
-  for frame in 0..frames {
-    invariant identical(flight.row, row)
-      and flight.board.frames == frame
-      and flight.has_own_rates(frames)
-
-    flight.make_changes()
-    flight.play_frame()
-  }
-
-  flight
-}
-
-fn Flight.make_changes(edit self) fails Refusal {
-  claim identical(@row, old @row) and @board.frames == old @board.frames
-  claim every end: Int {
-    if end > @board.frames and (old self).has_own_rates(end) { @has_own_rates(end) }
-  }
-
-  claim if fails refusal { refusal is :too_few_cycles | :program_too_large(_) }
-
-  for seat in 0..@scripts.size {
-    while @scripts[seat].next_change(@board.frames) is some(change) {
-      match change.action {
-        :start(game) => @board.start(seat, game)
-        :quit => @board.quit(seat)
-      }
-    }
-  }
-}
-
-fn Flight.play_frame(edit self) {
-  claim identical(@row, old @row) and @board.frames == old @board.frames + 1
-  claim every seat in 0..@row.seats {
-    @board.seats[seat].rate == (old @board).seats[seat].rate
-      and @board.seats[seat].has_had_turn((old @board).seats[seat], old @board.frames)
-  }
-
-  for seat in 0..@scripts.size {
-    for button in Button.all {
-      if @scripts[seat].holds(button, @board.frames) {
-        @board.press(seat, button)
-      } else {
-        @board.release(seat, button)
-      }
-    }
-  }
-
-  @board.run_frame()
-}
-
-// The largest share with which the row fits in a tick, at power-on and after each start. If there's
-// none, or the row has too many screens for any to help, it's 1, and the board gives the refusal.
-fn share_for(hardware: Hardware, scripts: [Script]) -> u32 {
-  claim result >= 1
-
-  if scripts.size > hardware.ticks_per_frame { return 1 }
-
-  var named = scripts.map(script => script.passenger.game.allowance else 0)
-  var sharers = Set<Size>()
-  for seat, script in scripts {
-    if script.passenger.game.allowance is none { sharers.add(seat) }
-  }
-
-  var share = hardware.largest_share(named, sharers.size)
-  for start in starts_of(scripts) {
-    // Such a start keeps the share.
-    if start.game.allowance is none and sharers.has(start.seat) { continue }
-    named[start.seat] = start.game.allowance_after(named[start.seat])
-    _ = sharers.swap_remove(start.seat)
-
-    // A seat never goes back to the share, so once none has it, it can't help any start to fit.
-    if sharers.is_empty() { break }
-    share = min(share, hardware.largest_share(named, sharers.size))
-  }
-
-  share
-}
-
-type Start { frame: Size, seat: Size, game: read Game }
-
-// A row's starts, in the order in which a flight makes them.
-fn starts_of(scripts: [Script]) -> List<Start> {
-  claim every start in result { start.seat < scripts.size }
-
-  var starts = List<Start>()
-  for seat, script in scripts {
-    for change in script.changes {
-      if change.action is :start(game) { starts.push(Start { frame: change.frame, seat, game }) }
-    }
-  }
-
-  // The sort is stable, so a frame's starts stay in order of seat, and then as they were listed.
-  starts.sort_by_int(start => start.frame)
-  starts
+  play_scripts(hardware, Row { passengers, seats: passengers.size }, frames).board
 }
 
 // Plays longer and longer rows, repeating the passengers in order, and stops at the first that's
@@ -323,15 +182,11 @@ fn play_row(hardware: Hardware, passengers: [Passenger], seats: Size, frames: Si
   }
 
   claim if succeeds and not has_missed(result) { has_shown(result, passengers, frames) }
-  claim if fails refusal {
-    refusal is :too_few_cycles | :program_too_large(_) | :too_fast
-      or seats == 0
-      or seats > hardware.ticks_per_frame
-  }
+  claim if fails refusal { can_be_refused_for(refusal, hardware, seats) }
 
   has_half_rate = passengers.first_items(seats).any(each => has_half_rate_game(each, frames))
   extra = if has_half_rate { 2 } else { 1 }
-  var flight = fly(hardware, Row { passengers, seats }, frames)
+  var flight = play_scripts(hardware, Row { passengers, seats }, frames)
   var counted = List.filled_by(seats, seat => flight.board.report(seat))
   for done in 0..extra {
     invariant identical(flight.row, Row { passengers, seats })
@@ -393,13 +248,6 @@ spec fn are_own_games(games: [Game], passengers: [Passenger]) -> Bool {
       own = passengers[seat].game
       game == Game { ..own, allowance: own.allowance else share }
     }
-  }
-}
-
-// A seat's game is at half rate only if its passenger loads one before this frame.
-spec fn Flight.has_own_rates(self, end: Int) -> Bool {
-  every seat in 0..@row.seats {
-    if @board.seats[seat].rate is :half { @row.passenger(seat).loads_half_rate_before(end) }
   }
 }
 

@@ -1,6 +1,6 @@
 import random
 import ./programs { assembled, hog, idle, steady }
-import ./seatback { Rate, Report }
+import ./seatback { Button, Rate, Report }
 
 const small = Hardware {
   cycles_per_tick: 100,
