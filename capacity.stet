@@ -6,7 +6,8 @@ must only panic explicitly
 
 import ./flight { Row, can_be_refused_for, play_scripts }
 import ./script
-import ./seatback { Board, Fault, Game, Hardware, Refusal, Report }
+import ./seatback { Board, Fault, Game, Hardware, Refusal }
+import ./trial { judge_row }
 
 pub type Press = script.Press
 pub type Action = script.Action
@@ -73,7 +74,7 @@ pub fn play(hardware: Hardware, passengers: [Passenger], frames: Size) -> Board 
   play_scripts(hardware, Row { passengers, seats: passengers.size }, frames).board
 }
 
-// Plays longer and longer rows, repeating the passengers in order, and stops at the first that's
+// Judges longer and longer rows, repeating the passengers in order, and stops at the first that's
 // refused or misses a frame. A longer row might happen to do better, but nobody could rely on it.
 // A miss or a crash counts only if its game's frame began within the frames that are asked for.
 pub fn measure(hardware: Hardware, passengers: [Passenger], frames: Size) -> Capacity
@@ -84,9 +85,9 @@ pub fn measure(hardware: Hardware, passengers: [Passenger], frames: Size) -> Cap
   // No row up to the answer has a single counted miss or crash.
   claim if succeeds {
     every seats in 1..=result.seats {
-      play_row(hardware, passengers, seats, frames) returns trial
-        and not has_missed(trial)
-        and not has_crashed(trial)
+      judge_row(hardware, passengers, seats, frames) returns trial
+        and not trial.has_missed()
+        and not trial.has_crashed()
     }
   }
 
@@ -94,8 +95,8 @@ pub fn measure(hardware: Hardware, passengers: [Passenger], frames: Size) -> Cap
   // turns for which its passenger left it empty.
   claim if succeeds {
     every seats in 1..=result.seats {
-      play_row(hardware, passengers, seats, frames) returns trial
-        and has_shown(trial, passengers, frames)
+      judge_row(hardware, passengers, seats, frames) returns trial
+        and trial.has_shown(passengers, frames)
     }
   }
 
@@ -104,10 +105,10 @@ pub fn measure(hardware: Hardware, passengers: [Passenger], frames: Size) -> Cap
     match result.limit {
       :too_many_screens => result.seats == hardware.ticks_per_frame
       :too_few_cycles =>
-        play_row(hardware, passengers, result.seats + 1, frames) fails :too_few_cycles
-      :missed_frames => play_row(hardware, passengers, result.seats + 1, frames) returns trial
-        and has_missed(trial)
-        and not has_crashed(trial)
+        judge_row(hardware, passengers, result.seats + 1, frames) fails :too_few_cycles
+      :missed_frames => judge_row(hardware, passengers, result.seats + 1, frames) returns trial
+        and trial.has_missed()
+        and not trial.has_crashed()
     }
   }
 
@@ -117,11 +118,11 @@ pub fn measure(hardware: Hardware, passengers: [Passenger], frames: Size) -> Cap
   }
 
   claim if succeeds and result.missed_most is some(named) {
-    play_row(hardware, passengers, result.seats + 1, frames) returns trial
+    judge_row(hardware, passengers, result.seats + 1, frames) returns trial
       and any seat in 0..trial.counted.size {
         seat % passengers.size == named.passenger
           and trial.counted[seat].frames_missed == named.misses
-          and has_missed_most(trial, seat)
+          and trial.has_missed_most(seat)
       }
   }
 
@@ -133,7 +134,7 @@ pub fn measure(hardware: Hardware, passengers: [Passenger], frames: Size) -> Cap
 
   claim if fails Crashed { passenger, fault } {
     any seats in 1..=hardware.ticks_per_frame {
-      play_row(hardware, passengers, seats, frames) returns trial and any seat in 0..seats {
+      judge_row(hardware, passengers, seats, frames) returns trial and any seat in 0..seats {
         seat % passengers.size == passenger
           and trial.counted[seat].first_crash == fault
           and every lower in 0..seat { trial.counted[lower].first_crash is none }
@@ -143,9 +144,10 @@ pub fn measure(hardware: Hardware, passengers: [Passenger], frames: Size) -> Cap
 
   if passengers.is_empty() { fail Refusal.no_seats }
 
-  for seats in 0..Int(hardware.ticks_per_frame) {
-    trial = play_row(hardware, passengers, seats + 1, frames) catch refusal {
-      if refusal is :too_few_cycles { return Capacity { seats, limit: :too_few_cycles } }
+  for seats in 1..=Int(hardware.ticks_per_frame) {
+    served = seats - 1
+    trial = judge_row(hardware, passengers, seats, frames) catch refusal {
+      if refusal is :too_few_cycles { return Capacity { seats: served, limit: :too_few_cycles } }
       fail refusal
     }
 
@@ -158,7 +160,7 @@ pub fn measure(hardware: Hardware, passengers: [Passenger], frames: Size) -> Cap
     if trial.counted.find_max_by(report => report.frames_missed) is some(seat) {
       most = Missed { passenger: seat % passengers.size, misses: trial.counted[seat].frames_missed }
       if most.misses > 0 {
-        return Capacity { seats, limit: :missed_frames, missed_most: most }
+        return Capacity { seats: served, limit: :missed_frames, missed_most: most }
       }
     }
   }
@@ -166,80 +168,7 @@ pub fn measure(hardware: Hardware, passengers: [Passenger], frames: Size) -> Cap
   Capacity { seats: hardware.ticks_per_frame, limit: :too_many_screens }
 }
 
-// The board after the extra frames, and each seat's report on the frames that began before them.
-type Trial { board: Board, counted: List<Report> } where counted.size == board.seat_count()
-
-// Plays until each game's last frame has been due. That takes one frame more, since a frame that
-// starts at one turn is due at the next, or two more at half rate. No change is made in those.
-fn play_row(hardware: Hardware, passengers: [Passenger], seats: Size, frames: Size) -> Trial
-    fails Refusal {
-  require not passengers.is_empty()
-  claim before Board.start(board, _, _) { board.frames < frames }
-  claim before Board.quit(board, _) { board.frames < frames }
-  claim if succeeds {
-    result.board.frames == frames + extra_frames(passengers, seats, frames)
-      and result.counted.size == seats
-  }
-
-  claim if succeeds and not has_missed(result) { has_shown(result, passengers, frames) }
-  claim if fails refusal { can_be_refused_for(refusal, hardware, seats) }
-
-  has_half_rate = passengers.first_items(seats).any(each => has_half_rate_game(each, frames))
-  extra = if has_half_rate { 2 } else { 1 }
-  var flight = play_scripts(hardware, Row { passengers, seats }, frames)
-  var counted = List.filled_by(seats, seat => flight.board.report(seat))
-  for done in 0..extra {
-    invariant identical(flight.row, Row { passengers, seats })
-      and flight.board.frames == frames + done
-    invariant counted.size == seats
-    invariant every seat, report in counted {
-      report.frames_drawn + report.frames_missed + report.frames_empty >= frames
-        and (report.frames_empty == 0 or passengers[seat % passengers.size].quits())
-    }
-
-    invariant every seat, report in counted {
-      if flight.board.seats[seat].began_in < frames { report == flight.board.report(seat) }
-    }
-
-    // Each seat's last frame has been drawn or missed, or will be due in the frames that are left.
-    invariant every seat in 0..seats {
-      flight.board.seats[seat].began_in >= frames
-        or flight.board.seats[seat].is_empty()
-        or flight.board.report(seat).frames_missed > 0
-        or done + Int(flight.board.seats[seat].will_rest) < extra
-    }
-
-    flight.play_frame()
-
-    // A game that has begun another frame was ready at this turn, so its last report is complete.
-    counted = List.filled_by(seats, seat => {
-      if flight.board.seats[seat].began_in < frames {
-        flight.board.report(seat)
-      } else {
-        counted[seat]
-      }
-    })
-  }
-
-  Trial { board: flight.board, counted }
-}
-
-fn has_half_rate_game(passenger: Passenger, frames: Size) -> Bool {
-  passenger.game.rate is :half or passenger.changes.any(change => {
-    change.frame < frames and change.action is :start(game) and game.rate is :half
-  })
-}
-
-// The claims above are written in terms of these definitions.
-
-// How many more frames it takes for the last frame of a row's slowest game to fall due.
-spec fn extra_frames(passengers: [Passenger], seats: Int, frames: Int) -> Int {
-  has_half_rate = any seat in 0..seats {
-    passengers[seat % passengers.size].loads_half_rate_before(frames)
-  }
-
-  if has_half_rate { 2 } else { 1 }
-}
+// The claims above are written in terms of this definition.
 
 // Each game is its passenger's, and those that name no allowance have the same one, of 1 or more.
 spec fn are_own_games(games: [Game], passengers: [Passenger]) -> Bool {
@@ -249,29 +178,4 @@ spec fn are_own_games(games: [Game], passengers: [Passenger]) -> Bool {
       game == Game { ..own, allowance: own.allowance else share }
     }
   }
-}
-
-spec fn has_missed(trial: Trial) -> Bool {
-  any report in trial.counted { report.frames_missed != 0 }
-}
-
-// No seat has missed more than this one, and no lower seat as many.
-spec fn has_missed_most(trial: Trial, seat: Int) -> Bool {
-  misses = trial.counted[seat].frames_missed
-  every other, report in trial.counted {
-    report.frames_missed < misses or (report.frames_missed == misses and other >= seat)
-  }
-}
-
-// A game's last frame has been drawn once it has begun another.
-spec fn has_shown(trial: Trial, passengers: [Passenger], frames: Int) -> Bool {
-  every seat, report in trial.counted {
-    report.frames_drawn + report.frames_empty >= frames
-      and (trial.board.seats[seat].began_in >= frames or trial.board.seats[seat].is_empty())
-      and (report.frames_empty == 0 or passengers[seat % passengers.size].quits())
-  }
-}
-
-spec fn has_crashed(trial: Trial) -> Bool {
-  any report in trial.counted { report.first_crash is not none }
 }
