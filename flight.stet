@@ -10,6 +10,7 @@ pub data Row { passengers: [Passenger], seats: Size } where seats == 0 or not pa
 
 pub fn Row.passenger(self, seat: Size) -> read Passenger {
   require seat < @seats
+  claim if seat < @passengers.size { identical(result, @passengers[seat]) }
 
   @passengers[seat % @passengers.size]
 }
@@ -41,6 +42,11 @@ pub fn play_scripts(hardware: Hardware, row: Row, frames: Size) -> Flight fails 
     game = row.passenger(seat).game
     Game { ..game, allowance: game.allowance else share }
   })
+
+  prove every seat, game in games {
+    own = row.passenger(seat).game
+    game == Game { ..own, allowance: own.allowance else share }
+  }
 
   var flight = Flight { row, board: Board(hardware, games), scripts }
   for frame in 0..frames {

@@ -43,6 +43,13 @@ fn Hardware.room_beside(self, allowances: [u32]) -> Int {
 // at least 1, even if that doesn't fit, so that such a row is refused.
 internal fn Hardware.largest_share(self, named: [u32], sharers: Size) -> u32 {
   require named.size <= u16.max_value()
+  spec room = @room_beside(named)
+  claim result >= 1
+  claim if room < sharers {
+    result == 1
+  } else if sharers > 0 {
+    result * sharers <= room < (result + 1) * sharers
+  }
 
   u32(max(@room_beside(named) / max(sharers, 1), 1))
 }

@@ -190,7 +190,13 @@ fn allowances_of(hardware: Hardware, games: [Game]) -> List<u32> {
   claim if is_affordable(hardware, games, 1) { are_fair_allowances(hardware, games, result) }
 
   sharers = games.count(game => game.allowance is none)
-  share = hardware.largest_share(games.map(game => game.allowance else 0), sharers)
+  named = games.map(game => game.allowance else 0)
+  share = hardware.largest_share(named, sharers)
+  spec reserved = games.sum(game => hardware.reserved_for(game.allowance else 0))
+  prove reserved == named.sum(allowance => hardware.reserved_for(allowance))
+  prove reserved
+    == games.sum(game => Int(game.allowance else 0))
+      + games.size * (hardware.catch_up_cycles + hardware.switch_cycles)
   proof shares_add_up(hardware, games, share)
   games.map(game => game.allowance else share)
 }
@@ -208,11 +214,7 @@ pub fn Board.tick(edit self) {
   // A frame belongs where it began, however late it is.
   claim every seat in 0..@seats.size {
     @seats[seat].began_in
-      == if @seats[seat].has_started_frame(before.seats[seat]) {
-        before.frames
-      } else {
-        before.seats[seat].began_in
-      }
+      == if @has_started_frame(before, seat) { before.frames } else { before.seats[seat].began_in }
   }
 
   // Every seat gets its guaranteed cycles, and the board spends no more than it has.
@@ -220,12 +222,7 @@ pub fn Board.tick(edit self) {
   claim @scheduler.hardware == before.scheduler.hardware
   claim if not before.is_frozen {
     every seat in 0..@seats.size {
-      scheduler.is_served(
-        before.scheduler,
-        @scheduler,
-        seat,
-        @seats[seat].is_unfinished(before.seats[seat]),
-      )
+      scheduler.is_served(before.scheduler, @scheduler, seat, @is_unfinished(before, seat))
         and scheduler.has_had_its_guarantee(
           before.scheduler,
           @scheduler,
@@ -243,7 +240,7 @@ pub fn Board.tick(edit self) {
 
   // They're enough for a frame that fits in a frame's worth of allowances, or in two at half rate.
   claim every seat in 0..@seats.size {
-    if @seats[seat].has_started_frame(before.seats[seat])
+    if @has_started_frame(before, seat)
         and can_finish(@seats[seat].bank, @cycles_for_a_frame(seat)) {
       @is_on_time(seat)
     }
@@ -252,7 +249,7 @@ pub fn Board.tick(edit self) {
   // No seat gets a spare cycle while one whose frame is due sooner is left unfinished.
   claim every urgent in 0..@seats.size {
     every other in 0..@seats.size {
-      if @seats[urgent].is_unfinished(before.seats[urgent])
+      if @is_unfinished(before, urgent)
           and before.ticks_to_due(urgent) < before.ticks_to_due(other) {
         @scheduler.accounts[other].spare == before.scheduler.accounts[other].spare
       }
@@ -260,8 +257,7 @@ pub fn Board.tick(edit self) {
   }
 
   // The processor doesn't idle while any frame is unfinished.
-  claim if not before.is_frozen
-      and any seat in 0..@seats.size { @seats[seat].is_unfinished(before.seats[seat]) } {
+  claim if not before.is_frozen and any seat in 0..@seats.size { @is_unfinished(before, seat) } {
     scheduler.is_tick_used_up(before.scheduler, @scheduler)
   }
 
@@ -303,7 +299,7 @@ pub fn Board.tick(edit self) {
     (before.ticks_to_turn(each) == 0) == (each == seat and @seats[each].turn == @ticks_done)
   }
 
-  if seat < @seats.size and @seats[seat].turn == @ticks_done {
+  if @seats.get(seat)?.turn == @ticks_done {
     @seats[seat].take_turn(@frames)
     @turns_done += 1
   }
@@ -323,6 +319,20 @@ pub fn Board.tick(edit self) {
   prove if seat < @seats.size { @has_played(before, seat) }
   prove every each in 0..@seats.size {
     before.ticks_to_due(each) == 0 or @ticks_to_due(each) == before.ticks_to_due(each) - 1
+  }
+
+  prove every each in 0..@seats.size { @seats[each].turn == before.seats[each].turn }
+  prove every each in 0..@seats.size {
+    @seats[each].turns_had()
+      == before.seats[each].turns_had() + Int(before.ticks_to_turn(each) == 0)
+  }
+
+  prove every each in 0..@seats.size {
+    @seats[each].turns_had() == @frames + (if each < @turns_done { 1 } else { 0 })
+  }
+
+  prove every each in 0..@seats.size {
+    scheduler.is_served(before.scheduler, @scheduler, each, @is_unfinished(before, each))
   }
 
   prove every each in 0..@seats.size { @is_kept_on_time(before, each) } by {
@@ -648,7 +658,18 @@ spec fn Board.is_on_time(self, seat: Int) -> Bool {
 spec fn Board.is_kept_on_time(self, before: Board, seat: Int) -> Bool {
   if not before.is_on_time(seat) { return true }
   @seats[seat].screen.frames_missed == before.seats[seat].screen.frames_missed
-    and (@seats[seat].has_started_frame(before.seats[seat]) or @is_on_time(seat))
+    and (@has_started_frame(before, seat) or @is_on_time(seat))
+}
+
+// Over a tick, a game has had a frame drawn and started the next. A rest only counts as drawn.
+spec fn Board.has_started_frame(self, before: Board, seat: Int) -> Bool {
+  @seats[seat].screen.frames_drawn > before.seats[seat].screen.frames_drawn
+    and not before.seats[seat].will_rest
+}
+
+// Whether a game is still working on the frame that it was working on before.
+spec fn Board.is_unfinished(self, before: Board, seat: Int) -> Bool {
+  @seats[seat].bank.state is :working and not @has_started_frame(before, seat)
 }
 
 proof fn shares_add_up(hardware: Hardware, games: [Game], share: u32) {
@@ -680,7 +701,7 @@ proof fn being_served_keeps_a_seat_on_time(before: Board, after: Board, seat: In
     before.scheduler,
     after.scheduler,
     seat,
-    after.seats[seat].is_unfinished(before.seats[seat]),
+    after.is_unfinished(before, seat),
   )
   require scheduler.has_had_its_guarantee(
     before.scheduler,

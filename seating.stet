@@ -78,6 +78,7 @@ pub fn Seat.run_game(edit self, budget: Size) -> Size {
 pub fn Seat.take_turn(edit self, frame: Size) {
   claim (@screen.frames_missed > old @screen.frames_missed) == (old self).is_late()
   claim if (old self).is_late() { @screen.picture == old @screen.picture }
+  claim @turns_had() == (old self).turns_had() + 1 and @turn == old @turn
 
   if @will_rest {
     count_frame(edit @screen.frames_drawn)
@@ -188,16 +189,6 @@ pub spec fn Seat.has_played(self, before: Seat, cycles: Int, has_turn: Bool) -> 
           @screen.picture == before.screen.picture
         }
     }
-}
-
-// Over a tick, its game has had a frame drawn and started the next. A rest only counts as drawn.
-pub spec fn Seat.has_started_frame(self, before: Seat) -> Bool {
-  @screen.frames_drawn > before.screen.frames_drawn and not before.will_rest
-}
-
-// Whether its game is still working on the frame that it was working on before.
-pub spec fn Seat.is_unfinished(self, before: Seat) -> Bool {
-  @bank.state is :working and not @has_started_frame(before)
 }
 
 // Its one turn was empty, a rest or a miss, or else its game began another frame, in this one of
