@@ -1,25 +1,11 @@
 import random
-import ./programs { assembled, hog, idle, steady }
+import ./passengers {
+  full_row, idling, playing, quit_at, small, start_at, stopped_by_cycles, stopped_by_misses,
+}
+import ./programs {
+  assembled, divides_by_zero, hog, idle, recorder, stalls_after, steady, too_large,
+}
 import ./seatback { Button, Rate, Report }
-
-const small = Hardware {
-  cycles_per_tick: 100,
-  ticks_per_frame: 6,
-  switch_cycles: 0,
-  catch_up_cycles: 7,
-}
-
-fn playing(program: [u8]) -> Passenger { Passenger { game: Game { program } } }
-
-fn start_at(frame: Size, program: [u8], allowance: u32? = none, rate: Rate = :full) -> Change {
-  Change { frame, action: :start(Game { program, allowance, rate }) }
-}
-
-fn quit_at(frame: Size) -> Change { Change { frame, action: :quit } }
-
-fn stopped_by_misses(seats: Size, passenger: Size, misses: Size) -> Capacity {
-  Capacity { seats, limit: :missed_frames, missed_most: Missed { passenger, misses } }
-}
 
 fn capacity_for(cycles_per_frame: Int) -> Capacity {
   measure(small, [playing(steady(cycles_per_frame))], 60) catch e { panic("{e}") }
@@ -27,7 +13,7 @@ fn capacity_for(cycles_per_frame: Int) -> Capacity {
 
 // A frame has 600 cycles.
 test "a board serves fewer seats of a game that does more in each frame" {
-  expect capacity_for(10) == Capacity { seats: 6, limit: :too_many_screens }
+  expect capacity_for(10) == full_row(6)
   expect capacity_for(130) == stopped_by_misses(4, passenger: 0, misses: 18)
   expect capacity_for(250) == stopped_by_misses(2, passenger: 0, misses: 15)
   expect capacity_for(601) == stopped_by_misses(0, passenger: 0, misses: 30)
@@ -40,8 +26,8 @@ test "a single missed frame is one too many" {
 }
 
 test "each row is judged on just the frames that were asked for" {
-  stalls = playing(assembled("show\nshow\nagain: jump again"))
-  expect measure(small, [stalls], 2) == Capacity { seats: 6, limit: :too_many_screens }
+  stalls = playing(stalls_after(2))
+  expect measure(small, [stalls], 2) == full_row(6)
   expect measure(small, [stalls], 3) == stopped_by_misses(0, passenger: 0, misses: 1)
 }
 
@@ -64,26 +50,26 @@ test "a game is served only if it finishes every frame that's asked for" (
   frames: FewFrames,
   stalls_in: FewFrames,
 ) {
-  game = playing(assembled("show\n".repeat(stalls_in - 1) + "again: jump again"))
+  game = playing(stalls_after(stalls_in - 1))
   expect measure(small, [game], frames).seats == if stalls_in <= frames { 0 } else { 6 }
 }
 
 test "a row goes back to its first passenger when it runs out" {
   passengers =
     [u32(30), 1].map(allowance => Passenger { game: Game { program: steady(3), allowance } })
-  expect measure(small, passengers, 10) == Capacity { seats: 4, limit: :too_few_cycles }
+  expect measure(small, passengers, 10) == stopped_by_cycles(4)
 }
 
 test "allowances can limit a row before any frame is missed" {
   passenger = Passenger { game: Game { program: steady(10), allowance: 40 } }
-  expect measure(small, [passenger], 10) == Capacity { seats: 2, limit: :too_few_cycles }
+  expect measure(small, [passenger], 10) == stopped_by_cycles(2)
 }
 
 test "more room for catching up than the default can cost seats" {
   cheap = Hardware { cycles_per_tick: 256 }
   roomy = Hardware { ..cheap, catch_up_cycles: 16 }
-  expect measure(cheap, [playing(idle())], 10) == Capacity { seats: 25, limit: :too_few_cycles }
-  expect measure(roomy, [playing(idle())], 10) == Capacity { seats: 13, limit: :too_few_cycles }
+  expect measure(cheap, [playing(idle())], 10) == stopped_by_cycles(25)
+  expect measure(roomy, [playing(idle())], 10) == stopped_by_cycles(13)
 }
 
 test "a row takes the passengers in order" {
@@ -97,12 +83,12 @@ test "a broken game is a failure, and not a limit of the board" {
     fault: :bad_opcode,
   }
 
-  expect measure(small, [playing(List.filled(16385, 0))], 10) fails Refusal.program_too_large(0)
+  expect measure(small, [playing(too_large())], 10) fails Refusal.program_too_large(0)
   expect measure(small, [], 10) fails Refusal.no_seats
 }
 
 test "presses reach their own seat in their frames, even if they overlap or are out of order" {
-  program = assembled("frame: buttons r1\nstore r1, r2 + 0x100\nadd r2, 1\nshow\njump frame")
+  program = recorder()
   presses: List<Press> = [
     Press { button: :a, from: 2, until: 4 },
     Press { button: :a, from: 1, until: 3 },
@@ -119,12 +105,6 @@ type Pressed { button: Button, from: FewFrames, until: FewFrames }
 type Changed = start(u8, u8?, Rate) | quit
 type Seat { presses: List<Pressed>, work: u8, rate: Rate, changes: List<(u8, Changed)> }
 type Seats = List<Seat> where 1 <= it.size <= 3
-
-// It logs its buttons, and may be slow enough to miss frames.
-fn logger(work: u8) -> List<u8> {
-  delay = "div r3, 1\n".repeat(work % 60)
-  assembled("frame: buttons r1\nstore r1, r2 + 0x400\nadd r2, 1\n{delay}show\njump frame")
-}
 
 // Tries every share, from the largest down, on a board that's made by hand.
 fn share_by_hand(passengers: [Passenger], frames: Size) -> u32 fails Refusal {
@@ -175,10 +155,10 @@ test "a row plays as if each passenger had made the changes and pressed the butt
 ) {
   passengers = seats.map(seat => {
     Passenger {
-      game: Game { program: logger(seat.work), rate: seat.rate },
+      game: Game { program: recorder(seat.work % 160), rate: seat.rate },
       changes: seat.changes.map(((frame, changed)) => match changed {
         :start(work, cycles, rate) =>
-          start_at(frame % 15, logger(work), cycles.map(n => u32(n % 32)), rate)
+          start_at(frame % 15, recorder(work % 160), cycles.map(n => u32(n % 32)), rate)
         :quit => quit_at(frame % 15)
       }),
       presses: seat.presses.map(p => Press {
@@ -241,7 +221,7 @@ test "a frame's changes go seat by seat, so only a lower seat can make room in t
 }
 
 test "a refused change fails the play" {
-  passenger = Passenger { ..playing(idle()), changes: [start_at(2, List.filled(16385, 0))] }
+  passenger = Passenger { ..playing(idle()), changes: [start_at(2, too_large())] }
   expect play(small, [playing(idle()), passenger], 3) fails :program_too_large(1)
   expect play(small, [playing(idle()), passenger], 2) succeeds
 }
@@ -252,18 +232,18 @@ test "a start with too few cycles is a limit, unless it's beyond the frames that
     changes: [start_at(5, idle(), 500)],
   }
 
-  expect measure(Hardware {}, [passenger], 6) == Capacity { seats: 4, limit: :too_few_cycles }
-  expect measure(Hardware {}, [passenger], 5) == Capacity { seats: 18, limit: :too_few_cycles }
+  expect measure(Hardware {}, [passenger], 6) == stopped_by_cycles(4)
+  expect measure(Hardware {}, [passenger], 5) == stopped_by_cycles(18)
 }
 
 test "a quit in the extra frame doesn't hide a last frame that's late" {
   passenger = Passenger { ..playing(hog()), changes: [quit_at(1)] }
   expect measure(small, [passenger], 1) == stopped_by_misses(0, passenger: 0, misses: 1)
-  expect measure(small, [passenger], 2) == Capacity { seats: 6, limit: :too_many_screens }
+  expect measure(small, [passenger], 2) == full_row(6)
 }
 
 test "a crash fails the measuring even if its game is replaced" {
-  passenger = Passenger { ..playing(assembled("div r1, 0")), changes: [start_at(3, idle())] }
+  passenger = Passenger { ..playing(divides_by_zero()), changes: [start_at(3, idle())] }
   expect measure(Hardware {}, [passenger], 10) fails Crashed {
     passenger: 0,
     fault: :divided_by_zero,
@@ -271,7 +251,7 @@ test "a crash fails the measuring even if its game is replaced" {
 }
 
 test "measuring gives a seat's first crash, even one that cost no frame" {
-  passenger = Passenger { ..playing(assembled("div r1, 0")), changes: [start_at(1, [])] }
+  passenger = Passenger { ..playing(divides_by_zero()), changes: [start_at(1, [])] }
   expect measure(small, [playing(idle()), passenger], 10) fails Crashed {
     passenger: 1,
     fault: :divided_by_zero,
@@ -282,52 +262,50 @@ test "measuring gives a seat's first crash, even one that cost no frame" {
 }
 
 test "a refused change comes before any crash or miss in its row" {
-  program = each(assembled("div r1, 0"), hog())
+  program = each(divides_by_zero(), hog())
   greedy = Passenger { ..playing(program), changes: [start_at(3, idle(), 94)] }
-  expect measure(small, [greedy], 10) == Capacity { seats: 0, limit: :too_few_cycles }
+  expect measure(small, [greedy], 10) == stopped_by_cycles(0)
 
-  too_large = Passenger { ..playing(program), changes: [start_at(3, List.filled(16385, 0))] }
-  expect measure(small, [playing(idle()), too_large], 10) fails Refusal.program_too_large(1)
+  oversized = Passenger { ..playing(program), changes: [start_at(3, too_large())] }
+  expect measure(small, [playing(idle()), oversized], 10) fails Refusal.program_too_large(1)
 }
 
-fn at_half_rate(program: [u8]) -> Passenger { Passenger { game: Game { program, rate: :half } } }
-
 test "a half-rate game's last frame has to be on time too" {
-  expect measure(Hardware {}, [at_half_rate(hog())], 1)
+  expect measure(Hardware {}, [playing(hog(), :half)], 1)
     == stopped_by_misses(0, passenger: 0, misses: 1)
 
   later = Passenger { ..playing(idle()), changes: [start_at(4, hog(), rate: :half)] }
   expect measure(Hardware {}, [later], 5) == stopped_by_misses(0, passenger: 0, misses: 1)
-  expect measure(Hardware {}, [later], 4) == Capacity { seats: 32, limit: :too_many_screens }
+  expect measure(Hardware {}, [later], 4) == full_row(32)
 }
 
 test "a half-rate game is served only if it finishes every frame that it starts in those asked for" (
   frames: FewFrames,
   stalls_in: FewFrames,
 ) {
-  game = at_half_rate(assembled("show\n".repeat(stalls_in - 1) + "again: jump again"))
+  game = playing(stalls_after(stalls_in - 1), :half)
   expect measure(small, [game], frames).seats == if 2 * (stalls_in - 1) < frames { 0 } else { 6 }
 }
 
 test "a board serves more seats of a game at half rate" {
-  expect measure(small, [at_half_rate(steady(250))], 60)
+  expect measure(small, [playing(steady(250), :half)], 60)
     == stopped_by_misses(4, passenger: 0, misses: 4)
-  expect measure(small, [at_half_rate(steady(601))], 60)
+  expect measure(small, [playing(steady(601), :half)], 60)
     == stopped_by_misses(1, passenger: 0, misses: 4)
 }
 
 test "only a row in which a half-rate game is loaded plays a second extra frame" {
   // Its first frame is late, and crashes only in a second extra one.
   late = playing(assembled("div r1, 1\n".repeat(150) + "div r1, 0"))
-  expect measure(small, [late, at_half_rate(idle())], 1)
+  expect measure(small, [late, playing(idle(), :half)], 1)
     == stopped_by_misses(0, passenger: 0, misses: 1)
 
   ignored = Passenger { ..playing(idle()), changes: [start_at(each(1, 2), idle(), rate: :half)] }
   expect measure(small, [ignored, late], 1) == stopped_by_misses(1, passenger: 1, misses: 1)
 
-  replaced = Passenger { ..at_half_rate(idle()), changes: [start_at(0, idle())] }
+  replaced = Passenger { ..playing(idle(), :half), changes: [start_at(0, idle())] }
   quit = Passenger { ..playing(idle()), changes: [start_at(0, idle(), rate: :half), quit_at(0)] }
-  expect measure(small, [each(at_half_rate(idle()), replaced, quit), late], 1) fails Crashed {
+  expect measure(small, [each(playing(idle(), :half), replaced, quit), late], 1) fails Crashed {
     passenger: 1,
     fault: :divided_by_zero,
   }
@@ -336,16 +314,15 @@ test "only a row in which a half-rate game is loaded plays a second extra frame"
 test "a late frame's misses are counted through both extra frames" {
   expect measure(small, [playing(idle()), playing(hog())], 5)
     == stopped_by_misses(1, passenger: 1, misses: 5)
-  expect measure(small, [at_half_rate(idle()), playing(hog())], 5)
+  expect measure(small, [playing(idle(), :half), playing(hog())], 5)
     == stopped_by_misses(1, passenger: 1, misses: 6)
 }
 
 test "a frame that begins in an extra one isn't judged, at either rate" {
-  stalls = playing(assembled("show\nshow\nagain: jump again"))
-  crashes = at_half_rate(assembled("show\ndiv r1, 0"))
-  expect measure(small, [stalls, stalls, at_half_rate(idle())], 2)
-    == Capacity { seats: 6, limit: :too_many_screens }
-  expect measure(small, [crashes], each(1, 2)) == Capacity { seats: 6, limit: :too_many_screens }
+  stalls = playing(stalls_after(2))
+  crashes = playing(assembled("show\ndiv r1, 0"), :half)
+  expect measure(small, [stalls, stalls, playing(idle(), :half)], 2) == full_row(6)
+  expect measure(small, [crashes], each(1, 2)) == full_row(6)
   expect measure(small, [crashes], 3) fails Crashed { passenger: 0, fault: :divided_by_zero }
 }
 
@@ -353,22 +330,18 @@ test "a frame that begins in an extra one still takes cycles from those that are
   // Seat 1's frame is due after the rest. It needs most of the spare cycles until then.
   needy = Passenger { game: Game { program: steady(900), allowance: 0, rate: :half } }
   calm = Passenger { game: Game { program: idle(), allowance: 80 } }
-  hangs = Passenger { game: Game { program: assembled("show\nagain: jump again"), allowance: 80 } }
+  hangs = Passenger { game: Game { program: stalls_after(1), allowance: 80 } }
 
-  expect measure(small, [calm, needy], 1) == Capacity { seats: 2, limit: :too_few_cycles }
+  expect measure(small, [calm, needy], 1) == stopped_by_cycles(2)
   expect measure(small, [hangs, needy], 1) == stopped_by_misses(1, passenger: 1, misses: 1)
 }
 
 test "changes are ignored in both extra frames" {
   frame = each(1, 2)
-  hides = Passenger { ..at_half_rate(hog()), changes: [quit_at(frame)] }
-  greedy = Passenger { ..at_half_rate(idle()), changes: [start_at(frame, idle(), 999)] }
+  hides = Passenger { ..playing(hog(), :half), changes: [quit_at(frame)] }
+  greedy = Passenger { ..playing(idle(), :half), changes: [start_at(frame, idle(), 999)] }
   expect measure(small, [hides], 1) == stopped_by_misses(0, passenger: 0, misses: 1)
-  expect measure(small, [greedy], 1) == Capacity { seats: 6, limit: :too_many_screens }
-}
-
-fn idling(allowance: u32?, changes: [Change] = []) -> Passenger {
-  Passenger { game: Game { program: idle(), allowance }, changes }
+  expect measure(small, [greedy], 1) == full_row(6)
 }
 
 fn allowances_after(passengers: [Passenger], frames: Size) -> List<u32> fails Refusal {
@@ -379,9 +352,10 @@ fn allowances_after(passengers: [Passenger], frames: Size) -> List<u32> fails Re
 test "games that name no allowance leave room for a start that asks for more" {
   sharer = idling(none)
   asker = idling(10, [start_at(3, idle(), 11)])
-  full = Capacity { seats: 32, limit: :too_many_screens }
-  expect measure(Hardware { cycles_per_tick: each(2048, 1_000_000) }, [sharer, asker], 60) == full
-  expect measure(Hardware { cycles_per_tick: 2065 }, List.filled(31, sharer) + [asker], 60) == full
+  expect measure(Hardware { cycles_per_tick: each(2048, 1_000_000) }, [sharer, asker], 60)
+    == full_row(32)
+  expect measure(Hardware { cycles_per_tick: 2065 }, List.filled(31, sharer) + [asker], 60)
+    == full_row(32)
   expect allowances_after([sharer, asker], 60) == [2019, 11]
   expect allowances_after([sharer, asker], 3) == [2020, 10]
 }
@@ -391,13 +365,13 @@ fn sharer_beside(changes: [Change]) -> List<u32> fails Refusal {
 }
 
 test "the share goes down to 1, and then the refusal is the first that a share of 1 meets" {
-  too_large = start_at(5, List.filled(16385, 0))
+  oversized = start_at(5, too_large())
   expect sharer_beside([start_at(3, idle(), 1500)]) == [530, 1500]
   expect sharer_beside([start_at(3, idle(), 2029)]) == [1, 2029]
   expect sharer_beside([start_at(3, idle(), 2030)]) fails :too_few_cycles
-  expect sharer_beside([start_at(3, idle(), 1500), too_large]) fails :program_too_large(1)
-  expect sharer_beside([start_at(3, idle(), 2030), too_large]) fails :too_few_cycles
-  expect sharer_beside([start_at(7, idle(), 2030), too_large]) fails :program_too_large(1)
+  expect sharer_beside([start_at(3, idle(), 1500), oversized]) fails :program_too_large(1)
+  expect sharer_beside([start_at(3, idle(), 2030), oversized]) fails :too_few_cycles
+  expect sharer_beside([start_at(7, idle(), 2030), oversized]) fails :program_too_large(1)
 }
 
 test "the share has to fit after each start, in the order in which they're made" {
@@ -424,7 +398,7 @@ test "a row is refused only if no share would do, and gets the largest that does
   for _ in 0..5 {
     passengers = List.filled_by(1 + rng.below(4), _ => {
       changes = List.filled_by(rng.below(4), _ => match rng.below(16) {
-        0 => start_at(rng.below(4), List.filled(16385, 0))
+        0 => start_at(rng.below(4), too_large())
         1 | 2 => quit_at(rng.below(4))
         else => start_at(rng.below(4), idle(), allowances[rng.below(allowances.size)])
       })
@@ -450,8 +424,7 @@ fn touchy_until_60(pressed_in: Size) -> Passenger {
 }
 
 test "a crash counts only if its frame began within those that were asked for" {
-  expect measure(Hardware {}, [touchy_until_60(60)], each(59, 60, 61))
-    == Capacity { seats: 32, limit: :too_many_screens }
+  expect measure(Hardware {}, [touchy_until_60(60)], each(59, 60, 61)) == full_row(32)
   expect measure(Hardware {}, [touchy_until_60(59)], 60) fails Crashed {
     passenger: 0,
     fault: :divided_by_zero,
@@ -514,7 +487,7 @@ fn measure_by_hand(passengers: [Passenger], frames: Size) -> Measured {
     row = List.filled_by(seats + 1, seat => copy passengers[seat % passengers.size])
     watched = watch_by_hand(row, frames) catch refusal {
       expect refusal == :too_few_cycles
-      return :answer(Capacity { seats, limit: :too_few_cycles })
+      return :answer(stopped_by_cycles(seats))
     }
 
     for seat, seen in watched {
@@ -532,7 +505,7 @@ fn measure_by_hand(passengers: [Passenger], frames: Size) -> Measured {
     }
   }
 
-  :answer(Capacity { seats: 6, limit: :too_many_screens })
+  :answer(full_row(6))
 }
 
 // It shows a few frames, and then may be slow, hang or crash. A press can crash it too.
@@ -578,8 +551,7 @@ test "a board that's too fast fails playing and measuring, before any start is r
   passenger = idling(none, each([], [start_at(0, idle(), 400_000_000)]))
   expect play(too_fast, [passenger], 2) fails :too_fast
   expect measure(too_fast, [passenger], 2) fails Refusal.too_fast
-  expect measure(Hardware { cycles_per_tick: 312_500_000 }, [idling(none)], 2)
-    == Capacity { seats: 32, limit: :too_many_screens }
+  expect measure(Hardware { cycles_per_tick: 312_500_000 }, [idling(none)], 2) == full_row(32)
 }
 
 test "a half-rate game can see taps that are under four frames apart as one hold" {
@@ -611,14 +583,14 @@ test "a half-rate game can see taps that are under four frames apart as one hold
 
 test "a passenger whose only start is ignored counts as served" {
   passenger = idling(none, [quit_at(0), start_at(60, hog())])
-  expect measure(Hardware {}, [passenger], 60) == Capacity { seats: 32, limit: :too_many_screens }
+  expect measure(Hardware {}, [passenger], 60) == full_row(32)
   expect measure(Hardware {}, [passenger], 61) == stopped_by_misses(0, passenger: 0, misses: 1)
 }
 
 test "a hung game misses nothing if it's always replaced before its frame is due" {
   restarts = List.filled_by(28, at => start_at(2 + 2 * at, hog(), rate: :half))
   stays = Passenger {
-    ..at_half_rate(hog()),
+    ..playing(hog(), :half),
     changes: restarts + [start_at(58, hog(), rate: :half)],
   }
 
@@ -626,7 +598,7 @@ test "a hung game misses nothing if it's always replaced before its frame is due
   report = play(Hardware {}, [stays], 60).report(0)
   expect (report.frames_drawn, report.frames_missed, report.frames_empty) == (60, 0, 0)
   expect measure(Hardware {}, [stays], 60) == stopped_by_misses(0, passenger: 0, misses: 2)
-  expect measure(Hardware {}, [quits], 60) == Capacity { seats: 32, limit: :too_many_screens }
+  expect measure(Hardware {}, [quits], 60) == full_row(32)
 }
 
 test "playing no frames makes no start, and leaves no room for one" {
@@ -640,25 +612,24 @@ test "playing no frames makes no start, and leaves no room for one" {
 test "a board with no ticks or no cycles serves nobody" {
   no_ticks = Hardware { ticks_per_frame: 0 }
   expect play(no_ticks, [idling(none)], 1) fails :too_many_screens
-  expect measure(no_ticks, [idling(none)], 1) == Capacity { seats: 0, limit: :too_many_screens }
+  expect measure(no_ticks, [idling(none)], 1) == full_row(0)
 
   no_cycles = Hardware { cycles_per_tick: 0 }
   expect play(no_cycles, [idling(none)], 1) fails :too_few_cycles
-  expect measure(no_cycles, [idling(none)], 1) == Capacity { seats: 0, limit: :too_few_cycles }
+  expect measure(no_cycles, [idling(none)], 1) == stopped_by_cycles(0)
 }
 
 test "too few cycles for the first seat is a limit, even on a board that's too fast" {
   too_fast = Hardware { cycles_per_tick: 312_500_001 }
-  expect measure(too_fast, [idling(312_499_993)], 2)
-    == Capacity { seats: 0, limit: :too_few_cycles }
+  expect measure(too_fast, [idling(312_499_993)], 2) == stopped_by_cycles(0)
   expect measure(too_fast, [idling(312_499_992)], 2) fails Refusal.too_fast
 }
 
 test "a failure says what went wrong" {
-  too_large = playing(List.filled(16385, 0))
+  oversized = playing(too_large())
   crashes = playing(assembled("load r1, 0x4000"))
   expect play(Hardware {}, [], 1) fails empty and "{empty}" == "a board needs at least one seat"
-  expect play(Hardware {}, [idling(none), too_large], 1) fails large
+  expect play(Hardware {}, [idling(none), oversized], 1) fails large
     and "{large}" == "seat 1's program is over 16384 bytes"
   expect measure(Hardware {}, [idling(none), crashes], 1) fails Crashed(crash)
     and "{crash}" == "passenger 1's game crashed: bad_address"

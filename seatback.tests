@@ -1,5 +1,5 @@
 import ./processor { Bank }
-import ./programs { assembled, hog, idle, steady }
+import ./programs { assembled, counter, divides_by_zero, hog, idle, recorder, steady, too_large }
 
 const small = Hardware {
   cycles_per_tick: 120,
@@ -18,20 +18,6 @@ fn Board.run_frames(edit self, count: Int) {
   for _ in 0..count { @run_frame() }
 }
 
-// Its top left pixel is the number of frames that it has finished, each after that many passes of a
-// loop of three cycles.
-fn counter(passes: Int) -> List<u8> {
-  assembled("""
-    frame:  add r1, 1
-            store r1, tiles
-            set r2, {passes}
-    delay:  sub r2, 1
-            jne r2, r0, delay
-            show
-            jump frame
-    """)
-}
-
 expect Hardware {}
   == Hardware { cycles_per_tick: 2048, ticks_per_frame: 32, switch_cycles: 2, catch_up_cycles: 7 }
 
@@ -41,7 +27,7 @@ test "a row that the board can't serve is refused" {
   expect board_of([]) fails :no_seats
   expect board_of(List.filled(6, hog())) succeeds
   expect board_of(List.filled(7, hog())) fails :too_many_screens
-  expect board_of([List.filled(16384, 0), List.filled(16385, 0)]) fails :program_too_large(1)
+  expect board_of([List.filled(16384, 0), too_large()]) fails :program_too_large(1)
   expect Board(small, [Game { program: [], allowance: 111 }]) fails :too_few_cycles
   expect Board(small, [
     Game { program: [], allowance: 100 },
@@ -164,22 +150,8 @@ test "spare cycles save games that need more than their allowances" {
   for seat in 0..3 { expect board.report(seat).frames_missed == 0 }
 }
 
-// In each frame, it takes that many passes of a loop, and then logs the buttons from address 0x100.
-fn recorder(passes: Int) -> List<u8> {
-  assembled("""
-    frame:  set r2, {passes}
-    delay:  sub r2, 1
-            jne r2, r0, delay
-            buttons r1
-            store r1, r3 + 0x100
-            add r3, 1
-            show
-            jump frame
-    """)
-}
-
 test "a game sees its own held buttons in every frame, and a tap in one" {
-  var board = board_of([recorder(1), recorder(1)])
+  var board = board_of([recorder(), recorder()])
   board.press(0, :left)
   board.run_frame()
   board.press(0, :a)
@@ -193,7 +165,7 @@ test "a game sees its own held buttons in every frame, and a tap in one" {
 }
 
 test "pressing a button that's already down isn't a new tap" {
-  var board = board_of([recorder(1)])
+  var board = board_of([recorder()])
   board.press(0, :a)
   board.run_frame()
   board.press(0, :a)
@@ -240,7 +212,7 @@ test "an announcement on any tick freezes every game, and each resumes in its pl
 }
 
 test "after an announcement, a game sees the buttons that are down by then" {
-  var board = board_of([recorder(1)])
+  var board = board_of([recorder()])
   board.press(0, :left)
   board.run_frame()
   board.begin_announcement()
@@ -252,7 +224,7 @@ test "after an announcement, a game sees the buttons that are down by then" {
 }
 
 test "announcements don't nest, and a tap from before one is still seen after it" {
-  var board = board_of([recorder(1)])
+  var board = board_of([recorder()])
   board.press(0, :b)
   board.release(0, :b)
   board.begin_announcement()
@@ -286,26 +258,23 @@ test "a board is charged for a switch only when the seat changes" {
   expect alone.switching_cycles() == 0 and pair.switching_cycles() - before == 6 * 2 * 2
 }
 
-// Its byte at 0x1000 is the number of frames that it has begun.
-fn frame_counter() -> List<u8> { assembled("add r1, 1\nstore r1, 0x1000\nshow\njump 0") }
-
 test "a game that's started again begins afresh, and its seat keeps its allowance and totals" {
-  var board = Board(Hardware {}, [Game { program: frame_counter(), allowance: 100 }])
+  var board = Board(Hardware {}, [Game { program: counter(), allowance: 100 }])
   board.run_frames(10)
-  expect board.memory(0)[0x1000] == 10
+  expect board.stored(0) == 10
 
-  board.start(0, Game { program: frame_counter() })
-  expect board.memory(0)[0x1000] == 0
+  board.start(0, Game { program: counter() })
+  expect board.stored(0) == 0
 
   board.run_frames(3)
   report = board.report(0)
-  expect board.memory(0)[0x1000] == 3 and board.allowance(0) == 100
+  expect board.stored(0) == 3 and board.allowance(0) == 100
   expect report.frames_drawn == 13 and report.frames_missed == 0 and report.frames_empty == 0
   expect report.cycles.guaranteed == 74 and report.cycles.carried == 41_526
 }
 
 test "a start on any tick replaces a hung or crashed game, and is drawn at the seat's usual turn" {
-  var board = board_of([idle(), each(hog(), assembled("div r1, 0"), counter(300))])
+  var board = board_of([idle(), each(hog(), divides_by_zero(), counter(300))])
   board.run_frames(2)
   for _ in 0..each(0..6) { board.tick() }
   before = board.report(1)
@@ -352,31 +321,31 @@ test "a new game sees the buttons that are held, and no tap from before it" {
   board.press(0, :a)
   board.press(0, :b)
   board.release(0, :b)
-  board.start(0, Game { program: assembled("buttons r1\nstore r1, 0x1000\nshow\njump 0") })
+  board.start(0, Game { program: assembled("buttons r1\nstore r1, tiles\nshow\njump 0") })
   board.press(0, :left)
   board.release(0, :left)
   board.run_frame()
-  expect board.memory(0)[0x1000] == 20
+  expect board.stored(0) == 20
 
   board.run_frame()
-  expect board.memory(0)[0x1000] == 16
+  expect board.stored(0) == 16
 }
 
 test "a change is refused for the first reason that applies, and the old game carries on" {
-  var board = Board(Hardware {}, [Game { program: frame_counter() }])
-  too_large = Game { program: List.filled(16385, 0) }
+  var board = Board(Hardware {}, [Game { program: counter() }])
+  oversized = Game { program: too_large() }
   board.run_frames(10)
   board.begin_announcement()
   expect board.quit(0) fails :announcement_on
-  expect board.start(0, too_large) fails :announcement_on
+  expect board.start(0, oversized) fails :announcement_on
 
   board.end_announcement()
-  expect board.start(0, too_large) fails :program_too_large(0)
-  expect board.start(0, Game { ..too_large, allowance: 9999 }) fails :program_too_large(0)
+  expect board.start(0, oversized) fails :program_too_large(0)
+  expect board.start(0, Game { ..oversized, allowance: 9999 }) fails :program_too_large(0)
   expect board.start(0, Game { program: idle(), allowance: 9999 }) fails :too_few_cycles
 
   board.run_frame()
-  expect board.memory(0)[0x1000] == 11
+  expect board.stored(0) == 11
   expect board.start(0, Game { program: List.filled(16384, 0) }) succeeds
 }
 
@@ -428,14 +397,13 @@ test "a button that's pressed in an empty seat reaches the next game only if it'
   board.run_frame()
   board.press(0, :b)
   board.release(0, :b)
-  board.start(0, Game { program: recorder(1) })
+  board.start(0, Game { program: recorder() })
   board.run_frame()
   expect board.memory(0)[0x100] == 20
 }
 
 test "a hung game can be quit and a crashed one replaced, and the first crash is remembered" {
-  var board =
-    Board(Hardware {}, [Game { program: hog() }, Game { program: assembled("div r1, 0") }])
+  var board = Board(Hardware {}, [Game { program: hog() }, Game { program: divides_by_zero() }])
   board.run_frames(5)
   board.quit(0)
   board.start(1, Game { program: idle() })
@@ -449,7 +417,7 @@ test "a hung game can be quit and a crashed one replaced, and the first crash is
 }
 
 test "a later crash doesn't replace a seat's first" {
-  var board = board_of([assembled("div r1, 0")])
+  var board = board_of([divides_by_zero()])
   board.run_frame()
   expect board.report(0).first_crash == :divided_by_zero
 
@@ -513,13 +481,13 @@ test "a game that fits its allowance misses no frame, whatever its neighbors sta
 test "a new game is just as at power-on, whatever its seat has been through" (steps: Steps) {
   dirties_registers = List.filled_by(15, at => "set r{at + 1}, -1\n").join("")
   dirty = assembled("{dirties_registers}show\njump 0\n.org 0x100\n.fill 0x3f00, 0xff")
-  var board = board_of([dirty]), fresh = board_of([recorder(1)])
+  var board = board_of([dirty]), fresh = board_of([recorder()])
   board.press(0, :a)
   board.release(0, :a)
   board.run_frame()
   for (_, step) in steps { board.take_step(0, step) }
   board.end_announcement()
-  board.start(0, Game { program: recorder(1), allowance: 110 })
+  board.start(0, Game { program: recorder(), allowance: 110 })
   expect board.banks() == fresh.banks()
 
   while board.ticks_done != 0 { board.tick() }
@@ -528,7 +496,7 @@ test "a new game is just as at power-on, whatever its seat has been through" (st
   expect board.banks() == fresh.banks() and board.picture(0) == fresh.picture(0)
 }
 
-fn at_half_rate(program: [u8]) -> Board {
+fn half_rate_board(program: [u8]) -> Board {
   Board(Hardware {}, [Game { program, allowance: 100, rate: :half }])
 }
 
@@ -538,51 +506,49 @@ fn Board.counts(self) -> (Int, Int, Int) {
   (report.frames_drawn, report.frames_missed, report.frames_empty)
 }
 
-// Seat 0's byte at 0x1000 after each of that many more frames.
+// The byte that a seat's game has stored at the start of its tiles.
+fn Board.stored(self, seat: Size) -> u8 { @memory(seat)[0x2000] }
+
+// What seat 0 has stored there after each of that many more frames.
 fn Board.watch(edit self, frames: Int) -> List<u8> {
   var bytes = List<u8>()
   for _ in 0..frames {
     @run_frame()
-    bytes.push(@memory(0)[0x1000])
+    bytes.push(@stored(0))
   }
 
   bytes
 }
 
-fn slow(passes: Int) -> List<u8> {
-  assembled("set r2, {passes}\nsub r2, 1\njne r2, r0, 4\nshow\njump 0")
-}
-
 test "a half-rate game starts a frame at every other turn, and earns its allowance in every tick" {
-  var board = at_half_rate(frame_counter())
+  var board = half_rate_board(counter())
   expect board.watch(10) == [1, 1, 2, 2, 3, 3, 4, 4, 5, 5]
   expect board.counts() == (10, 0, 0)
   expect board.report(0).cycles == Account { guaranteed: 28, carried: 31_972 }
 }
 
-fn ten_frames_of_slow(passes: Int, rate: Rate) -> (Int, Int, Int) {
-  var board = Board(Hardware {}, [Game { program: slow(passes), rate }])
+fn ten_frames_of_counter(passes: Int, rate: Rate) -> (Int, Int, Int) {
+  var board = Board(Hardware {}, [Game { program: counter(passes), rate }])
   board.run_frames(10)
   board.counts()
 }
 
 test "a game that takes two frames over each picture misses none at half rate" {
-  expect ten_frames_of_slow(30_000, :full) == (5, 5, 0)
-  expect ten_frames_of_slow(30_000, :half) == (10, 0, 0)
+  expect ten_frames_of_counter(29_999, :full) == (5, 5, 0)
+  expect ten_frames_of_counter(29_999, :half) == (10, 0, 0)
 }
 
 test "a half-rate game's late frame is due at every turn until it's drawn" {
-  expect ten_frames_of_slow(50_000, :half) == (7, 3, 0)
+  expect ten_frames_of_counter(49_999, :half) == (7, 3, 0)
 
-  // These miss twice in a row: one after its first frame, and one with 65,536 passes from the
-  // start.
-  expect ten_frames_of_slow(65_535, :half) == (6, 4, 0)
-  expect ten_frames_of_slow(0, :half) == (6, 4, 0)
+  // These miss twice in a row: one after its first frame, and one from the start.
+  expect ten_frames_of_counter(65_534, :half) == (6, 4, 0)
+  expect ten_frames_of_counter(65_535, :half) == (6, 4, 0)
 }
 
 test "a rest leaves the picture as it is, even if the next one is ready" {
   program = assembled("set r1, 0xaa\nstore r1, tiles\nshow\njump 0")
-  var half = at_half_rate(program), full = Board(Hardware {}, [Game { program }])
+  var half = half_rate_board(program), full = Board(Hardware {}, [Game { program }])
   half.run_frames(2)
   full.run_frames(2)
   expect half.picture(0).color_at(0, 0) == 0 and full.picture(0).color_at(0, 0) == 10
@@ -592,7 +558,7 @@ test "a rest leaves the picture as it is, even if the next one is ready" {
 }
 
 test "a rest keeps a tap for the game's next frame" {
-  var board = at_half_rate(assembled("buttons r1\nstore r1, 0x1000\nshow\njump 0"))
+  var board = half_rate_board(assembled("buttons r1\nstore r1, tiles\nshow\njump 0"))
   board.run_frame()
   board.press(0, :a)
   board.release(0, :a)
@@ -600,7 +566,7 @@ test "a rest keeps a tap for the game's next frame" {
 }
 
 test "a game that works through a rest sees no change in its buttons" {
-  var board = at_half_rate(assembled("buttons r1\nstore r1, 0x1000\njump 0"))
+  var board = half_rate_board(assembled("buttons r1\nstore r1, tiles\njump 0"))
   board.press(0, :left)
   board.run_frame()
   board.release(0, :left)
@@ -609,25 +575,25 @@ test "a game that works through a rest sees no change in its buttons" {
 }
 
 test "a crashed game still has its coming rest, and then misses every turn" {
-  var board = at_half_rate(assembled("div r1, 0"))
+  var board = half_rate_board(divides_by_zero())
   board.run_frames(5)
   expect board.counts() == (2, 3, 0) and board.report(0).crash == :divided_by_zero
 }
 
 test "a start cancels a coming rest, and the new game has its own rate" {
-  var board = at_half_rate(frame_counter())
+  var board = half_rate_board(counter())
   board.run_frame()
-  board.start(0, Game { program: frame_counter() })
+  board.start(0, Game { program: counter() })
   expect board.watch(3) == [1, 2, 3]
 
   for _ in 0..2 {
-    board.start(0, Game { program: frame_counter(), rate: :half })
+    board.start(0, Game { program: counter(), rate: :half })
     expect board.watch(3) == [1, 1, 2]
   }
 }
 
 test "a quit cancels a coming rest" {
-  var board = at_half_rate(frame_counter())
+  var board = half_rate_board(counter())
   board.run_frame()
   board.quit(0)
   board.run_frame()
@@ -635,7 +601,7 @@ test "a quit cancels a coming rest" {
 }
 
 test "neither a refusal nor an announcement cancels a coming rest, or changes the rate" {
-  var board = at_half_rate(frame_counter())
+  var board = half_rate_board(counter())
   board.run_frame()
   expect board.start(0, Game {
     program: idle(),
@@ -643,7 +609,7 @@ test "neither a refusal nor an announcement cancels a coming rest, or changes th
     rate: :half,
   }) fails :too_few_cycles
 
-  expect board.start(0, Game { program: List.filled(16385, 0) }) fails :program_too_large(0)
+  expect board.start(0, Game { program: too_large() }) fails :program_too_large(0)
 
   board.begin_announcement()
   expect board.quit(0) fails :announcement_on
@@ -697,7 +663,7 @@ test "a half-rate game that fits in two frames of its allowance misses none, who
   expect board.report(mine).frames_missed == 0
 }
 
-// A seat's turns, written from README.md. Its game is frame_counter, which is always ready in time.
+// A seat's turns, written from README.md. Its game is counter, which is always ready in time.
 type PlainSeat { rate: Rate?, turns_of_game: Int = 0, drawn: Int = 0, empty: Int = 0 }
 
 fn PlainSeat.frames_begun(self) -> Int {
@@ -712,7 +678,7 @@ test "each game begins a frame at every turn or every other, counting from its o
   second: Rate,
   events: Events,
 ) {
-  game = Game { program: frame_counter() }
+  game = Game { program: counter() }
   var board = Board(small, [Game { ..game, rate: first }, Game { ..game, rate: second }])
   var plain = [PlainSeat { rate: first }, PlainSeat { rate: second }], ticks = 0
   for (is_second, event) in events {
@@ -736,7 +702,7 @@ test "each game begins a frame at every turn or every other, counting from its o
         if board.is_frozen { continue }
 
         // A game that begins a frame at the end of one tick has counted it by the end of the next.
-        for at in 0..2 { expect board.memory(at)[0x1000] == plain[at].frames_begun() }
+        for at in 0..2 { expect board.stored(at) == plain[at].frames_begun() }
 
         if ticks % 3 == 0 {
           edit turn = plain[ticks / 3 % 2]
@@ -775,7 +741,7 @@ test "any other reason for refusing a row comes before its board's speed" {
   fast = Hardware { cycles_per_tick: 4_294_967_295, ticks_per_frame: 3 }
   expect Board(fast, []) fails :no_seats
   expect Board(fast, List.filled(4, Game { program: idle() })) fails :too_many_screens
-  expect Board(fast, [Game { program: List.filled(16385, 0) }]) fails :program_too_large(0)
+  expect Board(fast, [Game { program: too_large() }]) fails :program_too_large(0)
   expect Board(fast, [Game { program: idle(), allowance: 4_294_967_295 }]) fails :too_few_cycles
 }
 

@@ -1,13 +1,10 @@
 import random
 import seatback { Button }
-import ../capacity { Capacity, Change, Missed }
+import ../capacity { Change }
+import ../passengers { full_row, stopped_by_misses }
 
 fn alone(source: Str) -> Board {
   Board(Hardware { ticks_per_frame: 8 }, [Game { program: assemble(source) }])
-}
-
-fn stopped_by_misses(seats: Size, passenger: Size, misses: Size) -> Capacity {
-  Capacity { seats, limit: :missed_frames, missed_most: Missed { passenger, misses } }
 }
 
 fn living_cells(board: Board) -> List<Bool> {
@@ -71,8 +68,7 @@ test "a board serves more seats of life when they begin a frame apart" {
   })
 
   slow = Hardware { cycles_per_tick: 512 }
-  expect capacity.measure(Hardware {}, apart, 120)
-    == Capacity { seats: 32, limit: :too_many_screens }
+  expect capacity.measure(Hardware {}, apart, 120) == full_row(32)
   expect capacity.measure(slow, apart, 120) == stopped_by_misses(11, passenger: 0, misses: 12)
   expect capacity.measure(Hardware {}, together, 120).seats == 14
   expect capacity.measure(slow, together, 120).seats == 3
@@ -108,7 +104,7 @@ test "a half-rate neighbor doesn't make life be judged on one more frame" {
   half_rate = Passenger { game: Game { program: assemble("show\njump 0"), rate: :half } }
   life = Passenger { game: Game { program: assemble(life_source) } }
   row = [half_rate] + List.filled(31, life)
-  expect capacity.measure(Hardware {}, row, 5) == Capacity { seats: 32, limit: :too_many_screens }
+  expect capacity.measure(Hardware {}, row, 5) == full_row(32)
   expect capacity.measure(Hardware {}, row, 6) == stopped_by_misses(15, passenger: 11, misses: 1)
 }
 
