@@ -7,16 +7,17 @@ import ./programs {
 }
 import ./seatback { Button, Rate, Report }
 
-fn capacity_for(cycles_per_frame: Int) -> Capacity {
-  measure(small, [playing(steady(cycles_per_frame))], 60) catch e { panic("{e}") }
+fn capacity_for(cycles_per_frame: Int, rate: Rate) -> Capacity {
+  measure(small, [playing(steady(cycles_per_frame), rate)], 60) catch e { panic("{e}") }
 }
 
-// A frame has 600 cycles.
-test "a board serves fewer seats of a game that does more in each frame" {
-  expect capacity_for(10) == full_row(6)
-  expect capacity_for(130) == stopped_by_misses(4, passenger: 0, misses: 18)
-  expect capacity_for(250) == stopped_by_misses(2, passenger: 0, misses: 15)
-  expect capacity_for(601) == stopped_by_misses(0, passenger: 0, misses: 30)
+test "a board serves fewer seats of a game that does more in each frame, and more at half rate" {
+  expect capacity_for(10, :full) == full_row(6)
+  expect capacity_for(130, :full) == stopped_by_misses(4, passenger: 0, misses: 18)
+  expect capacity_for(250, :full) == stopped_by_misses(2, passenger: 0, misses: 15)
+  expect capacity_for(250, :half) == stopped_by_misses(4, passenger: 0, misses: 4)
+  expect capacity_for(601, :full) == stopped_by_misses(0, passenger: 0, misses: 30)
+  expect capacity_for(601, :half) == stopped_by_misses(1, passenger: 0, misses: 4)
 }
 
 test "a single missed frame is one too many" {
@@ -31,9 +32,17 @@ test "each row is judged on just the frames that were asked for" {
   expect measure(small, [stalls], 3) == stopped_by_misses(0, passenger: 0, misses: 1)
 }
 
-test "the last frame that's asked for has to be on time too" {
-  expect measure(small, [playing(hog())], 1) == stopped_by_misses(0, passenger: 0, misses: 1)
+test "the last frame that's asked for has to be on time too, at either rate" {
+  hardware = each(small, Hardware {})
+  rate = each(Rate.all)
+  later = idling(none, [start_at(4, hog(), rate: rate)])
+  expect measure(hardware, [playing(hog(), rate)], 1)
+    == stopped_by_misses(0, passenger: 0, misses: 1)
+  expect measure(hardware, [later], 5) == stopped_by_misses(0, passenger: 0, misses: 1)
+  expect measure(hardware, [later], 4) == full_row(hardware.ticks_per_frame)
+}
 
+test "a press in the last frame that's asked for can make it late" {
   hangs_on_a_press = Passenger {
     game: Game {
       program: assembled("frame: buttons r1\nhang: jne r1, r0, hang\nshow\njump frame"),
@@ -46,12 +55,14 @@ test "the last frame that's asked for has to be on time too" {
 
 type FewFrames = Int where 1 <= it <= 12
 
-test "a game is served only if it finishes every frame that's asked for" (
+test "a game is served only if it finishes every frame that it begins in those asked for" (
   frames: FewFrames,
   stalls_in: FewFrames,
 ) {
-  game = playing(stalls_after(stalls_in - 1))
-  expect measure(small, [game], frames).seats == if stalls_in <= frames { 0 } else { 6 }
+  (rate, turns_per_frame) = each((Rate.full, 1), (Rate.half, 2))
+  shown = stalls_in - 1
+  expect measure(small, [playing(stalls_after(shown), rate)], frames).seats
+    == if turns_per_frame * shown < frames { 0 } else { 6 }
 }
 
 test "a row goes back to its first passenger when it runs out" {
@@ -101,10 +112,25 @@ test "presses reach their own seat in their frames, even if they overlap or are 
   expect board.memory(1)[0x100..0x106] == [0, 16, 16, 17, 1, 0]
 }
 
-type Pressed { button: Button, from: FewFrames, until: FewFrames }
-type Changed = start(u8, u8?, Rate) | quit
-type Seat { presses: List<Pressed>, work: u8, rate: Rate, changes: List<(u8, Changed)> }
-type Seats = List<Seat> where 1 <= it.size <= 3
+type FewPassengers = List<Passenger> where 1 <= it.size <= 3
+
+// Brings a generated passenger within a short flight on the small board. Each of their games logs
+// its buttons, and may be slow enough to miss frames.
+fn scaled_down(passenger: Passenger) -> Passenger {
+  Passenger {
+    game: Game { ..as_recorder(passenger.game), allowance: none },
+    changes: passenger.changes.map(change => Change {
+      frame: change.frame % 15,
+      action: if change.action is :start(game) { :start(as_recorder(game)) } else { :quit },
+    }),
+    presses: passenger.presses.map(p => Press { ..p, from: p.from % 12, until: p.until % 12 }),
+  }
+}
+
+fn as_recorder(game: Game) -> Game {
+  passes = game.program.sum(byte => Int(byte)) % 160
+  Game { program: recorder(passes), allowance: game.allowance.map(n => n % 32), rate: game.rate }
+}
 
 // Tries every share, from the largest down, on a board that's made by hand.
 fn share_by_hand(passengers: [Passenger], frames: Size) -> u32 fails Refusal {
@@ -151,25 +177,9 @@ fn press_by_hand(edit board: Board, passengers: [Passenger], frame: Size) {
 }
 
 test "a row plays as if each passenger had made the changes and pressed the buttons by hand" (
-  seats: Seats,
+  passengers: FewPassengers,
 ) {
-  passengers = seats.map(seat => {
-    Passenger {
-      game: Game { program: recorder(seat.work % 160), rate: seat.rate },
-      changes: seat.changes.map(((frame, changed)) => match changed {
-        :start(work, cycles, rate) =>
-          start_at(frame % 15, recorder(work % 160), cycles.map(n => u32(n % 32)), rate)
-        :quit => quit_at(frame % 15)
-      }),
-      presses: seat.presses.map(p => Press {
-        button: p.button,
-        from: p.from - 1,
-        until: p.until - 1,
-      }),
-    }
-  })
-
-  expect_as_by_hand(passengers, 13)
+  expect_as_by_hand(passengers.map(scaled_down), 13)
 }
 
 fn expect_as_by_hand(passengers: [Passenger], frames: Size) {
@@ -236,12 +246,6 @@ test "a start with too few cycles is a limit, unless it's beyond the frames that
   expect measure(Hardware {}, [passenger], 5) == stopped_by_cycles(18)
 }
 
-test "a quit in the extra frame doesn't hide a last frame that's late" {
-  passenger = Passenger { ..playing(hog()), changes: [quit_at(1)] }
-  expect measure(small, [passenger], 1) == stopped_by_misses(0, passenger: 0, misses: 1)
-  expect measure(small, [passenger], 2) == full_row(6)
-}
-
 test "a crash fails the measuring even if its game is replaced" {
   passenger = Passenger { ..playing(divides_by_zero()), changes: [start_at(3, idle())] }
   expect measure(Hardware {}, [passenger], 10) fails Crashed {
@@ -268,30 +272,6 @@ test "a refused change comes before any crash or miss in its row" {
 
   oversized = Passenger { ..playing(program), changes: [start_at(3, too_large())] }
   expect measure(small, [playing(idle()), oversized], 10) fails Refusal.program_too_large(1)
-}
-
-test "a half-rate game's last frame has to be on time too" {
-  expect measure(Hardware {}, [playing(hog(), :half)], 1)
-    == stopped_by_misses(0, passenger: 0, misses: 1)
-
-  later = Passenger { ..playing(idle()), changes: [start_at(4, hog(), rate: :half)] }
-  expect measure(Hardware {}, [later], 5) == stopped_by_misses(0, passenger: 0, misses: 1)
-  expect measure(Hardware {}, [later], 4) == full_row(32)
-}
-
-test "a half-rate game is served only if it finishes every frame that it starts in those asked for" (
-  frames: FewFrames,
-  stalls_in: FewFrames,
-) {
-  game = playing(stalls_after(stalls_in - 1), :half)
-  expect measure(small, [game], frames).seats == if 2 * (stalls_in - 1) < frames { 0 } else { 6 }
-}
-
-test "a board serves more seats of a game at half rate" {
-  expect measure(small, [playing(steady(250), :half)], 60)
-    == stopped_by_misses(4, passenger: 0, misses: 4)
-  expect measure(small, [playing(steady(601), :half)], 60)
-    == stopped_by_misses(1, passenger: 0, misses: 4)
 }
 
 test "only a row in which a half-rate game is loaded plays a second extra frame" {
@@ -336,12 +316,16 @@ test "a frame that begins in an extra one still takes cycles from those that are
   expect measure(small, [hangs, needy], 1) == stopped_by_misses(1, passenger: 1, misses: 1)
 }
 
-test "changes are ignored in both extra frames" {
-  frame = each(1, 2)
-  hides = Passenger { ..playing(hog(), :half), changes: [quit_at(frame)] }
-  greedy = Passenger { ..playing(idle(), :half), changes: [start_at(frame, idle(), 999)] }
+test "changes are ignored in the extra frames, so a quit there doesn't hide a late frame" {
+  (rate, frame) = each((Rate.full, 1), (Rate.half, 1), (Rate.half, 2))
+  hides = Passenger { ..playing(hog(), rate), changes: [quit_at(frame)] }
+  greedy = Passenger { ..playing(idle(), rate), changes: [start_at(frame, idle(), 999)] }
   expect measure(small, [hides], 1) == stopped_by_misses(0, passenger: 0, misses: 1)
   expect measure(small, [greedy], 1) == full_row(6)
+}
+
+test "a frame that a quit abandons isn't a miss" {
+  expect measure(small, [Passenger { ..playing(hog()), changes: [quit_at(1)] }], 2) == full_row(6)
 }
 
 fn allowances_after(passengers: [Passenger], frames: Size) -> List<u32> fails Refusal {

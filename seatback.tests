@@ -97,11 +97,14 @@ test "a game that's hundreds of frames late still gets to finish" {
   expect board.report(0).frames_missed == 250 and board.picture(0).color_at(0, 0) == 1
 }
 
-test "a game that's alone can use every cycle of a frame, and no more" {
-  var fits = board_of([counter(237)]), late = board_of([counter(239)])
-  fits.run_frames(5)
-  late.run_frames(5)
-  expect fits.report(0).frames_missed == 0 and late.report(0).frames_missed == 2
+test "a game that's alone can use every cycle until its frame is due, and no more" {
+  (rate, passes, frames, misses) = each((Rate.full, 237, 5, 2), (Rate.half, 477, 3, 1))
+  game = Game { program: counter(passes), allowance: each(none, u32(0)), rate }
+  var fits = Board(small, [game])
+  var late = Board(small, [Game { ..game, program: counter(passes + 2) }])
+  fits.run_frames(frames)
+  late.run_frames(frames)
+  expect fits.counts() == (frames, 0, 0) and late.counts() == (frames - misses, misses, 0)
 }
 
 test "a vandal that writes to every address reaches only its own memory, and crashes alone" {
@@ -430,7 +433,7 @@ test "a later crash doesn't replace a seat's first" {
 }
 
 type Step = start(Neighbor, u8?, Rate) | quit | tap(Button) | ticks(u8) | toggle_announcement
-type Steps = List<(u8, Step)> where it.size <= 30
+type Steps = List<(u8, Step)> where it.size <= 40
 
 fn Board.take_step(edit self, seat: Size, step: Step) {
   match step {
@@ -448,14 +451,20 @@ fn Board.take_step(edit self, seat: Size, step: Step) {
   }
 }
 
-test "a game that fits its allowance misses no frame, whatever its neighbors start or quit" (
+test "a game that fits its allowance misses no frame at either rate, whatever its neighbors do" (
   allowance: Allowance,
   place: u8,
   steps: Steps,
 ) {
   mine = Int(place) % 3
   var games = List.filled(3, Game { program: hog() })
-  games[mine] = Game { program: steady(6 * Int(allowance)), allowance: u32(allowance) }
+  (rate, ticks_until_due) = each((Rate.full, 6), (Rate.half, 12))
+  games[mine] = Game {
+    program: steady(ticks_until_due * allowance),
+    allowance: u32(allowance),
+    rate,
+  }
+
   var board = Board(small, games), ticks = 0
   for (neighbor, step) in steps {
     before = board.report(mine)
@@ -476,6 +485,10 @@ test "a game that fits its allowance misses no frame, whatever its neighbors sta
       expect counts.frames_drawn + counts.frames_missed + counts.frames_empty == turns
     }
   }
+
+  board.end_announcement()
+  board.run_frames(6)
+  expect board.report(mine).frames_missed == 0
 }
 
 test "a new game is just as at power-on, whatever its seat has been through" (steps: Steps) {
@@ -635,34 +648,6 @@ test "spare cycles go to a frame that's due before they go to a seat whose rest 
   expect board.counts() == (3, 0, 0) and board.report(0).cycles.spare == 1200
 }
 
-test "a half-rate game can use the spare cycles of both its frames, and no more" {
-  var fits = Board(small, [Game { program: counter(477), allowance: 0, rate: :half }])
-  var late = Board(small, [Game { program: counter(479), allowance: 0, rate: :half }])
-  fits.run_frames(3)
-  late.run_frames(3)
-  expect fits.counts() == (3, 0, 0) and late.counts() == (2, 1, 0)
-}
-
-test "a half-rate game that fits in two frames of its allowance misses none, whoever sits beside it" (
-  allowance: Allowance,
-  place: u8,
-  steps: Steps,
-) {
-  mine = Int(place) % 3
-  var games = List.filled(3, Game { program: hog() })
-  games[mine] = Game {
-    program: steady(12 * Int(allowance)),
-    allowance: u32(allowance),
-    rate: :half,
-  }
-
-  var board = Board(small, games)
-  for (neighbor, step) in steps { board.take_step((mine + 1 + Int(neighbor) % 2) % 3, step) }
-  board.end_announcement()
-  board.run_frames(6)
-  expect board.report(mine).frames_missed == 0
-}
-
 // A seat's turns, written from README.md. Its game is counter, which is always ready in time.
 type PlainSeat { rate: Rate?, turns_of_game: Int = 0, drawn: Int = 0, empty: Int = 0 }
 
@@ -670,21 +655,18 @@ fn PlainSeat.frames_begun(self) -> Int {
   if @rate == :half { @turns_of_game.ceil_div(2) } else { @turns_of_game }
 }
 
-type Event = start(Rate) | quit | ticks(u8) | toggle_announcement
-type Events = List<(Bool, Event)> where it.size <= 30
-
 test "each game begins a frame at every turn or every other, counting from its own start" (
   first: Rate,
   second: Rate,
-  events: Events,
+  steps: Steps,
 ) {
   game = Game { program: counter() }
   var board = Board(small, [Game { ..game, rate: first }, Game { ..game, rate: second }])
   var plain = [PlainSeat { rate: first }, PlainSeat { rate: second }], ticks = 0
-  for (is_second, event) in events {
-    seat = Int(is_second)
-    match event {
-      :start(rate) => {
+  for (place, step) in steps {
+    seat = Int(place) % 2
+    match step {
+      :start(_, _, rate) => {
         board.start(seat, Game { ..game, rate }) catch _ {}
         if not board.is_frozen {
           plain[seat] = PlainSeat { ..plain[seat], rate, turns_of_game: 0 }
@@ -696,7 +678,7 @@ test "each game begins a frame at every turn or every other, counting from its o
           plain[seat] = PlainSeat { ..plain[seat], rate: none, turns_of_game: 0 }
         }
       }
-      :toggle_announcement => board.take_step(seat, :toggle_announcement)
+      :tap(_) | :toggle_announcement => board.take_step(seat, step)
       :ticks(count) => for _ in 0..count % 16 {
         board.tick()
         if board.is_frozen { continue }
