@@ -71,7 +71,7 @@ fn Flight.make_changes(edit self) fails Refusal {
   claim if fails refusal { refusal is :too_few_cycles | :program_too_large(_) }
 
   for seat in 0..@scripts.size {
-    while @scripts[seat].next_change(@board.frames) is some(change) {
+    for change in @scripts[seat].read_changes(@board.frames) {
       match change.action {
         :start(game) => @board.start(seat, game)
         :quit => @board.quit(seat)

@@ -27,7 +27,10 @@ pub type Script {
 
   // For each button, the frame in which the last of the presses that were read lets go of it.
   held_until: List<Size>,
-} where presses_read <= presses.size and held_until.size == Button.all.size
+}
+  where changes_read <= changes.size
+    and presses_read <= presses.size
+    and held_until.size == Button.all.size
   claim every change in @changes { @passenger.changes.has(change) }
   claim is_permutation(@presses, @passenger.presses)
   claim @presses.sorted((a, b) => a.from < b.from)
@@ -57,15 +60,15 @@ pub fn Script.new(passenger: Passenger, frames: Size) -> Script {
   Script { passenger, changes, presses, held_until: List.filled(Button.all.size, 0) }
 }
 
-// The next change, if it's for this frame.
-pub fn Script.next_change(edit self, frame: Size) -> read Change? {
-  claim if result is some(change) { change.frame == frame and @passenger.changes.has(change) }
+// The changes for this frame, which has to be asked for after each earlier one.
+pub fn Script.read_changes(edit self, frame: Size) -> List<read Change> {
+  claim every change in result { change.frame == frame and @passenger.changes.has(change) }
   claim identical(@passenger, old @passenger) and @frame == old @frame
 
-  change = try @changes.get(@changes_read)
-  if change.frame != frame { return none }
-  @changes_read += 1
-  change
+  first = @changes_read
+  while @changes.get(@changes_read) is some(change) and change.frame == frame { @changes_read += 1 }
+
+  copy @changes[first..@changes_read]
 }
 
 // Whether a button is down in a frame. A script can't go back to an earlier one.
