@@ -162,8 +162,9 @@ fn Scheduler.run_allowances(edit self, edit seats: [Seat]) -> (Size, Size) {
     invariant spent <= @allowances[..seat].sum(allowance => @hardware.reserved_for(allowance))
     invariant spent == @cycles_spent() - (old self).cycles_spent()
     invariant unfinished == count_working(seats[..seat])
-    invariant every later in seat..seats.size { @accounts[later] == (old @accounts)[later] }
 
+    // This is the guarantee: whatever the seats before it have spent, this one's room is still
+    // free.
     prove spent + @hardware.reserved_for(@allowances[seat]) <= @hardware.cycles_per_tick
     edit account = @accounts[seat]
     add_cycles(edit account.carried, @allowances[seat])

@@ -683,6 +683,7 @@ proof fn shares_add_up(hardware: Hardware, games: [Game], share: u32) {
 proof fn a_day_leaves_room_to_count(board: Board) {
   claim if board.frames < frames_in_a_day { board.scheduler.has_room_to_count() }
 
+  // Even after one more tick, the board has had no more than a day's cycles.
   spec hardware = board.scheduler.hardware
   if board.frames < frames_in_a_day {
     prove (board.ticks() + 1) * hardware.cycles_per_tick
