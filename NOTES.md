@@ -28,19 +28,19 @@ None.
   buttons as they are, and keeps its taps for its next frame. A ready game goes on waiting.
 - **Starts and quits.** Either one stops the seat's game at once, even if it's hung or crashed, and
   cancels a coming rest. The last picture stays up until the seat's next turn, which doesn't move. A new
-  game doesn't inherit the last one's rate. An empty seat's turns blank it to color 0, and it can be quit
-  again.
+  game doesn't inherit the last one's rate. An empty seat runs nothing, its memory reads as zeros, its
+  turns blank it to color 0, and it can be quit again.
 - **Allowances.** A new game's allowance replaces its seat's from the next tick, and has to fit beside
   every other seat's, empty or not. A seat with an allowance of 0 runs on spare cycles and savings. A game
   that names none gets at least 1, or its row or its start is refused.
-- **Savings.** They never expire, and an empty seat goes on saving. The room that's kept for spending
-  them is spare when it isn't used.
+- **Savings.** They never expire, and an empty seat keeps its allowance and goes on saving it. The room
+  that's kept for spending them is spare when it isn't used.
 - **Spare cycles.** They aren't charged to a seat's credit. If the nearest seat's next instruction
   doesn't fit in what's left, those few cycles go idle.
 - **Crashes.** A crashed game's last picture stays up, and it misses every turn but a coming rest, until
   a start or a quit.
 - **Buttons.** Pressing a button that's already down isn't a tap. Held buttons stay held through a start
-  or a quit, and taps from before a start are dropped.
+  or a quit.
 - **Announcements.** They don't nest, so one `end_announcement` resumes the board. Frozen ticks earn no
   allowance and count toward no frame. A tap during one is dropped, but a button that's pressed during one
   counts if it's still down when the game's next frame starts.
@@ -51,7 +51,7 @@ None.
 - **Measuring's rows.** It stops at the first row that fails, even if a longer one might pass, and never
   plays the passengers beyond that row. It treats a refused change like a row that's refused at power-on,
   whatever crashed or was missed before it. In a row that isn't refused, any counted crash fails it, even
-  if that game was later replaced.
+  if that game was later replaced. It gives the first crash of the lowest seat that had a counted one.
 - **Measuring's extra frames.** It plays one frame more than it's asked for, so that each game's last
   frame falls due, or two more for a row in which a half-rate game is ever loaded. A game that's replaced
   at once was loaded, and one whose start is ignored wasn't. In those frames, nobody starts or quits,

@@ -1,101 +1,97 @@
 # seatback: one board, many seats
-A package that emulates an invented airline game board, on which one processor and one tile unit
-serve a whole row of screens. Give it each seat's byte program and button presses, and it gives back
-their pictures and missed frames. Passengers can start, change and quit games in mid-flight, and a game
-can run at half rate. It can also find how many seats a board will serve.
+This package finds how many airline seats one cheap game board can serve. It emulates an invented board,
+on which one processor and one tile unit serve a whole row of screens. You give it each seat's program
+and button presses, and it gives you their pictures and missed frames.
 
-## Try it
-    stet build demo/main.stet -o tmp/demo && tmp/demo
-
-The demo plays the three games in demo/games/ on six seats, saves their screens as row.png, and
-compares four boards:
-
-    Seats served with no missed frame, and what stops one more:
-    MHz      skyway      bricks        life       mixed
-    0.5  25  cycles  25  cycles   0  misses   2  misses
-    1.0  32 screens  32 screens   3  misses   9  misses
-    2.0  32 screens  32 screens   7  misses  20  misses
-    3.9  32 screens  32 screens  14  misses  32 screens
-
-One more seat would miss a frame (misses), or couldn't be guaranteed any cycles (cycles), or
-wouldn't get a turn at the tile unit (screens). The figures are for two seconds of one script of
-presses, and a longer flight or other presses can lower them. All the games begin together there, so
-copies reach their busiest frame together. The default board serves 32 seats of life, and not 14, when
-their starts are spread over six frames.
-
-## Use it
-Add it to your project with `stet add DIR cabin/seatback`, where DIR is this folder. The package
-needs no permissions. This example saves a file, so give it `may edit seat.png` in your package.stet.
+## Find how many seats a board serves
+Add the package to your project with `stet add DIR cabin/seatback`, where DIR is this folder. It needs no
+permissions. Then give `capacity.measure` a board, some passengers and a number of frames to play.
 
 ```stet
-import io
-import cabin/seatback { Board, Game, Hardware }
+import cabin/seatback { Game, Hardware }
 import cabin/seatback/assembler
-import cabin/seatback/capacity { Change, Passenger }
-import cabin/seatback/png
+import cabin/seatback/capacity { Passenger }
 
 fn main() {
-  // A yellow square moves right while the button is held.
+  // This game spends about 9,000 cycles on each frame.
   program = assembler.assemble("""
-    frame:  buttons r1
-            and r1, button_right
-            jeq r1, r0, done
-            load r2, sprites
-            add r2, 1
-            store r2, sprites
-    done:   show
+    frame:  set r1, 3000
+    work:   sub r1, 1
+            jne r1, r0, work
+            show
             jump frame
-            .org sprites
-            .byte 8, 48, 1, 0
-            .org tiles + 32
-            .fill 32, 0xaa
     """)
 
-  var board = Board(Hardware {}, [Game { program }, Game { program, allowance: 100 }])
-  board.press(1, :right)
-  for _ in 0..60 { board.run_frame() }
-
-  board.begin_announcement()
-  for _ in 0..60 { board.run_frame() }  // Nothing moves, and no frame is missed.
-  board.end_announcement()
-
-  Console.print("seat 1 missed {board.report(1).frames_missed} frames")
-  io.save("seat.png", png.encode([board.picture(1)]))
-
-  board.quit(0)
-  board.start(1, Game { program })  // It begins afresh, and keeps the seat's allowance of 100.
-  board.start(0, Game { program, rate: :half })  // It owes 30 pictures a second, and not 60.
-
-  // A quit at frame 0 gives a passenger who begins later.
-  game = Game { program }
-  late = Passenger {
-    game,
-    changes: [Change { frame: 0, action: :quit }, Change { frame: 3, action: :start(game) }],
+  found = capacity.measure(Hardware {}, [Passenger { game: Game { program } }], frames: 60)
+  Console.print("The board serves {found.seats} seats, and the limit is {found.limit}.")
+  if found.missed_most is some(most) {
+    Console.print("With one more, passenger {most.passenger} misses {most.misses} frames.")
   }
-
-  found = capacity.measure(Hardware {}, [Passenger { game }, late], frames: 60)
-  Console.print("the board serves {found.seats} seats")
 }
 ```
 
+It prints:
+
+    The board serves 7 seats, and the limit is missed_frames.
+    With one more, passenger 0 misses 8 frames.
+
+Measuring plays longer and longer rows, repeating your passengers in order, until one fails. The answer's
+`seats` is the length of the last row that passed, and its `limit` says what stops one more.
+
+| `limit` | With one more seat |
+|-|-|
+| `:missed_frames` | A game would miss a frame. `missed_most` names the seat that missed most, or the lowest of those that tie. It has the `passenger`, as a position in your list, and their `misses`. |
+| `:too_few_cycles` | The board couldn't guarantee every game its cycles, at power-on or at a later start. |
+| `:too_many_screens` | A screen wouldn't get a turn at the tile unit. |
+
+Measuring fails, and gives no answer, if there are no passengers, a program is too large, a game crashes or
+the board is too fast. Keep these things in mind when you read an answer:
+- **Only the games' frames that begin within `frames` are judged,** so play enough to reach each game's
+  busiest. Other presses can change the answer too.
+- **The passengers' order can change the answer.** Over 12 frames, sixteen passengers with the demo's game
+  life and sixteen with skyway give 14 seats with life first, 26 with skyway first and 28 by turns.
+- **Games that begin together are busiest together.** The default board serves 32 seats of life, and not
+  14, when their starts are spread over six frames.
+- **A game that misses nearly every frame may be hung,** and then no faster board would help.
+- **A frame that a start or a quit abandons isn't a miss,** so even a hung game passes if it's replaced or
+  quit before its frame is due.
+
+The demo compares four boards on the three games in demo/games/, and saves six screens as row.png:
+
+    stet build demo/main.stet -o tmp/demo && tmp/demo
+
+## Passengers and calls
+A `Game` has a `program`, and may name an `allowance` of cycles and a `rate`. A `Passenger` has a `game`,
+and may list `presses` and `changes`.
+- `Press { button, from, until }` holds `:up`, `:down`, `:left`, `:right`, `:a` or `:b` from one frame
+  until just before another.
+- `Change { frame, action }` has the action `:start(game)` or `:quit`. A quit at frame 0 gives a passenger
+  who begins later. Changes at or beyond `frames` are ignored.
+
+You can also run a board by hand. Its seats are numbered from 0.
+
 | Call | What it does |
 |-|-|
+| `capacity.play(hardware, passengers, frames)` | Plays one row's presses and changes on a new board, and returns the board. |
 | `Board(hardware, games)` | Makes a board, or fails if it can't draw every screen or keep every guarantee, or is too fast. |
 | `tick()`, `run_frame()` | Runs one tick, or a frame's worth. |
-| `press(seat, button)`, `release(seat, button)` | Holds or lets go of `:up`, `:down`, `:left`, `:right`, `:a` or `:b`. |
-| `start(seat, game)` | Replaces a seat's game, or fails if an announcement is on or the game doesn't fit. |
+| `press(seat, button)`, `release(seat, button)` | Holds or lets go of a button. |
+| `start(seat, game)` | Replaces a seat's game, or fails if an announcement is on, or else if the program is too large, or else if the allowance doesn't fit. |
 | `quit(seat)` | Empties a seat until its next start, or fails if an announcement is on. |
 | `begin_announcement()`, `end_announcement()` | Freezes and resumes every game. |
-| `picture(seat)` | What's on the screen. `color_at(x, y)` is a position in `png.palette`. |
-| `report(seat)` | Frames drawn, missed and empty, cycles spent and carried, the present game's crash, and the seat's first. |
-| `memory(seat)`, `allowance(seat)`, `switching_cycles()` | The seat's memory and guarantee, and what switches have cost the board. |
-| `capacity.play(hardware, passengers, frames)` | Plays scripted presses, starts and quits on a new board, and returns it. |
-| `capacity.measure(hardware, passengers, frames)` | Adds seats until one more would be refused, have a start refused for too few cycles, or miss a frame. It judges just the games' frames that begin within `frames`, so play enough to reach each game's busiest. |
+| `report(seat)` | Gives the flight's frames drawn, missed and empty, its cycles spent and carried, the present game's crash, and the seat's first. |
+| `memory(seat)`, `allowance(seat)`, `switching_cycles()` | Gives the seat's memory and guarantee, and what switches have cost the board. |
+| `picture(seat)` | Gives what's on the screen. Its `color_at(x, y)` is a position in `png.palette`. |
+| `png.encode(pictures, columns)` | Gives the bytes of a PNG file. It's in `cabin/seatback/png`. |
 
-`capacity.measure`'s answer has the `seats`, and the `limit` that stops one more. If that's missed frames,
-`missed_most` names the seat that missed most in the row that failed, or the lowest of those that tie. It
-gives that seat's `passenger`, as a position in your list, and its `misses`. One that misses nearly every
-frame may be a hung game, which no faster board would help.
+To save a picture, as `io.save("seat.png", png.encode([board.picture(0)]))` does, allow that under the
+`limits` line of your package.stet. The line has to be indented:
+
+    limits src/main.stet
+      may edit seat.png
+
+A seat number or a pixel that doesn't exist panics. So do `catch_up_cycles` under 7, `capacity.measure`
+with no frames, and `png.encode` with no pictures or no columns.
 
 ## How the board works
 | `Hardware` | Default | Meaning |
@@ -105,30 +101,28 @@ frame may be a hung game, which no faster board would help.
 | `switch_cycles` | 2 | The cost of selecting another seat's bank. The board pays it. |
 | `catch_up_cycles` | 7 | The most carried cycles that a seat may spend in a tick. At least 7. Each cycle above 7 is kept free for every seat in every tick, and so can cost seats. |
 
-Each seat has a bank of 16 registers and 16 KiB of memory. In each tick:
+Each seat has a bank of 16 registers and 16 KiB of memory, and one turn at the tile unit in each frame.
+The turns are spread evenly, in the order of the seats. In each tick:
 1. Every seat is credited with its allowance. If its game is working, it spends its credit, up to its
    allowance plus `catch_up_cycles`. The rest is carried forward. Instructions are never split.
 2. What's left of the tick is spare. It goes to the working seat whose frame is due soonest, until
    that finishes its frame, and then to the next.
 3. If it's a seat's turn and its game has run `show`, the tile unit draws its screen, and the game
    starts its next frame. Otherwise it misses the frame, and the last picture stays up. An empty
-   seat's turn blanks its screen, and isn't a miss. Nor is a half-rate game's rest.
+   seat's turn blanks its screen, and isn't a miss.
 
-A `Game` has a `rate`, which is `:full` unless it asks for `:half`. At full rate, a frame is due at the
-turn after the one that starts it. At half rate that turn is a rest, which changes nothing but counts
-as drawn, and the frame is due at the next. A late frame is due at every turn until it's drawn.
+A game's `rate` is `:full` unless it asks for `:half`. At full rate, a frame is due at the turn after the
+one that starts it. At half rate that turn is a rest, which changes nothing but counts as drawn, and the
+frame is due at the next. A late frame is due at every turn until it's drawn.
 
-So a game whose frames each take at most `allowance * ticks_per_frame` cycles never misses one, and at
-half rate they may take twice that. At either rate, a row is accepted if its allowances, plus
-`catch_up_cycles` and `switch_cycles` for each seat, fit in a tick. Games that name no allowance share
-equally what's left at power-on. On a board that you make by hand, that leaves little or no room for a
-later start to ask for more, so name the allowances if a seat may need to. `capacity.play` and
-`capacity.measure` know the starts, and choose the largest share that leaves room for all of them.
+A row fits if its allowances, plus `catch_up_cycles` and `switch_cycles` for each seat, fit in a tick.
+Games that name no allowance share equally what's left at power-on. That leaves a later start little room
+to ask for more, so name the allowances on a board that you make by hand. `capacity.play` and
+`capacity.measure` choose the largest share that leaves room for every start. A game that's started later
+and names no allowance asks for its seat's, or for 1 if that is 0.
 
-**A game that relies on spare cycles can miss frames beside a hung one.** The board can't tell a hung
-game from a slow one, so it keeps its place in the line for spare cycles. On the default board, 13
-seats of life miss nothing beside an idle game, and 17 of 120 frames each beside a hung one. Only an
-allowance that covers a game's busiest frame prevents that, until the hung game is quit or replaced.
+The board can't tell a hung game from a slow one, so a hung game keeps its place in the line for spare
+cycles. A neighbor that relies on them can then miss frames, unless its allowance covers its busiest frame.
 
 ## Writing a game
 A program is the first bytes of its seat's memory, pictures included, and runs from address 0.
@@ -154,6 +148,11 @@ though a count can also use its own line's label. A label on an `.org` line name
 the move, so `score: .org 0x100` puts score at 0x100.
 LF, CRLF and a lone CR each end one line, and a source may mix them.
 
+A bad opcode, an address outside the seat's memory or a division by zero crashes the game.
+
+A game's buttons change only when it starts a frame, and a tap since its last frame shows for one. So a
+half-rate game can see taps that are under four frames apart as one hold.
+
 A screen is 128 by 96 pixels in 16 colors, drawn from these addresses:
 
 | Name | Address | What's there |
@@ -165,106 +164,44 @@ A screen is 128 by 96 pixels in 16 colors, drawn from these addresses:
 
 ## What's proved
 These hold for any programs, rates, presses, starts, quits and hardware.
-
-**Each seat is on its own.**
-- A game starts with its own program. In a tick, its memory and registers change just as they would
-  on a processor of its own, in exactly the cycles that it's charged. Only its own instructions can
-  crash it.
-- If it's ready at a turn that isn't a rest, every pixel of its picture is drawn from its own memory,
-  and its buttons come from its own pad. An empty seat's turn blanks its screen. No tick changes a
-  seat's picture, buttons or pad otherwise.
-- A turn is a rest just when the seat's last turn started a half-rate game's frame, and no start or quit
-  has come since. So a full-rate game never rests.
-- A press or a release changes only that button of that seat. A press is a tap unless the button was
-  already down or an announcement is on. A tap is kept until one frame has seen it, or a start drops it.
-
-**A new game finds nothing of the one before it.**
-- After a start, the seat's memory and registers are just as at power-on, its held buttons are still
-  held, and its taps are gone. It has the allowance and the rate that it asked for.
-- After a quit, the seat runs nothing and its memory is all zeros, until its next start. It keeps its
-  allowance.
-- A start or a quit touches no other seat, and leaves this seat's picture, savings, totals and turn alone.
-- Both are refused during an announcement. Otherwise only a start is refused, if its program is too
-  large, or else if its allowance doesn't fit. A refusal changes nothing.
-- A start or a quit clears the present game's crash. No call clears or replaces a seat's first crash.
-
-**It gets its cycles.**
-- Each seat's allowance is either spent or carried forward. In each tick, a working game runs every
-  instruction that fits in its allowance plus up to `catch_up_cycles` of its savings.
-- A game doesn't miss a frame if its guaranteed cycles are enough to finish it by the time it's due.
-  They're enough for any frame of at most `allowance * ticks_per_frame` cycles, or twice that at half rate.
-- No seat gets a spare cycle while one whose frame is due sooner is left unfinished. While any frame is
-  unfinished, the cycles that go idle are fewer than 8 or no more than a switch takes.
-- The cycles charged to games and switches never exceed the tick's, and the charge for switching is
-  at most two switches for each seat.
-
-**An announcement freezes everything.** During one, a tick changes nothing, and other calls change
-only the pads. Beginning or ending one changes nothing else.
-
-**A switch keeps no copy of a seat's memory.** A tick allocates nothing. Apart from each seat's own
-bank, screen and pad, it changes only counters and the number of the selected seat.
-
-**No game can hang or crash the board.** A tick ends, and can panic only if a lifetime total of cycles
-or frames passes 2^56. None does in 24 hours of flight at 60 frames a second, on any board that's
-accepted. No total of cycles is more than the board has had, so the default one would take over
-500 years.
-
-**The figures are honest.**
-- A row is refused only if it's empty, has more seats than a frame has ticks, has a program that's too
-  large, or doesn't fit in a tick with one cycle for each game that names no allowance, or else if its
-  board is too fast. The reason that's given is true. On a board that's made by hand, such games get the
-  largest equal share that fits.
-- Turns are spread evenly. Each seat has one in a frame, counted once: as empty if it has no game,
-  as drawn if it was a rest or its game was ready, and otherwise as missed.
-- `capacity.play` uses the hardware that it's given, gives each seat its own passenger's game, and
-  presses, releases, starts or quits only as that passenger's script says. Games that name no allowance
-  at power-on all get the same one, of at least 1. It fails just when the board refuses the row or a start.
-- In every row up to `capacity.measure`'s answer, no seat has a counted miss or crash, and each seat
-  that still has a game has had its last frame drawn. Each counted turn is drawn, or empty for a passenger
-  who lists a quit. A row with one more seat fails for the reason that's given.
-- An answer names somebody just when it's stopped by missed frames. It's the passenger of the lowest seat
-  with the most counted misses in the row that failed, and the misses are that seat's.
-- `capacity.measure` plays the frames that were asked for and one more, or two more for a row that loads
-  a half-rate game. Nobody starts or quits in the extra frames.
-- If `capacity.measure` fails with a crash, it's the first crash of the lowest seat with a counted one.
-
-### Where the proofs stop
-- No misses doesn't mean that every frame was finished. A rest counts as drawn, and a frame that a start
-  or a quit abandons isn't a miss. So even a hung game passes `capacity.measure` if it's replaced or quit
-  before its frame is due.
-- The rules on games, buttons and cycles are proved of `tick`. `run_frame` is proved to advance one frame
-  and to draw the games that are on time. That it does nothing but run those ticks is only tested.
-- What an instruction does and costs, and what memory looks like on a screen, are defined by
-  plain_processor.stet and plain_tile_unit.stet. The real ones are proved to agree with those. That
-  they match the tables above rests on examples and on reading them.
-- No claim can see a copy that's made and then dropped, so that a switch makes none is only tested.
-- That `capacity.play` leaves out no press, release or change is only tested, as is the order of a
-  frame's changes and presses. So is its choice of the largest share that leaves room for every start.
-- What `capacity.measure` concludes from the rows that it plays is proved. That they're the right rows is
-  only tested: your hardware, and your passengers repeated in order, with their games, presses and changes.
-- That it counts every miss and crash of a frame that began within those asked for, and no other, is
-  only tested, against rows that are watched tick by tick.
+- **Each seat is on its own.** In a tick, a game runs just as it would on a processor of its own, for
+  exactly the cycles that it's charged. Its picture comes from its own memory, and its buttons from its own
+  pad. A tap outside an announcement is kept until one frame has seen it, or a start drops it.
+- **A new game finds nothing of the one before it.** Its memory and registers are just as at power-on. A
+  start or a quit touches no other seat, and leaves this one's picture, savings, totals and first crash alone.
+- **A game gets its cycles.** Its allowance is either spent or carried forward. It never misses a frame
+  that takes at most `allowance * ticks_per_frame` cycles, or twice that at half rate.
+- **Spare cycles go to the seat that's nearest to missing a frame.** While any frame is unfinished, the
+  cycles that a tick leaves idle are fewer than 8, or no more than a switch takes.
+- **An announcement freezes everything** but the pads.
+- **A switch keeps no copy of a seat's memory,** and a tick allocates nothing.
+- **No game can hang or crash the board.** A tick ends, and can panic only if a total passes 2^56. None does
+  in 24 hours of flight at 60 frames a second.
+- **The figures are honest.** A tick never spends more cycles than it has. Each turn is counted once, as
+  drawn, missed or empty. A row, a start or a quit is refused only for a true reason, and a refusal changes
+  nothing. On a board that's made by hand, games that name no allowance get the largest share that fits.
+- **`capacity.play` does nothing that isn't scripted.** It uses your hardware, and gives each seat only its
+  own passenger's games and presses. It fails just when the board refuses the row or a start.
+- **`capacity.measure`'s answer follows from the rows that it plays.** No row up to the answer has a counted
+  miss or crash, and one more seat fails for the reason that's given. `missed_most` names the right seat.
 
 ## What's only tested
-- That a switch copies no memory even for a moment. test/switching.sh fails if a switch takes a
-  quarter of the time of copying 16 KiB. It would miss a much smaller copy, such as the registers.
-- That playing, measuring a seat, assembling and encoding take time in proportion to their input (test/growth.sh).
-- That the memory which scripted programs take doesn't grow with the number of seats (test/memory.sh).
-- The exact number of switches and spare cycles, against a plain scheduler.
-- That `memory`, `allowance` and `switching_cycles` return the right part of the board.
-- The assembler, including that its answer doesn't depend on line ends, and where each label points.
-- The default hardware and rate, which bit each button is, `png` and the demo's games.
-
-## What's checked at run time
-A seat number or a pixel that doesn't exist panics. So do `catch_up_cycles` under 7,
-`capacity.measure` with no frames, and `png.encode` with no pictures or no columns.
+- The proofs take what an instruction does and costs, and what a screen shows, from plain_processor.stet and
+  plain_tile_unit.stet. That those match the tables above is only tested.
+- The rules on games, buttons and cycles are proved of `tick`. That `run_frame` does nothing but run ticks is
+  only tested, as is the exact number of switches and spare cycles.
+- Tests show that `capacity.play` leaves out no press or change, makes them in order, and chooses the largest
+  share that leaves room for every start.
+- They show that `capacity.measure` plays the right rows, and counts just the misses and crashes of frames
+  that began within those asked for.
+- A timing shows that a switch doesn't copy a seat's memory even for a moment (test/switching.sh). It would
+  miss a much smaller copy, such as the registers.
+- Scripts show that playing, measuring a seat, assembling and encoding take time in proportion to their input
+  (test/growth.sh), and that more seats take no more memory for scripted programs (test/memory.sh).
+- The assembler, `png`, the demo's games, the defaults, each button's bit, and what `memory`, `allowance` and
+  `switching_cycles` return are only tested too.
 
 ## Speed
-bench/main.stet times it. On one x86-64 core, an emulated cycle takes about 2 ns and a screen about
-1 µs, so ten minutes of a saturated default board with 32 seats take about 4 seconds. Each tick visits
-every seat, so a frame's time also grows with seats times ticks. `capacity.measure` plays every row up
-to its answer, so over 60 frames, an answer of 32 seats takes under 0.1 seconds and one of 512 about 30.
-
-A start takes about 0.5 µs on a row of 32, and grows with the number of seats. Seats share their
-passenger's scripted programs, so measuring a 16 KiB start in each of 3,600 frames, which is 59 MB of
-programs, takes about 4 seconds and 65 MB to reach 32 seats.
+On one x86-64 core, ten minutes of a busy default board with 32 seats take about 4 seconds (bench/main.stet).
+Measuring plays every row up to its answer, so over 60 frames, an answer of 32 seats takes under 0.1 seconds,
+and one of 512 takes about 30.

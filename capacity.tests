@@ -33,6 +33,12 @@ test "a board serves fewer seats of a game that does more in each frame, and mor
   expect capacity_for(601, :half) == stopped_by_misses(1, passenger: 0, misses: 4)
 }
 
+test "README.md's example gives what it says" {
+  program = assembled("frame: set r1, 3000\nwork: sub r1, 1\njne r1, r0, work\nshow\njump frame")
+  expect measure(Hardware {}, [playing(program)], 60)
+    == stopped_by_misses(7, passenger: 0, misses: 8)
+}
+
 test "a single missed frame is one too many" {
   slow_start = playing(assembled("div r1, 1\n".repeat(80) + "frame: show\njump frame"))
   expect play(small, [slow_start], 10).report(0).frames_missed == 1

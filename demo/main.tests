@@ -87,7 +87,7 @@ test "a hung game takes the spare cycles that its neighbors relied on" {
   expect misses_beside_life("show\njump 0") == List.filled(14, 0)
 }
 
-test "the boards compare as README.md says" {
+test "the demo compares four boards" {
   set_time_limit(120s)
   games =
     [skyway_source, bricks_source, life_source].map(source => Game { program: assemble(source) })
