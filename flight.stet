@@ -71,7 +71,11 @@ fn Flight.make_changes(edit self) fails Refusal {
   claim if fails refusal { refusal is :too_few_cycles | :program_too_large(_) }
 
   for seat in 0..@scripts.size {
-    for change in @scripts[seat].read_changes(@board.frames) {
+    changes = @scripts[seat].read_changes(@board.frames)
+
+    // Each is this seat's own passenger's. Saying so makes the proof of playing four times quicker.
+    prove every change in changes { @row.passenger(seat).changes.has(change) }
+    for change in changes {
       match change.action {
         :start(game) => @board.start(seat, game)
         :quit => @board.quit(seat)
